@@ -1,0 +1,115 @@
+// One machine's power readings, and the spells in which they show that it did nothing.
+import ./room { Machine, Span, Watts }
+
+// Meters report at least once a minute, so readings further apart than this have a break between.
+pub const max_gap: Duration = 90s
+
+pub data Reading { at: Moment, watts: Watts }
+
+spec fn is_in_order(readings: [Reading]) -> Bool {
+  every j in 0..readings.size {
+    every i in 0..j { readings[i].at < readings[j].at }
+  }
+}
+
+spec fn is_kept(sent: Reading, readings: [Reading]) -> Bool {
+  any kept in readings { kept.at == sent.at and kept.watts >= sent.watts }
+}
+
+// The readings reach both ends of the span, no break touches it, and none in it is above standby.
+pub spec fn show_quiet(readings: [Reading], standby: Int, span: Span) -> Bool {
+  readings.size > 0
+    and readings[0].at <= span.start
+    and span.end <= readings[readings.size - 1].at
+    and every i in 1..readings.size {
+      if readings[i - 1].at < span.end and span.start < readings[i].at {
+        readings[i].at - readings[i - 1].at <= 90s
+      }
+    }
+    and every reading in readings {
+      if span.start <= reading.at <= span.end { reading.watts <= standby }
+    }
+}
+
+pub type PowerLog {
+  pub readonly machine: Machine,
+  pub readonly readings: List<Reading>,
+  // Each longest run of unbroken readings at standby, from its first reading to its last.
+  pub readonly quiet_spells: List<Span>,
+}
+  claim is_in_order(@readings)
+  claim every spell in @quiet_spells { show_quiet(@readings, @machine.standby_watts, spell) }
+
+// Takes readings in any order. Those dated after `now` are left out, since they can't be true yet.
+pub fn PowerLog.new(take machine: Machine, received: [Reading], now: Moment) -> PowerLog {
+  // No reading is made up, and no sign of activity is lost.
+  claim every kept in result.readings { kept.at <= now and received.has(kept) }
+  claim every sent in received {
+    if sent.at <= now { is_kept(sent, result.readings) }
+  }
+
+  readings = in_order(received.filter(reading => reading.at <= now))
+  quiet_spells = find_quiet_spells(readings, machine.standby_watts)
+  PowerLog { machine, readings, quiet_spells }
+}
+
+// Sorts the readings. Where several have the same time, the highest is kept.
+fn in_order(received: [Reading]) -> List<Reading> {
+  claim is_in_order(result)
+  claim every kept in result { received.has(kept) }
+  claim every sent in received { is_kept(sent, result) }
+
+  sorted = received.sorted_by(reading => reading.at)
+  var readings = List<Reading>()
+  for i, reading in sorted {
+    invariant is_in_order(readings)
+    invariant every kept in readings { received.has(kept) }
+    invariant every kept in readings { i > 0 and kept.at <= sorted[i - 1].at }
+    invariant every k in 0..i { is_kept(sorted[k], readings) }
+
+    if readings.last() is some(last) and last.at == reading.at {
+      if reading.watts > last.watts { readings[readings.size - 1] = reading }
+    } else {
+      readings.push(reading)
+    }
+  }
+
+  readings
+}
+
+fn find_quiet_spells(readings: [Reading], standby: Watts) -> List<Span> {
+  proved require is_in_order(readings)
+  claim every spell in result { show_quiet(readings, standby, spell) }
+
+  var spells = List<Span>(), first = 0
+  for i, reading in readings {
+    invariant 0 <= first <= i
+    invariant every k in first..i { readings[k].watts <= standby }
+    invariant every k in first..i {
+      k + 1 < readings.size and readings[k + 1].at - readings[k].at <= max_gap
+    }
+
+    invariant every spell in spells { show_quiet(readings, standby, spell) }
+
+    if reading.watts > standby {
+      first = i + 1
+    } else if not stays_quiet_after(readings, i, standby) {
+      spells.push(Span { start: readings[first].at, end: reading.at })
+      first = i + 1
+    }
+  }
+
+  spells
+}
+
+fn stays_quiet_after(readings: [Reading], i: Size, standby: Watts) -> Bool {
+  readings.get(i + 1) is some(next)
+    and next.watts <= standby
+    and next.at - readings[i].at <= max_gap
+}
+
+pub fn PowerLog.is_quiet_throughout(self, span: Span) -> Bool {
+  claim if result { show_quiet(@readings, @machine.standby_watts, span) }
+
+  @quiet_spells.any(spell => spell.covers(span))
+}

@@ -1,0 +1,22 @@
+// The laundry room, as its booking board describes it.
+
+// The time from `start` up to `end`.
+pub data Span { start: Moment, end: Moment }
+
+pub fn Span.length(self) -> Duration { @end - @start }
+
+pub fn Span.covers(self, other: Span) -> Bool { @start <= other.start and other.end <= @end }
+
+// The largest machines draw about a fifth of this.
+pub type Watts = Int where 0 <= it <= 100_000
+
+pub type Kind = washer | dryer
+
+pub data Machine {
+  id: Text,
+  name: Text,
+  kind: Kind,
+  standby_watts: Watts,     // The most that it draws while it's doing nothing.
+  allowed_pause: Duration,  // A program may go quiet for anything less than this.
+  longest_program: Duration,
+}

@@ -1,0 +1,43 @@
+// Machines and readings for the other tests. Times are in minutes after an arbitrary midnight.
+import ./power { PowerLog, Reading }
+import ./room { Machine, Span, Watts }
+
+pub fn minute(n: Int) -> Moment { Moment.from_seconds(1_803_859_200) + 1m * n }
+
+pub fn minutes(start: Int, end: Int) -> Span { Span { start: minute(start), end: minute(end) } }
+
+pub fn washer() -> Machine {
+  Machine {
+    id: "w1",
+    name: "Washer 1",
+    kind: :washer,
+    standby_watts: 10,
+    allowed_pause: 10m,
+    longest_program: 2h,
+  }
+}
+
+// What a meter reports for a number of minutes.
+pub type Stretch = draws(Watts, Int) | silent(Int)
+
+pub fn quiet(length: Int) -> Stretch { :draws(3, length) }
+
+// Returns a reading for each minute that isn't silent, starting at minute 0.
+pub fn readings_of(stretches: [Stretch]) -> List<Reading> {
+  var readings = List<Reading>(), next = 0
+  for stretch in stretches {
+    match stretch {
+      :draws(watts, length) => for _ in 0..length {
+        readings.push(Reading { at: minute(next), watts })
+        next += 1
+      }
+      :silent(length) => next += length
+    }
+  }
+
+  readings
+}
+
+pub fn log_of(stretches: [Stretch], take machine: Machine = washer()) -> PowerLog {
+  PowerLog(machine, readings_of(stretches), minute(1_000_000))
+}
