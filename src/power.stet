@@ -113,3 +113,9 @@ pub fn PowerLog.is_quiet_throughout(self, span: Span) -> Bool {
 
   @quiet_spells.any(spell => spell.covers(span))
 }
+
+// Includes the readings at both ends of the span.
+pub fn PowerLog.readings_in(self, span: Span) -> [Reading] {
+  until_end = @readings[..@readings.partition_point(reading => reading.at <= span.end)]
+  until_end[until_end.partition_point(reading => reading.at < span.start)..]
+}

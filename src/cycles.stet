@@ -1,0 +1,81 @@
+// Splits a machine's readings into cycles. Only a rest ends a cycle, and a rest is a quiet spell
+// that lasts for the whole of the allowed pause.
+import ./power { PowerLog, Reading, max_gap, show_quiet }
+import ./room { Span }
+
+// Anything shorter is someone pressing buttons or opening the door.
+const shortest_cycle: Duration = 5m
+
+pub type State =
+  | free
+  | in_cycle(Span)  // From the first activity after the last rest, to the latest reading.
+  | unconfirmed     // It's been quiet since a break in the readings, but that may be a soak.
+  | silent          // The meter has sent nothing lately.
+
+spec fn rests_from(log: PowerLog, start: Moment) -> Bool {
+  pause = Span { start, end: start + log.machine.allowed_pause }
+  show_quiet(log.readings, log.machine.standby_watts, pause)
+}
+
+fn rests(log: PowerLog) -> List<Span> {
+  log.quiet_spells.filter(spell => spell.length() >= log.machine.allowed_pause)
+}
+
+pub fn state(log: PowerLog, now: Moment) -> State {
+  // **A soak isn't a finish.** A free machine's latest readings are quiet for the allowed pause.
+  claim if result is :free {
+    log.readings.last() is some(latest)
+      and show_quiet(log.readings, log.machine.standby_watts, Span {
+        start: latest.at - log.machine.allowed_pause,
+        end: latest.at,
+      })
+  }
+
+  // Nobody is sent to a machine that was working a moment ago, or that nothing is known about.
+  claim if result is :free and log.readings.all(reading => reading.at <= now) {
+    every reading in log.readings {
+      if reading.watts > log.machine.standby_watts { now - reading.at > log.machine.allowed_pause }
+    }
+  }
+
+  claim (result is :silent) == not log.readings.any(reading => now - reading.at <= 90s)
+
+  latest = log.readings.last() else return :silent
+  if now - latest.at > max_gap { return :silent }
+
+  pause = Span { start: latest.at - log.machine.allowed_pause, end: latest.at }
+  if log.is_quiet_throughout(pause) { return :free }
+
+  rested_until = rests(log).last()?.end else log.readings[0].at
+  first_active = log.readings_in(Span { start: rested_until, end: latest.at })
+      .first_where(reading => reading.watts > log.machine.standby_watts)
+    else return :unconfirmed
+  :in_cycle(Span { start: first_active.at, end: latest.at })
+}
+
+// Returns the finished cycles that are fit to learn from, oldest first. Each was seen from one rest
+// to the next without a break, and is no longer than a single program can be.
+pub fn earlier_cycles(log: PowerLog) -> List<Span> {
+  // **A soak isn't a finish** in the past either.
+  claim every cycle in result { rests_from(log, cycle.end) }
+
+  all_rests = rests(log)
+  var cycles = List<Span>()
+  for i in 1..all_rests.size {
+    between = log.readings_in(Span { start: all_rests[i - 1].end, end: all_rests[i].start })
+    if has_break(between) { continue }
+
+    cycle = Span { start: between[1].at, end: all_rests[i].start }
+    if shortest_cycle <= cycle.length() <= log.machine.longest_program { cycles.push(cycle) }
+  }
+
+  cycles
+}
+
+fn has_break(readings: [Reading]) -> Bool {
+  for i in 1..readings.size {
+    if readings[i].at - readings[i - 1].at > max_gap { return true }
+  }
+
+  false
+}

@@ -1,0 +1,64 @@
+import ./samples { Stretch, log_of, minute, minutes, quiet }
+
+// The state at the last minute that the stretches cover.
+fn state_after(stretches: [Stretch]) -> State {
+  length = stretches.sum(stretch => match stretch {
+    :draws(_, n) | :silent(n) => n
+  })
+
+  state(log_of(stretches), minute(length - 1))
+}
+
+test "a machine is free once it's been quiet for the allowed pause, and no sooner" {
+  expect state_after([quiet(20), :draws(2000, 15), quiet(10)]) == :in_cycle(minutes(20, 44))
+  expect state_after([quiet(20), :draws(2000, 15), quiet(11)]) == :free
+}
+
+test "a cycle goes on across a soak" {
+  wash: [Stretch] = [quiet(20), :draws(2000, 15), quiet(10), :draws(150, 5)]
+  expect state_after(wash) == :in_cycle(minutes(20, 49))
+  expect earlier_cycles(log_of(wash + [quiet(11)])) == [minutes(20, 50)]
+}
+
+test "a break in the readings doesn't count as quiet" {
+  expect state_after([:draws(2000, 5), quiet(8), :silent(1), quiet(8)]) == :in_cycle(minutes(0, 21))
+  expect state_after([quiet(20), :silent(30), quiet(5)]) == :unconfirmed
+  expect state_after([quiet(20), :silent(30), quiet(11)]) == :free
+}
+
+test "a meter that has stopped says nothing about its machine" {
+  expect state_after([quiet(20), :silent(1)]) == :free
+  expect state_after([quiet(20), :silent(2)]) == :silent
+  expect state_after([]) == :silent
+}
+
+test "only whole, unbroken cycles of a plausible length are learned from" {
+  start_unseen: [Stretch] = [:draws(150, 30)]
+  whole: [Stretch] = [quiet(20), :draws(150, 30)]
+  broken: [Stretch] = [quiet(20), :draws(150, 10), :silent(5), :draws(150, 15)]
+  blip: [Stretch] = [quiet(20), :draws(40, 1)]
+  too_long: [Stretch] = [quiet(19), :draws(150, 121)]
+  outage: [Stretch] = [quiet(19), :silent(60)]
+  longest: [Stretch] = [quiet(20), :draws(150, 120)]
+  soaking: [Stretch] = [quiet(20), :draws(150, 30), quiet(5)]
+  log = log_of(start_unseen + whole + broken + blip + too_long + outage + longest + soaking)
+  expect earlier_cycles(log) == [minutes(50, 80), minutes(390, 510)]
+}
+
+type Length = Int where 1 <= it <= 13
+type Step = works(Length) | idles(Length) | drops_out(Length)
+
+test "a machine is free just when its last eleven reports were quiet" (steps: List<Step>) {
+  var stretches = List<Stretch>(), quiet_reports = 0
+  for step in steps {
+    stretches.push(match step {
+      :works(n) => :draws(150, n)
+      :idles(n) => quiet(n)
+      :drops_out(n) => :silent(n + 1)
+    })
+
+    quiet_reports = if step is :idles(n) { quiet_reports + n } else { 0 }
+    expect (state_after(stretches) is :free) == (quiet_reports >= 11)
+    expect earlier_cycles(log_of(stretches)).all(cycle => cycle.start < cycle.end)
+  }
+}
