@@ -20,3 +20,6 @@ pub data Machine {
   allowed_pause: Duration,  // A program may go quiet for anything less than this.
   longest_program: Duration,
 }
+
+// A period in which the whole room can be booked. Outside all periods, the room is closed.
+pub data Period { span: Span, booked_by: Text? }

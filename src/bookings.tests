@@ -1,0 +1,47 @@
+import ./power { Reading }
+import ./samples { Stretch, log_of, minute, minutes, quiet, washer }
+
+// The standing of a booking whose grace period is from minute 10 to minute 25.
+fn standing_at(now: Int, take logs: List<PowerLog>) -> Standing {
+  booking = Period { span: minutes(10, 190), booked_by: "1101" }
+  Room { grace: 15m, periods: [booking], logs }.standing(booking, minute(now))
+}
+
+test "a booking is released when its grace period ends with no start" {
+  expect standing_at(5, [log_of([quiet(6)])]) == :awaited(minute(25))
+  expect standing_at(24, [log_of([quiet(25)])]) == :awaited(minute(25))
+  expect standing_at(25, [log_of([quiet(26)]), log_of([quiet(26)])]) == :released
+}
+
+test "a start on any machine, in any minute of the grace period, keeps the booking" {
+  started = log_of([quiet(each(10..=25)), :draws(150, 1), quiet(30)])
+  expect standing_at(40, [log_of([quiet(41)]), started]) == :started
+}
+
+test "a start after the grace period is too late" {
+  expect standing_at(40, [log_of([quiet(26), :draws(2000, 15)])]) == :released
+}
+
+test "a reading that any machine missed in the grace period keeps the booking" {
+  broken = log_of([quiet(each(10..=25)), :silent(1), quiet(30)])
+  expect standing_at(40, [log_of([quiet(41)]), broken]) == :unverified
+}
+
+test "breaks and activity outside the grace period don't matter" {
+  around: [Stretch] = [:draws(150, 5), :silent(5), quiet(16), :silent(15)]
+  expect standing_at(40, [log_of(around)]) == :released
+}
+
+test "having no readings, or no machines, isn't evidence" {
+  expect standing_at(40, [log_of([quiet(41)]), log_of([])]) == :unverified
+  expect standing_at(40, []) == :unverified
+}
+
+test "a start between the last quiet reading and the deadline can't be ruled out" {
+  var readings = List<Reading>()
+  for n in 0..30 {
+    readings.push(Reading { at: minute(n) + 30s, watts: if n < 25 { 3 } else { 2000 } })
+  }
+
+  expect standing_at(40, [PowerLog(washer(), readings, minute(40))]) == :unverified
+}
