@@ -17,6 +17,10 @@ pub fn washer() -> Machine {
   }
 }
 
+pub fn dryer() -> Machine {
+  Machine { ..washer(), id: "d1", name: "Dryer", kind: :dryer }
+}
+
 // What a meter reports for a number of minutes.
 pub type Stretch = draws(Watts, Int) | silent(Int)
 

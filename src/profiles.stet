@@ -1,0 +1,72 @@
+// The shape of a cycle, minute by minute, and what the machine was doing in each minute of a
+// finished one.
+import ./power { PowerLog }
+import ./room { Machine, Span, Watts }
+
+// A washer's heater draws about 2,000 W, and its motor under 1,000 W even at full spin.
+const least_heater_watts = 1200
+
+pub type Phase = heating | washing | soaking | spinning | drying | tumbling | paused
+
+pub data Step { watts: Watts, phase: Phase }
+
+// An earlier cycle, with a step for each minute up to its last active one.
+pub data Example { steps: List<Step> }
+
+// Returns the highest reading in each minute of a span that begins and ends with a reading. The
+// highest is used because a drum stops for a few seconds whenever it turns around. Minutes are
+// counted back from the end, so that the last is a whole one.
+pub fn profile(log: PowerLog, span: Span) -> List<Watts> {
+  last_minute = span.length() / 1m
+  var peaks = List<Watts>()
+  for reading in log.readings_in(span) {
+    minute = last_minute - (span.end - reading.at) / 1m
+
+    // A minute with no reading is taken to be like the one before it.
+    while peaks.size < minute { peaks.push(peaks[peaks.size - 1]) }
+    if peaks.size == minute { peaks.push(reading.watts) }
+    peaks[minute] = max(peaks[minute], reading.watts)
+  }
+
+  peaks
+}
+
+// Names each minute of a finished cycle. This needs hindsight, since a spin only stands out against
+// the rest of its wash.
+pub fn example(machine: Machine, peaks: [Watts]) -> Example {
+  last_active = peaks.find_last_where(watts => watts > machine.standby_watts)
+    else panic("a cycle begins with activity")
+  cycle = peaks[..last_active + 1]
+  phases = match machine.kind {
+    :washer => washer_phases(cycle, machine.standby_watts)
+    :dryer => dryer_phases(cycle, machine.standby_watts)
+  }
+
+  Example { steps: List.filled_by(cycle.size, i => Step { watts: cycle[i], phase: phases[i] }) }
+}
+
+fn washer_phases(cycle: [Watts], standby: Watts) -> List<Phase> {
+  // The lower quartile, since a short program may spin for half of the time that its motor runs.
+  motor = cycle.filter(watts => standby < watts < least_heater_watts).sorted()
+  cycle.map(watts => if watts <= standby {
+    Phase.soaking
+  } else if watts >= least_heater_watts {
+    Phase.heating
+  } else if watts >= 2 * motor[motor.size / 4] {
+    Phase.spinning
+  } else {
+    Phase.washing
+  })
+}
+
+// A heat pump draws far less than a heating element, so a dryer is judged against its own peak.
+fn dryer_phases(cycle: [Watts], standby: Watts) -> List<Phase> {
+  peak = cycle.max() else panic("a cycle isn't empty")
+  cycle.map(watts => if watts <= standby {
+    Phase.paused
+  } else if 2 * watts >= peak {
+    Phase.drying
+  } else {
+    Phase.tumbling
+  })
+}
