@@ -45,3 +45,23 @@ pub fn readings_of(stretches: [Stretch]) -> List<Reading> {
 pub fn log_of(stretches: [Stretch], take machine: Machine = washer()) -> PowerLog {
   PowerLog(machine, readings_of(stretches), minute(1_000_000))
 }
+
+// Takes 63 minutes when it heats for 15.
+pub fn cotton_wash(heating: Int = 15) -> List<Stretch> {
+  [
+    :draws(120, 3),
+    :draws(2000, heating),
+    :draws(150, 12),
+    quiet(8),
+    :draws(150, 15),
+    :draws(500, 10),
+  ]
+}
+
+// Takes 30 minutes, and begins as a cotton wash does.
+pub fn quick_wash() -> List<Stretch> {
+  [:draws(120, 3), :draws(2000, 7), :draws(150, 15), :draws(500, 5)]
+}
+
+// Takes 50 minutes.
+pub fn tumble_dry() -> List<Stretch> { [:draws(2400, 42), :draws(200, 8)] }

@@ -1,0 +1,49 @@
+// Lines a cycle up against an earlier one by dynamic time warping. Either may be stretched, since
+// colder water takes longer to heat and a heavier load takes longer to balance.
+import ./profiles { Example }
+import ./room { Watts }
+
+// Costs are in the units of `difference`, where 0.7 is twice the power.
+const warp_cost = 0.3        // For each minute that's repeated or skipped.
+const max_minute_cost = 2.0  // One odd minute shouldn't spoil a match.
+
+// Power is compared by its ratio. The added watts keep small changes at standby from counting.
+fn level(watts: Watts) -> F64 { F64(watts + 20).ln() }
+
+pub fn difference(a: Watts, b: Watts) -> F64 { (level(a) - level(b)).abs() }
+
+// The best way to line up the minutes so far. `done` is how many of the example's minutes they
+// take up, and is one more than it has if they run on into the quiet after it.
+pub data Fit { done: Size, cost: F64 }
+
+// Returns a Fit for each minute of `peaks`, which covers that minute and all before it. It stops
+// early once no later minute could be close.
+pub fn align(peaks: [Watts], example: Example, standby: Watts) -> List<Fit> {
+  var levels = example.steps.map(step => level(step.watts))
+  levels.push(level(standby / 2))
+
+  // costs[n] is the least cost of a line-up that takes up n of the levels.
+  var costs = List.filled(levels.size + 1, F64.infinity()), fits = List<Fit>()
+  costs[0] = 0.0
+  for watts in peaks {
+    seen = level(watts)
+    for n in reverse 1..costs.size {
+      // The quiet after a cycle may last any time.
+      repeated = costs[n] + if n == levels.size { 0.0 } else { warp_cost }
+      skipped = if n >= 2 { costs[n - 2] + warp_cost } else { F64.infinity() }
+      mismatch = min((seen - levels[n - 1]).abs(), max_minute_cost)
+      costs[n] = min(costs[n - 1], min(repeated, skipped)) + mismatch
+    }
+
+    costs[0] = F64.infinity()
+    done = costs.find_min_by(cost => cost) else panic("there's always a level")
+    fit = Fit { done, cost: costs[done] }
+    if not fit.is_close(peaks.size) { break }
+    fits.push(fit)
+  }
+
+  fits
+}
+
+// Whether this many minutes are like enough to the example to be the same program.
+pub fn Fit.is_close(self, minutes: Size) -> Bool { @cost <= 1.0 + 0.25 * F64(minutes) }

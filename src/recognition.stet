@@ -1,0 +1,79 @@
+// Works out what a running machine is doing, and when it will finish, from its earlier cycles.
+import ./alignment { Fit, align, difference }
+import ./cycles
+import ./power { PowerLog }
+import ./profiles { Example, Phase, example, profile }
+import ./room { Span, Watts }
+
+pub type Forecast =
+  | recognized(Estimate)
+  | quiet_at_end(Moment)  // Every similar cycle had ended here. It's been quiet since this time.
+  | unfamiliar
+
+pub data Estimate {
+  phase: Phase?,  // None if the latest minute is unlike the similar cycles.
+  finish: Span,
+  similar_cycles: Size,
+}
+
+// An earlier cycle that the current one is close to.
+data Match { example: read Example, fit: Fit }
+
+// `cycle` is the part of the current cycle that's been seen so far.
+pub fn forecast(log: PowerLog, cycle: Span) -> Forecast {
+  standby = log.machine.standby_watts
+  examples = cycles.earlier_cycles(log).map(span => example(log.machine, profile(log, span)))
+  peaks = profile(log, cycle)
+  matches = best_matches(peaks, examples, standby)
+  if matches.is_empty() { return :unfamiliar }
+
+  if matches.all(each => each.has_ended())
+      and log.quiet_spells.last() is some(spell)
+      and spell.end == cycle.end {
+    return :quiet_at_end(spell.start)
+  }
+
+  latest_watts = peaks[peaks.size - 1]
+  :recognized(Estimate {
+    phase: matches.filter_map(each => each.phase(latest_watts)).first(),
+    finish: finish_range(cycle.end, matches.map(each => each.minutes_left())),
+    similar_cycles: matches.size,
+  })
+}
+
+// Returns the closest earlier cycle, followed by all those that are nearly as close. Programs often
+// begin alike, so there may be several kinds among them.
+fn best_matches(peaks: [Watts], examples: [Example], standby: Watts) -> List<Match> {
+  var matches = List<Match>()
+  for example in examples {
+    if align(peaks, example, standby).get(peaks.size - 1) is some(fit) {
+      matches.push(Match { example, fit })
+    }
+  }
+
+  matches.sort_by(each => each.fit.cost)
+  best_cost = matches.first()?.fit.cost else return matches
+  matches.retain(each => each.fit.cost <= 1.5 * best_cost + 3.0)
+  matches
+}
+
+fn Match.has_ended(self) -> Bool { @fit.done > @example.steps.size }
+
+fn Match.minutes_left(self) -> Int {
+  if @has_ended() { 0 } else { @example.steps.size - @fit.done }
+}
+
+// The phase at this point of the example, if it drew roughly the same power there.
+fn Match.phase(self, watts: Watts) -> Phase? {
+  step = try @example.steps.get(@fit.done - 1)
+  if difference(step.watts, watts) <= 0.5 { step.phase } else { none }
+}
+
+// Spans what the similar cycles had left, with a margin that narrows as the end gets near.
+fn finish_range(from: Moment, minutes_left: [Int]) -> Span {
+  least = minutes_left.min() else panic("there's a match")
+  most = minutes_left.max() else panic("there's a match")
+  Span { start: from + 1m * max(least - margin(least), 0), end: from + 1m * (most + margin(most)) }
+}
+
+fn margin(minutes_left: Int) -> Int { 3 + minutes_left / 8 }

@@ -1,0 +1,92 @@
+import random
+import ./power { Reading }
+import ./room { Machine }
+import ./samples {
+  Stretch, cotton_wash, dryer, minute, minutes, quick_wash, quiet, readings_of, tumble_dry, washer,
+}
+
+// Runs the earlier cycles with rests between them, and starts the current one at minute 0. Returns
+// the forecast at minute `now`. With a seed, each reading is off by up to 15%.
+fn forecast_at(
+  now: Int,
+  current: [Stretch],
+  earlier: [List<Stretch>],
+  take machine: Machine = washer(),
+  seed: u64? = none,
+) -> Forecast {
+  var history: List<Stretch> = [quiet(20)]
+  for cycle in earlier { history += cycle + [quiet(20)] }
+
+  history_length = 1m * readings_of(history).size
+  var readings = readings_of(history + current + [quiet(20)]), rng = random.new(seed else 0)
+  for edit reading in readings {
+    reading.at -= history_length
+    if seed is not none { reading.watts = reading.watts * (85 + rng.below(31)) / 100 }
+  }
+
+  log = PowerLog(machine, readings, minute(now))
+  :in_cycle(cycle) = cycles.state(log, minute(now)) else panic("the machine should be in a cycle")
+  forecast(log, cycle)
+}
+
+fn estimate(forecast: Forecast) -> Estimate {
+  :recognized(found) = forecast else panic("it wasn't recognized")
+  found
+}
+
+test "it recognizes each phase of a wash that heats for longer than the earlier one" {
+  phases = [20, 30, 40, 50, 65].map(now => {
+    estimate(forecast_at(now, cotton_wash(heating: 22), [cotton_wash()])).phase
+  })
+
+  expect phases == [:heating, :washing, :soaking, :washing, :spinning]
+}
+
+test "it recognizes a dryer's phases" {
+  expect estimate(forecast_at(20, tumble_dry(), [tumble_dry()], dryer())).phase == :drying
+  expect estimate(forecast_at(45, tumble_dry(), [tumble_dry()], dryer())).phase == :tumbling
+}
+
+test "the range covers every program that began alike, and narrows once they differ" {
+  earlier = [cotton_wash(), quick_wash()]
+  expect estimate(forecast_at(5, cotton_wash(), earlier))
+    == Estimate { phase: :heating, finish: minutes(23, 72), similar_cycles: 2 }
+  expect estimate(forecast_at(55, cotton_wash(), earlier))
+    == Estimate { phase: :spinning, finish: minutes(59, 65), similar_cycles: 1 }
+}
+
+test "quiet after the spin looks like the end, and quiet before it doesn't" {
+  expect forecast_at(68, cotton_wash(), [cotton_wash()]) == :quiet_at_end(minute(63))
+  expect estimate(forecast_at(37, cotton_wash(), [cotton_wash()])).phase == :soaking
+}
+
+test "if a similar cycle went on after a soak, the quiet isn't taken for the end" {
+  with_rinse = quick_wash() + [quiet(8), :draws(150, 20)]
+  expect estimate(forecast_at(34, with_rinse, [quick_wash(), with_rinse])).finish == minutes(34, 62)
+}
+
+test "a short break in the readings doesn't lose the cycle" {
+  broken: [Stretch] = [:draws(120, 3), :draws(2000, 12), :silent(6), :draws(150, 9), quiet(8)]
+  found = estimate(forecast_at(33, broken, [cotton_wash()]))
+  expect found.phase == :soaking and found.finish.covers(minutes(63, 63))
+}
+
+test "nothing is guessed about a cycle that's unlike all the earlier ones" {
+  expect forecast_at(20, cotton_wash(), []) == :unfamiliar
+  expect forecast_at(30, [:draws(900, 60)], [cotton_wash()]) == :unfamiliar
+  expect forecast_at(170, [:draws(120, 3), :draws(2000, 180)], [cotton_wash()]) == :unfamiliar
+}
+
+type Heating = Int where 11 <= it <= 19
+type Elapsed = Int where 0 <= it <= 58
+
+test "with noisy readings, the range holds the real finish" (
+  heating: Heating,
+  now: Elapsed,
+  seed: u64,
+) {
+  earlier = [cotton_wash(heating: 13), quick_wash(), cotton_wash(heating: 17)]
+  finish = estimate(forecast_at(now, cotton_wash(heating), earlier, seed: seed)).finish
+  expect finish.covers(minutes(48 + heating, 48 + heating))
+  if now >= 45 { expect finish.length() <= 16m }
+}
