@@ -47,3 +47,11 @@ pub fn align(peaks: [Watts], example: Example, standby: Watts) -> List<Fit> {
 
 // Whether this many minutes are like enough to the example to be the same program.
 pub fn Fit.is_close(self, minutes: Size) -> Bool { @cost <= 1.0 + 0.25 * F64(minutes) }
+
+pub fn Fit.is_past_end(self, example: Example) -> Bool { @done > example.steps.size }
+
+// A long, good match would hide a poor ending, so the last three minutes are judged by themselves.
+pub fn is_still_close(fits: [Fit]) -> Bool {
+  recent = fits.last_items(4)
+  recent.size < 4 or recent[3].cost - recent[0].cost <= 2.0 * max_minute_cost
+}

@@ -1,9 +1,12 @@
 // Works out what a running machine is doing, and when it will finish, from its earlier cycles.
-import ./alignment { Fit, align, difference }
+import ./alignment { Fit, align, difference, is_still_close }
 import ./cycles
 import ./power { PowerLog }
 import ./profiles { Example, Phase, example, profile }
-import ./room { Span, Watts }
+import ./room { Machine, Span, Watts }
+
+// Added to the cost of taking a quiet for a change of load, so that a soak wins a tie.
+const reload_cost = 2.0
 
 pub type Forecast =
   | recognized(Estimate)
@@ -23,7 +26,9 @@ data Match { example: read Example, fit: Fit }
 pub fn forecast(log: PowerLog, cycle: Span) -> Forecast {
   standby = log.machine.standby_watts
   examples = cycles.earlier_cycles(log).map(span => example(log.machine, profile(log, span)))
-  peaks = profile(log, cycle)
+  whole = profile(log, cycle)
+  load_start = last_load_start(whole, examples, log.machine) else return :unfamiliar
+  peaks = whole[load_start..]
   matches = best_matches(peaks, examples, standby)
   if matches.is_empty() { return :unfamiliar }
 
@@ -41,12 +46,46 @@ pub fn forecast(log: PowerLog, cycle: Span) -> Forecast {
   })
 }
 
+// A machine that's reloaded within the allowed pause never rests, so one cycle may hold several
+// loads. This finds the cheapest way to read it as whole earlier cycles and then part of one, and
+// returns the minute at which that last part begins.
+fn last_load_start(peaks: [Watts], examples: [Example], machine: Machine) -> Size? {
+  standby = machine.standby_watts
+  longest_load = (machine.longest_program + machine.allowed_pause) / 1m
+
+  // The least cost of all the loads before each minute at which one could begin.
+  var cost_before = List.filled(peaks.size, F64.infinity())
+  cost_before[0] = 0.0
+  var best_start: Size? = none, best_cost = F64.infinity()
+  for start in 0..peaks.size {
+    if cost_before[start] == F64.infinity() { continue }
+    for example in examples {
+      for i, fit in align(peaks[start..min(start + longest_load, peaks.size)], example, standby) {
+        next = start + i + 1
+        cost = cost_before[start] + fit.cost
+        if next < peaks.size {
+          resumes = peaks[next - 1] <= standby < peaks[next]
+          if resumes and fit.is_past_end(example) and fit.is_close(i + 1) {
+            cost_before[next] = min(cost_before[next], cost + reload_cost)
+          }
+        } else if cost < best_cost {
+          best_start = start
+          best_cost = cost
+        }
+      }
+    }
+  }
+
+  best_start
+}
+
 // Returns the closest earlier cycle, followed by all those that are nearly as close. Programs often
 // begin alike, so there may be several kinds among them.
 fn best_matches(peaks: [Watts], examples: [Example], standby: Watts) -> List<Match> {
   var matches = List<Match>()
   for example in examples {
-    if align(peaks, example, standby).get(peaks.size - 1) is some(fit) {
+    fits = align(peaks, example, standby)
+    if fits.get(peaks.size - 1) is some(fit) and is_still_close(fits) {
       matches.push(Match { example, fit })
     }
   }
@@ -57,7 +96,7 @@ fn best_matches(peaks: [Watts], examples: [Example], standby: Watts) -> List<Mat
   matches
 }
 
-fn Match.has_ended(self) -> Bool { @fit.done > @example.steps.size }
+fn Match.has_ended(self) -> Bool { @fit.is_past_end(@example) }
 
 fn Match.minutes_left(self) -> Int {
   if @has_ended() { 0 } else { @example.steps.size - @fit.done }

@@ -77,6 +77,38 @@ test "nothing is guessed about a cycle that's unlike all the earlier ones" {
   expect forecast_at(170, [:draws(120, 3), :draws(2000, 180)], [cotton_wash()]) == :unfamiliar
 }
 
+test "a machine that's reloaded within the allowed pause is timed from its last load" {
+  loads = cotton_wash() + [quiet(4)] + quick_wash() + [quiet(3)] + cotton_wash()
+  earlier = [cotton_wash(), quick_wash()]
+  elapsed = each(1, 5, 35, 55, 68)
+  found = forecast_after_reload(100, elapsed, loads, earlier)
+  alone = forecast_at(elapsed, cotton_wash(), earlier)
+  expect found == alone
+}
+
+// Returns the forecast as it would read if the load that began at `start` had begun at minute 0.
+fn forecast_after_reload(
+  start: Int,
+  elapsed: Int,
+  loads: [Stretch],
+  earlier: [List<Stretch>],
+) -> Forecast {
+  shift = 1m * start
+  match forecast_at(start + elapsed, loads, earlier) {
+    :recognized(found) => :recognized(Estimate {
+      ..found,
+      finish: Span { start: found.finish.start - shift, end: found.finish.end - shift },
+    })
+    :quiet_at_end(since) => :quiet_at_end(since - shift)
+    :unfamiliar => :unfamiliar
+  }
+}
+
+test "an unfamiliar second load isn't taken for the end of the first" {
+  loads = cotton_wash() + [quiet(4), :draws(9000, 60)]
+  expect forecast_at(each(70, 75, 90), loads, [cotton_wash()]) == :unfamiliar
+}
+
 type Heating = Int where 11 <= it <= 19
 type Elapsed = Int where 0 <= it <= 58
 
