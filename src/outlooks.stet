@@ -1,0 +1,56 @@
+// When each machine can next be used, and how long to allow for a load in it.
+import ./cycles
+import ./power { PowerLog }
+import ./recognition { Forecast, forecast }
+import ./room { Machine }
+
+pub type Status = free | busy(since: Moment, Forecast) | unconfirmed | silent
+
+pub data Outlook {
+  machine: Machine,
+  status: Status,
+  ready: Moment,  // When the meter is expected to have shown that it's free.
+  usual_length: Duration,
+}
+
+pub fn outlook(log: PowerLog, now: Moment) -> Outlook {
+  // However much a cycle looks finished, only a rest makes a machine free.
+  claim (result.status is :free) == (cycles.state(log, now) is :free)
+  claim if result.status is :free { result.ready == now } else { result.ready >= now + 1m }
+  claim if result.status is :busy(_, :recognized(estimate)) {
+    result.ready >= estimate.finish.end + log.machine.allowed_pause
+  }
+
+  status: Status = match cycles.state(log, now) {
+    :free => :free
+    :in_cycle(cycle) => :busy(cycle.start, forecast(log, cycle))
+    :unconfirmed => :unconfirmed
+    :silent => :silent
+  }
+
+  ready = ready_time(log.machine, status, now)
+  Outlook { machine: log.machine, status, ready, usual_length: usual_length(log) }
+}
+
+fn ready_time(machine: Machine, status: Status, now: Moment) -> Moment {
+  longest = machine.longest_program
+  latest_finish = match status {
+    :free => return now
+    :busy(_, :recognized(estimate)) => estimate.finish.end
+    :busy(_, :quiet_at_end(since)) => since
+    :busy(since, :unfamiliar) if since + longest > now => since + longest
+    // For all that's known, the longest program has only just begun.
+    :busy(_, :unfamiliar) | :unconfirmed | :silent => now + longest
+  }
+
+  max(latest_finish + machine.allowed_pause, now + 1m)
+}
+
+// The time that was enough for four in five earlier cycles, so that one slow eco wash doesn't set
+// the pace for everyone.
+fn usual_length(log: PowerLog) -> Duration {
+  lengths = cycles.earlier_cycles(log).map(cycle => cycle.length()).sorted()
+  if lengths.is_empty() { return log.machine.longest_program }
+
+  lengths[(4 * lengths.size).ceil_div(5) - 1].round_up(1m)
+}
