@@ -1,0 +1,187 @@
+// Finds the periods that a resident can use, and the first wash and dry that fit in each.
+import ./bookings { Room, Standing, is_forfeited }
+import ./outlooks { Outlook }
+import ./room { Kind, Period, Span }
+
+// For carrying the laundry from the washer to the dryer.
+const moving_time: Duration = 5m
+
+pub data Request {
+  apartment: Text?,  // Without one, every booking is someone else's.
+  now: Moment,
+  until: Moment,  // Periods that begin at this time or later aren't listed.
+  // Without these, each machine's usual length is allowed.
+  wash_length: Duration? = none,
+  dry_length: Duration? = none,
+}
+
+pub type Load { pub readonly on: Outlook, pub readonly span: Span }
+  claim @on.ready <= @span.start
+
+// What the laundry has to be done by.
+pub type Deadline = next_booking(Moment) | closing(Moment)
+
+pub fn Deadline.time(self) -> Moment {
+  match self {
+    :next_booking(time) | :closing(time) => time
+  }
+}
+
+pub data Suggestion { wash: Load, dry: Load?, deadline: Deadline }
+
+pub data Advice {
+  period: Period,
+  standing: Standing,
+  is_usable: Bool,
+  suggestion: Suggestion?,  // None if the period isn't usable, or no wash fits.
+}
+
+spec fn is_valid_for_another(room: Room, period: Period, request: Request) -> Bool {
+  period.booked_by is not none
+    and period.booked_by != request.apartment
+    and not is_forfeited(room, period, request.now)
+}
+
+// No time that's suggested, from the start of the wash to the end of the dry, is in the span.
+spec fn avoids(suggestion: Suggestion, span: Span) -> Bool {
+  span.end <= suggestion.wash.span.start or ends_by(suggestion, span.start)
+}
+
+spec fn ends_by(suggestion: Suggestion, time: Moment) -> Bool {
+  suggestion.wash.span.end <= time and if suggestion.dry is some(dry) { dry.span.end <= time }
+}
+
+spec fn is_washed_first(suggestion: Suggestion) -> Bool {
+  if suggestion.dry is some(dry) { suggestion.wash.span.end <= dry.span.start }
+}
+
+// Returns advice on each period that's under way or begins before `request.until`, in order.
+pub fn advise(room: Room, outlooks: [Outlook], request: Request) -> List<Advice> {
+  // **Nobody's booking is intruded on,** whether or not it's among the periods that are listed.
+  claim every advice in result {
+    if advice.suggestion is some(suggestion) {
+      request.now <= suggestion.wash.span.start
+        and is_washed_first(suggestion)
+        and every period in room.periods {
+          if is_valid_for_another(room, period, request) { avoids(suggestion, period.span) }
+        }
+    }
+  }
+
+  claim every advice in result {
+    if advice.standing is :released { is_forfeited(room, advice.period, request.now) }
+  }
+
+  claim every advice in result {
+    if advice.is_usable { not is_valid_for_another(room, advice.period, request) }
+  }
+
+  periods = room.periods.sorted_by(period => period.span.start)
+  taken =
+    room.periods.filter(period => not is_usable(room, period, request)).map(period => period.span)
+
+  var advice = List<Advice>()
+  for period in periods {
+    if period.span.end <= request.now or period.span.start >= request.until { continue }
+
+    usable = is_usable(room, period, request)
+    advice.push(Advice {
+      period,
+      standing: room.standing(period, request.now),
+      is_usable: usable,
+      suggestion: if usable {
+        suggest(period.span, periods, taken, outlooks, request)
+      } else {
+        none
+      },
+    })
+  }
+
+  advice
+}
+
+fn is_usable(room: Room, period: Period, request: Request) -> Bool {
+  claim if result { not is_valid_for_another(room, period, request) }
+
+  period.booked_by == request.apartment
+    or room.standing(period, request.now) is :unbooked | :released
+}
+
+// Returns the best suggestion whose wash begins during `span`. It may run on into later periods.
+fn suggest(
+  span: Span,
+  periods: [Period],
+  taken: [Span],
+  outlooks: [Outlook],
+  request: Request,
+) -> Suggestion? {
+  claim if result is some(suggestion) {
+    request.now <= suggestion.wash.span.start
+      and is_washed_first(suggestion)
+      and every booking in taken { avoids(suggestion, booking) }
+  }
+
+  // If the board lists a booking that overlaps this period, there's another chance when it ends.
+  var openings: List<Moment> = [span.start]
+  for booking in taken {
+    if span.start < booking.end < span.end { openings.push(booking.end) }
+  }
+
+  var suggestions = List<Suggestion>()
+  for opening in openings {
+    from = max(opening, request.now).round_up(1m)
+    deadline = deadline_after(from, periods, taken)
+    for washer in outlooks {
+      if washer.machine.kind is not :washer { continue }
+
+      wash = first_load(washer, from, request.wash_length)
+      if wash.span.start >= span.end or wash.span.end > deadline.time() { continue }
+      dry = first_dry(wash, deadline, outlooks, request.dry_length)
+      suggestions.push(Suggestion { wash, dry, deadline })
+    }
+  }
+
+  suggestions.min_by(suggestion => (suggestion.dry is none, suggestion.end()))
+}
+
+fn Suggestion.end(self) -> Moment { @dry?.span.end else @wash.span.end }
+
+// `periods` are in order of their starts.
+fn deadline_after(from: Moment, periods: [Period], taken: [Span]) -> Deadline {
+  claim every booking in taken { booking.end <= from or result.time() <= booking.start }
+
+  var closing = from
+  for period in periods {
+    if period.span.start <= closing < period.span.end { closing = period.span.end }
+  }
+
+  var deadline: Deadline = :closing(closing)
+  for booking in taken {
+    if from < booking.end and booking.start <= deadline.time() {
+      deadline = :next_booking(booking.start)
+    }
+  }
+
+  deadline
+}
+
+// Returns the dry that's over soonest, if any is over by the deadline.
+fn first_dry(wash: Load, deadline: Deadline, outlooks: [Outlook], length: Duration?) -> Load? {
+  claim if result is some(dry) {
+    wash.span.end <= dry.span.start and dry.span.end <= deadline.time()
+  }
+
+  outlooks
+    .filter(outlook => outlook.machine.kind is :dryer)
+    .map(dryer => first_load(dryer, wash.span.end + moving_time, length))
+    .filter(dry => dry.span.end <= deadline.time())
+    .min_by(dry => dry.span.end)
+}
+
+// Loads begin on whole minutes, since that's how they're printed.
+fn first_load(on: Outlook, from: Moment, length: Duration?) -> Load {
+  claim from <= result.span.start
+
+  start = max(from, on.ready).round_up(1m)
+  Load { on, span: Span { start, end: start + (length else on.usual_length) } }
+}

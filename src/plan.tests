@@ -1,0 +1,107 @@
+import ./room { Machine }
+import ./samples { dryer, log_of, minute, minutes, quiet, washer }
+
+fn ready_at(ready: Int, take machine: Machine, usual_length: Duration = 60m) -> Outlook {
+  Outlook { machine, status: :free, ready: minute(ready), usual_length }
+}
+
+fn open(start: Int, end: Int) -> Period { Period { span: minutes(start, end), booked_by: none } }
+
+fn booked(start: Int, end: Int, apartment: Str = "1101") -> Period {
+  Period { span: minutes(start, end), booked_by: apartment }
+}
+
+// Apartment 1203 asks at minute 30, and the meters have been quiet since minute 10.
+fn advice_on(
+  take periods: List<Period>,
+  machines: [Outlook] = [ready_at(30, washer()), ready_at(30, dryer())],
+) -> List<Advice> {
+  room = Room { grace: 15m, periods, logs: [log_of([:silent(10), quiet(21)])] }
+  advise(room, machines, Request { apartment: "1203", now: minute(30), until: minute(600) })
+}
+
+fn times(advice: Advice) -> (Span, Span?, Deadline)? {
+  suggestion = try advice.suggestion
+  (suggestion.wash.span, suggestion.dry?.span, suggestion.deadline)
+}
+
+test "a wash and dry may end just as the next booking begins" {
+  expect times(advice_on([open(0, 155), booked(155, 300)])[0])
+    == (minutes(30, 90), minutes(95, 155), :next_booking(minute(155)))
+  expect times(advice_on([open(0, 154), booked(154, 300)])[0])
+    == (minutes(30, 90), none, :next_booking(minute(154)))
+  expect times(advice_on([open(0, 89), booked(89, 300)])[0]) is none
+}
+
+test "laundry may run on into free periods and the resident's own, but not past closing" {
+  advice = advice_on([open(140, 160), booked(60, 140, "1203"), open(0, 60), open(161, 400)])
+  expect times(advice[0]) == (minutes(30, 90), minutes(95, 155), :closing(minute(160)))
+  expect times(advice[1]) == (minutes(60, 120), none, :closing(minute(160)))
+  expect times(advice[2]) is none
+}
+
+test "another's booking is usable only once it's released" {
+  for (start, is_usable) in [(9, false), (10, true), (15, true), (16, false), (100, false)] {
+    advice = advice_on([booked(start, 300)])[0]
+    expect advice.is_usable == is_usable and (advice.suggestion is not none) == is_usable
+  }
+}
+
+test "a booking counts even if it's too far off to be listed" {
+  advice = advice_on([open(0, 30), open(540, 600), booked(600, 700)])
+  expect advice.map(times) == [(minutes(540, 600), none, :next_booking(minute(600)))]
+}
+
+test "a booking that's listed inside a free period is stepped around" {
+  advice = advice_on([open(0, 400), booked(100, 200)])
+  expect times(advice[0]) == (minutes(200, 260), minutes(265, 325), :closing(minute(400)))
+}
+
+test "it waits for busy machines, and picks those that finish first" {
+  machines = [
+    ready_at(30, washer(), usual_length: 100m),
+    ready_at(50, washer()),
+    ready_at(200, dryer()),
+    ready_at(120, dryer()),
+  ]
+  expect times(advice_on([open(0, 400)], machines)[0])
+    == (minutes(50, 110), minutes(120, 180), :closing(minute(400)))
+  expect times(advice_on([open(0, 50), open(50, 400)], machines[1..])[0]) is none
+}
+
+type Hour = Int where 0 <= it <= 6
+type Hours = Int where 1 <= it <= 4
+type Holder = nobody | me | neighbor
+
+test "a wash is suggested just when one fits, minute by minute, on any board" (
+  board: List<(Hour, Hours, Holder)>,
+  washer_ready: Hour,
+) {
+  periods = board.map(((start, length, holder)) => match holder {
+    :nobody => open(60 * start, 60 * (start + length))
+    :me => booked(60 * start, 60 * (start + length), "1203")
+    :neighbor => booked(60 * start, 60 * (start + length))
+  })
+
+  // The readings release none of these. Every change is on a half hour.
+  is_mine = List.filled_by(30, half => {
+    holders = board.filter(((start, length, _)) => 2 * start <= half < 2 * (start + length))
+    half >= 1 and holders.size > 0 and holders.all(listed => listed.2 is not :neighbor)
+  })
+
+  advice = advice_on(periods, [ready_at(60 * washer_ready, washer()), ready_at(0, dryer(), 25m)])
+  expect advice.size == board.size
+  for listed in advice {
+    var first_wash: Span? = none, first_with_dry: Span? = none
+    for half in reverse 2 * washer_ready..24 {
+      if not listed.period.span.covers(minutes(30 * half, 30 * half + 1)) { continue }
+      if is_mine[half] and is_mine[half + 1] {
+        first_wash = minutes(30 * half, 30 * half + 60)
+        if is_mine[half + 2] { first_with_dry = first_wash }
+      }
+    }
+
+    expect listed.suggestion?.wash.span == (first_with_dry else first_wash)
+    expect (listed.suggestion?.dry is none) == (first_with_dry is none)
+  }
+}
