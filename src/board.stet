@@ -1,0 +1,54 @@
+// The booking board's service, which lists the room's machines and its periods.
+import json { Json }
+import web
+import ./room { Kind, Machine, Period, Span, Watts }
+
+pub data Board { grace: Duration, machines: List<Machine>, periods: List<Period> }
+
+pub type Minutes = Int where it >= 1
+
+data Reply is Json {
+  grace_minutes: Minutes,
+  machines: List<ListedMachine>,
+  periods: List<ListedPeriod>,
+}
+
+data ListedMachine {
+  id: Text,
+  name: Text,
+  kind: Kind,
+  standby_watts: Watts,
+  allowed_pause_minutes: Minutes,
+  longest_program_minutes: Minutes,
+}
+
+// An unbooked period has to say null. If a missing field would do, a board that renamed it would
+// make every booking look free.
+data ListedPeriod { start: Moment, end: Moment, booked_by: Text?? }
+  where start < end, "must end after it starts",
+    booked_by is not none, "needs booked_by, which is null if it's free"
+
+pub fn fetch(api: web.Client) -> Board {
+  reply = api.get_json<Reply>("/board")
+  Board {
+    grace: 1m * reply.grace_minutes,
+    machines: reply.machines.map(listed => listed.machine()),
+    periods: reply.periods.map(listed => listed.period()),
+  }
+}
+
+fn ListedMachine.machine(self) -> Machine {
+  Machine {
+    id: @id,
+    name: @name,
+    kind: @kind,
+    standby_watts: @standby_watts,
+    allowed_pause: 1m * @allowed_pause_minutes,
+    longest_program: 1m * @longest_program_minutes,
+  }
+}
+
+fn ListedPeriod.period(self) -> Period {
+  booked_by = @booked_by else panic("a period without booked_by is refused")
+  Period { span: Span { start: @start, end: @end }, booked_by }
+}

@@ -1,0 +1,45 @@
+// The service that collects the readings of the machines' power meters.
+import error
+import json { Json }
+import web
+import ./power { PowerLog, Reading }
+import ./room { Machine, Watts }
+
+// Most households wash weekly, so this is enough to have seen their programs.
+const days_of_history = 7
+
+type MeteredWatts = F64 where 0.0 <= it <= 100_000.0
+
+data Reply is Json { readings: List<ListedReading> }
+
+// A meter that couldn't take a reading may list it as null.
+data ListedReading { at: Moment, watts: MeteredWatts? }
+
+pub data Fetched { log: PowerLog, problem: error.Error? }
+
+// Fetches a day at a time, newest first, and keeps what it has if a day can't be read. Missing
+// readings are safe, since they never make a machine free or release a booking.
+pub fn fetch(api: web.Client, machine: Machine, now: Moment) -> Fetched {
+  var readings = List<Reading>()
+  for days_ago in 0..days_of_history {
+    to = now - 24h * days_ago
+    readings += fetch_between(api, machine, to - 24h, to) catch e {
+      return Fetched { log: PowerLog(machine, readings, now), problem: e }
+    }
+  }
+
+  Fetched { log: PowerLog(machine, readings, now), problem: none }
+}
+
+fn fetch_between(api: web.Client, machine: Machine, from: Moment, to: Moment) -> List<Reading> {
+  reply = api.get_json<Reply>("/readings?machine={machine.id}&from={from}&to={to}")
+
+  // A meter that has lost its clock may date a reading in 1970.
+  reply.readings.filter(listed => from <= listed.at <= to).filter_map(listed => listed.reading())
+}
+
+// Rounds up, so that anything above standby stays above it.
+fn ListedReading.reading(self) -> Reading? {
+  watts = (try @watts).ceil().to_int() else panic("its range was checked")
+  Reading { at: @at, watts: Watts(watts) }
+}

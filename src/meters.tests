@@ -1,0 +1,35 @@
+import ./samples { minute, washer }
+
+// Each body is the reply for one day, newest first.
+fn fetch_from(bodies: [Str]) -> Fetched {
+  var http = web.FakeHttp { replies: bodies.map(body => web.reply(200, body)) }
+  api = web.Client { site: web.site("https://meters.example") }
+  with Http = edit http { fetch(api, washer(), minute(60)) }
+}
+
+test "watts are rounded up, and null or misdated readings are left out" {
+  today = `
+    {"readings": [
+      {"at": "2027-03-01T00:58:00Z", "watts": 10.1},
+      {"at": "2027-03-01T00:59:00Z", "watts": null},
+      {"at": "2027-03-01T01:00:00Z", "watts": 3},
+      {"at": "2027-03-01T01:01:00Z", "watts": 3},
+      {"at": "1970-01-01T00:00:00Z", "watts": 2000}
+    ]}
+    `
+  fetched = fetch_from([today] + List.filled(6, `{"readings": []}`))
+  expect fetched.problem is none
+  expect fetched.log.readings
+    == [Reading { at: minute(58), watts: 11 }, Reading { at: minute(60), watts: 3 }]
+}
+
+test "if a day can't be read, the days since then are kept" {
+  today = `{"readings": [{"at": "2027-03-01T01:00:00Z", "watts": 3}]}`
+  yesterday = each(
+    "<html>",
+    `{"readings": [{"at": "2027-02-28T00:00:00Z", "watts": -1}]}`,
+    `{"readings": [{"at": "2027-02-28T00:00:00Z", "watts": 1e30}]}`,
+  )
+  fetched = fetch_from([today, yesterday])
+  expect fetched.problem is not none and fetched.log.readings.size == 1
+}
