@@ -2,9 +2,7 @@ import ./samples { Stretch, log_of, minute, minutes, quiet }
 
 // The state at the last minute that the stretches cover.
 fn state_after(stretches: [Stretch]) -> State {
-  length = stretches.sum(stretch => match stretch {
-    :draws(_, n) | :silent(n) => n
-  })
+  length = stretches.sum(stretch => stretch.length())
 
   state(log_of(stretches), minute(length - 1))
 }

@@ -24,6 +24,12 @@ pub fn dryer() -> Machine {
 // What a meter reports for a number of minutes.
 pub type Stretch = draws(Watts, Int) | silent(Int)
 
+pub fn Stretch.length(self) -> Int {
+  match self {
+    :draws(_, n) | :silent(n) => n
+  }
+}
+
 pub fn quiet(length: Int) -> Stretch { :draws(3, length) }
 
 // Returns a reading for each minute that isn't silent, starting at minute 0.

@@ -1,0 +1,195 @@
+// These tests run the real main against a fake board and fake meters. Each begins on Monday
+// 2027-03-01, just after 10:00 in Sweden, and gives times in minutes from then.
+import json
+import time
+import server/scenarios {
+  Behavior, CommandResult, FakeResponse, PeerRequest, Peers, peer_address, run_command, set_peer,
+  set_peer_behavior,
+}
+import ./samples { Stretch, cotton_wash, minute, quiet, readings_of, tumble_dry }
+
+with scenarios
+
+fn at(minutes: Int) -> Moment { minute(9 * 60 + minutes) }
+
+// Each machine's stretches end with the reading at 10:00. The meter of any other machine fails.
+shared type Laundry { periods: List<Text> = [], meters: Map<Text, List<Stretch>> = Map() }
+
+fn Laundry.list(edit self, start: Int, end: Int, booked_by: Str?) {
+  holder = booked_by.map(name => json.quote(name)) else "null"
+  @periods.push("\{\"start\": \"{at(start)}\", \"end\": \"{at(end)}\", \"booked_by\": {holder}\}")
+}
+
+fn Laundry.meter(edit self, id: Str, take stretches: List<Stretch>) { @meters[id] = stretches }
+
+const machines = `
+  {"id": "w&1", "name": "Washer", "kind": "washer", "standby_watts": 10,
+    "allowed_pause_minutes": 10, "longest_program_minutes": 120},
+  {"id": "d1", "name": "Dryer", "kind": "dryer", "standby_watts": 10,
+    "allowed_pause_minutes": 5, "longest_program_minutes": 90}
+  `
+
+Laundry is Peers {
+  fn respond(edit self, request: PeerRequest) -> FakeResponse {
+    if request.peer == "board" {
+      expect request.route == ["GET", "board"]
+      periods = @periods.join(",")
+      return FakeResponse {
+        body: "\{\"grace_minutes\": 15, \"machines\": [{machines}], \"periods\": [{periods}]\}",
+      }
+    }
+
+    expect request.route == ["GET", "readings"]
+    stretches = @meters.get(request.query["machine"]) else return FakeResponse { status: 404 }
+    from = time.parse(request.query["from"]) else panic("from is a time")
+    to = time.parse(request.query["to"]) else panic("to is a time")
+    readings_between(from, to, stretches)
+  }
+}
+
+fn readings_between(from: Moment, to: Moment, stretches: [Stretch]) -> FakeResponse {
+  shift = at(0) - minute(stretches.sum(stretch => stretch.length()) - 1)
+  listed = readings_of(stretches)
+    .filter(reading => from <= reading.at + shift <= to)
+    .map(reading => "\{\"at\": \"{reading.at + shift}\", \"watts\": {reading.watts}\}")
+  FakeResponse { body: "\{\"readings\": [{listed.join(",")}]\}" }
+}
+
+with Peers = Laundry {}
+
+// Both machines ran once, and have been idle for an hour.
+fn with_laundry(scene: fn()) {
+  Peers.meter("w&1", after_one_wash([quiet(60)]))
+  Peers.meter("d1", [quiet(20)] + tumble_dry() + [quiet(60)])
+  urls: [Str] = ["BOARD_URL={peer_address("board")}", "METERS_URL={peer_address("meters")}"]
+  scenarios.run(main, autostart: false, settings: urls, scene)
+}
+
+fn after_one_wash(since: [Stretch]) -> List<Stretch> {
+  [quiet(20)] + cotton_wash() + [quiet(20)] + since
+}
+
+test "it reports the machines and each period" {
+  with_laundry(() => {
+    Peers.meter("w&1", after_one_wash(cotton_wash()[..3] + [quiet(4)]))
+    Peers.list(-60, 30, "1101")
+    Peers.list(30, 180, none)
+    Peers.list(180, 270, "1102")
+    Peers.list(270, 360, "1203")
+    Peers.list(1380, 1410, none)
+    Peers.list(1500, 1600, none)
+    expected = """
+      The laundry room on Mon 1 Mar 10:00
+
+      Washer  soaking, should finish 10:23–10:35 (like 1 earlier cycle)
+      Dryer   free
+
+      Mon 1 Mar 09:00–10:30  booked, and in use
+
+      Mon 1 Mar 10:30–13:00  free
+        Wash 10:45–11:48  Washer
+        Dry  11:53–12:43  Dryer
+        Both fit before the next booking, at 13:00.
+
+      Mon 1 Mar 13:00–14:30  booked
+
+      Mon 1 Mar 14:30–16:00  yours: start by 14:45 to keep it
+        Wash 14:30–15:33  Washer
+        A wash fits before closing time, at 16:00, but a dry doesn't.
+
+      Tue 2 Mar 09:00–09:30  free
+        A wash doesn't fit.
+
+      """
+    expect run_command("--apartment 1203") == CommandResult { stdout: expected }
+  })
+}
+
+test "a released booking can be used, for loads of the resident's own lengths" {
+  with_laundry(() => {
+    Peers.list(-20, 160, "1101")
+    expect run_command("--wash 30 --dry 40").stdout.ends_with("""
+      09:40–12:40  free: the booking was released, since nothing was started in time
+        Wash 10:01–10:31  Washer
+        Dry  10:36–11:16  Dryer
+        Both fit before closing time, at 12:40.
+
+      """)
+  })
+}
+
+test "a booking in its grace period isn't offered" {
+  with_laundry(() => {
+    Peers.list(-10, 160, "1101")
+    expect run_command("").stdout
+      .ends_with("booked, but will be released at 10:05 unless something is started\n")
+  })
+}
+
+test "if one meter can't be read, its machine is unknown and nothing is released" {
+  with_laundry(() => {
+    Peers.meters.swap_remove("d1")
+    Peers.list(-20, 160, "1101")
+    run = run_command("")
+    expect run.exit_code == 0 and run.stderr.contains("some readings of Dryer are missing")
+    expect run.stdout.contains("Washer  free\nDryer   unknown: its meter has no recent readings\n")
+    expect run.stdout.ends_with("booked: no start was seen, but the readings can't rule one out\n")
+  })
+}
+
+test "a machine that may be soaking isn't called free" {
+  with_laundry(() => {
+    expect washer_line(after_one_wash(cotton_wash() + [quiet(5)]))
+      == "Washer  quiet since 09:56, which may be a soak; free at 10:06 if it stays quiet"
+    expect washer_line([quiet(20), :draws(900, 30), quiet(10)])
+      == "Washer  in use since 09:21; no earlier cycle is like this one, so there's no estimate"
+    expect washer_line([quiet(20), :silent(30), quiet(10)])
+      == "Washer  unknown: it's quiet, but its readings were broken, so it may be soaking"
+  })
+}
+
+fn washer_line(take stretches: List<Stretch>) -> Text {
+  Peers.meter("w&1", stretches)
+  run_command("").stdout.lines()[2]
+}
+
+test "whatever call fails, a started booking is never offered" {
+  with_laundry(() => {
+    Peers.meter("d1", [quiet(60), :draws(2400, 5), quiet(30)])
+    Peers.list(-40, 160, "1101")
+    run = simulate(() => run_command(""))
+    expect not run.stdout.contains("released") and not run.stdout.contains("Wash ")
+    expect run_command("").stdout.ends_with("booked, and in use\n")
+  })
+}
+
+test "without the board, nothing is reported" {
+  with_laundry(() => {
+    set_peer_behavior("board", each(Behavior { response: :status(503) }, Behavior { body: "[]" }))
+    run = run_command("")
+    expect run.exit_code == 1 and run.stdout == ""
+    expect run.stderr.contains("can't read the booking board")
+  })
+}
+
+test "wrong options are refused" {
+  with_laundry(() => {
+    expect run_command(each("--hours 0", "--wash 0", "--dry -5", "--apartment=")).exit_code == 2
+  })
+}
+
+test "it says which setting is missing" {
+  scenarios.run(main, autostart: false, () => {
+    expect run_command("")
+      == CommandResult { exit_code: 2, stderr: "washer-free: BOARD_URL isn't set\n" }
+  })
+}
+
+test "the largest options are handled" {
+  with_laundry(() => {
+    Peers.list(0, 180, none)
+    most = Int.max_value()
+    expect run_command("--hours {most} --wash {most}").stdout.ends_with("A wash doesn't fit.\n")
+    expect run_command("--dry {most}").stdout.ends_with("but a dry doesn't.\n")
+  })
+}

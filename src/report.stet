@@ -1,0 +1,112 @@
+// Words the answer for a resident.
+import printf
+import tzdata
+import unicode
+import zone
+import ./outlooks { Outlook }
+import ./plan { Advice, Load, Request, Suggestion }
+import ./recognition { Estimate }
+import ./room { Span }
+
+// Shows times as the clock in the laundry room does, wherever the resident is.
+data WallClock { zone: zone.Zone, now: Moment }
+
+pub fn report(outlooks: [Outlook], advice: [Advice], request: Request) -> Text {
+  sweden = tzdata.load("Europe/Stockholm") else panic("the time zone is built in")
+  clock = WallClock { zone: sweden, now: request.now }
+
+  var text = "The laundry room on {clock.date_and_time(request.now)}\n\n"
+  rows = outlooks.map(outlook => machine_row(outlook, clock))
+  text += unicode.format_table(rows, [])
+
+  if advice.is_empty() { text += "\nThe board lists no periods in that time.\n" }
+  for each_period in advice { text += "\n" + period_lines(each_period, request, clock) }
+  text
+}
+
+fn machine_row(outlook: Outlook, clock: WallClock) -> List<Text> {
+  status: Text = match outlook.status {
+    :free => "free"
+    :busy(_, :recognized(estimate)) => describe_estimate(estimate, clock)
+    :busy(_, :quiet_at_end(since)) => "quiet since {clock.time(since)}, which may be a soak; "
+      + "free at {clock.time(outlook.ready.round_up(1m))} if it stays quiet"
+    :busy(since, :unfamiliar) => "in use since {clock.time(since)}; "
+      + "no earlier cycle is like this one, so there's no estimate"
+    :unconfirmed => "unknown: it's quiet, but its readings were broken, so it may be soaking"
+    :silent => "unknown: its meter has no recent readings"
+  }
+
+  [outlook.machine.name, status]
+}
+
+fn describe_estimate(estimate: Estimate, clock: WallClock) -> Text {
+  phase = estimate.phase?.name else "running"
+  finish = Span { ..estimate.finish, end: estimate.finish.end.round_up(1m) }
+  evidence = estimate.similar_cycles.with_noun("earlier cycle", "earlier cycles")
+  "{phase}, should finish {clock.range(finish)} (like {evidence})"
+}
+
+fn period_lines(advice: Advice, request: Request, clock: WallClock) -> Text {
+  span = advice.period.span
+  when = "{clock.date_and_time(span.start)}–{clock.time_after(span.start, span.end)}"
+  heading = "{when}  {describe_standing(advice, request, clock)}\n"
+  if not advice.is_usable { return heading }
+
+  suggestion = advice.suggestion else return heading + "  A wash doesn't fit.\n"
+  heading + suggestion_lines(suggestion, span.start, clock)
+}
+
+fn describe_standing(advice: Advice, request: Request, clock: WallClock) -> Text {
+  is_own = advice.period.booked_by == request.apartment
+  has_begun = advice.period.span.start <= request.now
+  match advice.standing {
+    :unbooked => "free"
+    :released if is_own => "free: your booking was released, since nothing was started in time"
+    :released => "free: the booking was released, since nothing was started in time"
+    :awaited(deadline) if is_own => {
+      "yours: start by {clock.time_after(advice.period.span.start, deadline)} to keep it"
+    }
+    :awaited(deadline) if has_begun => {
+      "booked, but will be released at {clock.time(deadline)} unless something is started"
+    }
+    :awaited(_) => "booked"
+    :started => if is_own { "yours" } else { "booked, and in use" }
+    :unverified => {
+      holder = if is_own { "yours" } else { "booked" }
+      "{holder}: no start was seen, but the readings can't rule one out"
+    }
+  }
+}
+
+// `heading_time` is the time whose date is in the line above.
+fn suggestion_lines(suggestion: Suggestion, heading_time: Moment, clock: WallClock) -> Text {
+  time = clock.time_after(heading_time, suggestion.deadline.time())
+  deadline = match suggestion.deadline {
+    :next_booking(_) => "the next booking, at {time}"
+    :closing(_) => "closing time, at {time}"
+  }
+
+  wash = "  Wash {describe_load(suggestion.wash, heading_time, clock)}\n"
+  dry = suggestion.dry else return wash + "  A wash fits before {deadline}, but a dry doesn't.\n"
+  wash + "  Dry  {describe_load(dry, heading_time, clock)}\n  Both fit before {deadline}.\n"
+}
+
+fn describe_load(load: Load, heading_time: Moment, clock: WallClock) -> Text {
+  start = clock.time_after(heading_time, load.span.start)
+  end = clock.time_after(load.span.start, load.span.end)
+  "{start}–{end}  {printf.replace_control_chars(load.on.machine.name)}"
+}
+
+fn WallClock.date_and_time(self, time: Moment) -> Text { @zone.format("%a %-d %b %H:%M", time) }
+
+fn WallClock.time(self, time: Moment) -> Text { @time_after(@now, time) }
+
+fn WallClock.range(self, span: Span) -> Text {
+  "{@time(span.start)}–{@time_after(span.start, span.end)}"
+}
+
+// Leaves out the date if it's the same as that of `known`.
+fn WallClock.time_after(self, known: Moment, time: Moment) -> Text {
+  is_same_day = @zone.to_local(known).date == @zone.to_local(time).date
+  if is_same_day { @zone.format("%H:%M", time) } else { @date_and_time(time) }
+}
