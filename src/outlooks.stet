@@ -1,6 +1,8 @@
 // When each machine can next be used, and how long to allow for a load in it.
 import ./cycles
+import ./loads { single_loads }
 import ./power { PowerLog }
+import ./profiles { Example }
 import ./recognition { Forecast, forecast }
 import ./room { Machine }
 
@@ -21,15 +23,16 @@ pub fn outlook(log: PowerLog, now: Moment) -> Outlook {
     result.ready >= estimate.finish.end + log.machine.allowed_pause
   }
 
+  examples = single_loads(log)
   status: Status = match cycles.state(log, now) {
     :free => :free
-    :in_cycle(cycle) => :busy(cycle.start, forecast(log, cycle))
+    :in_cycle(cycle) => :busy(cycle.start, forecast(log, cycle, examples))
     :unconfirmed => :unconfirmed
     :silent => :silent
   }
 
   ready = ready_time(log.machine, status, now)
-  Outlook { machine: log.machine, status, ready, usual_length: usual_length(log) }
+  Outlook { machine: log.machine, status, ready, usual_length: usual_length(log.machine, examples) }
 }
 
 fn ready_time(machine: Machine, status: Status, now: Moment) -> Moment {
@@ -46,11 +49,11 @@ fn ready_time(machine: Machine, status: Status, now: Moment) -> Moment {
   max(latest_finish + machine.allowed_pause, now + 1m)
 }
 
-// The time that was enough for four in five earlier cycles, so that one slow eco wash doesn't set
+// The time that was enough for four in five earlier loads, so that one slow eco wash doesn't set
 // the pace for everyone.
-fn usual_length(log: PowerLog) -> Duration {
-  lengths = cycles.earlier_cycles(log).map(cycle => cycle.length()).sorted()
-  if lengths.is_empty() { return log.machine.longest_program }
+fn usual_length(machine: Machine, examples: [Example]) -> Duration {
+  minutes = examples.map(example => example.steps.size).sorted()
+  if minutes.is_empty() { return machine.longest_program }
 
-  lengths[(4 * lengths.size).ceil_div(5) - 1].round_up(1m)
+  1m * minutes[(4 * minutes.size).ceil_div(5) - 1]
 }

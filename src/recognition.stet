@@ -1,12 +1,9 @@
 // Works out what a running machine is doing, and when it will finish, from its earlier cycles.
 import ./alignment { Fit, align, difference, is_still_close }
-import ./cycles
+import ./loads { last_load_start }
 import ./power { PowerLog }
-import ./profiles { Example, Phase, example, profile }
-import ./room { Machine, Span, Watts }
-
-// Added to the cost of taking a quiet for a change of load, so that a soak wins a tie.
-const reload_cost = 2.0
+import ./profiles { Example, Phase, profile }
+import ./room { Span, Watts }
 
 pub type Forecast =
   | recognized(Estimate)
@@ -23,9 +20,8 @@ pub data Estimate {
 data Match { example: read Example, fit: Fit }
 
 // `cycle` is the part of the current cycle that's been seen so far.
-pub fn forecast(log: PowerLog, cycle: Span) -> Forecast {
+pub fn forecast(log: PowerLog, cycle: Span, examples: [Example]) -> Forecast {
   standby = log.machine.standby_watts
-  examples = cycles.earlier_cycles(log).map(span => example(log.machine, profile(log, span)))
   whole = profile(log, cycle)
   load_start = last_load_start(whole, examples, log.machine) else return :unfamiliar
   peaks = whole[load_start..]
@@ -44,39 +40,6 @@ pub fn forecast(log: PowerLog, cycle: Span) -> Forecast {
     finish: finish_range(cycle.end, matches.map(each => each.minutes_left())),
     similar_cycles: matches.size,
   })
-}
-
-// A machine that's reloaded within the allowed pause never rests, so one cycle may hold several
-// loads. This finds the cheapest way to read it as whole earlier cycles and then part of one, and
-// returns the minute at which that last part begins.
-fn last_load_start(peaks: [Watts], examples: [Example], machine: Machine) -> Size? {
-  standby = machine.standby_watts
-  longest_load = (machine.longest_program + machine.allowed_pause) / 1m
-
-  // The least cost of all the loads before each minute at which one could begin.
-  var cost_before = List.filled(peaks.size, F64.infinity())
-  cost_before[0] = 0.0
-  var best_start: Size? = none, best_cost = F64.infinity()
-  for start in 0..peaks.size {
-    if cost_before[start] == F64.infinity() { continue }
-    for example in examples {
-      for i, fit in align(peaks[start..min(start + longest_load, peaks.size)], example, standby) {
-        next = start + i + 1
-        cost = cost_before[start] + fit.cost
-        if next < peaks.size {
-          resumes = peaks[next - 1] <= standby < peaks[next]
-          if resumes and fit.is_past_end(example) and fit.is_close(i + 1) {
-            cost_before[next] = min(cost_before[next], cost + reload_cost)
-          }
-        } else if cost < best_cost {
-          best_start = start
-          best_cost = cost
-        }
-      }
-    }
-  }
-
-  best_start
 }
 
 // Returns the closest earlier cycle, followed by all those that are nearly as close. Programs often

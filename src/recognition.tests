@@ -1,4 +1,6 @@
 import random
+import ./cycles
+import ./loads { single_loads }
 import ./power { Reading }
 import ./room { Machine }
 import ./samples {
@@ -26,7 +28,7 @@ fn forecast_at(
 
   log = PowerLog(machine, readings, minute(now))
   :in_cycle(cycle) = cycles.state(log, minute(now)) else panic("the machine should be in a cycle")
-  forecast(log, cycle)
+  forecast(log, cycle, single_loads(log))
 }
 
 fn estimate(forecast: Forecast) -> Estimate {
@@ -102,6 +104,14 @@ fn forecast_after_reload(
     :quiet_at_end(since) => :quiet_at_end(since - shift)
     :unfamiliar => :unfamiliar
   }
+}
+
+test "an earlier pair of loads doesn't decide what the second load is this time" {
+  two_quick = quick_wash() + [quiet(4)] + quick_wash()
+  current = quick_wash() + [quiet(4)] + cotton_wash()
+  earlier = [two_quick, quick_wash(), cotton_wash()]
+  expect estimate(forecast_at(39, current, earlier)).finish.covers(minutes(97, 97))
+  expect forecast_at(32, current, earlier) == :quiet_at_end(minute(30))
 }
 
 test "an unfamiliar second load isn't taken for the end of the first" {

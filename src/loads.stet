@@ -1,0 +1,64 @@
+// A machine that's reloaded within the allowed pause never rests, so one cycle may hold several
+// loads. They're told apart by comparison with cycles that held one.
+import ./alignment { align }
+import ./cycles
+import ./power { PowerLog }
+import ./profiles { Example, example, profile }
+import ./room { Machine, Watts }
+
+// Added to the cost of taking a quiet for a change of load, so that a soak wins a tie.
+const reload_cost = 2.0
+
+// Returns the earlier cycles that held a single load, shortest first. The others would make every
+// wash look as if it might go on for another.
+pub fn single_loads(log: PowerLog) -> List<Example> {
+  earlier = cycles.earlier_cycles(log).map(span => example(log.machine, profile(log, span)))
+  var singles = List<Example>()
+  for candidate in earlier.sorted_by(each => each.steps.size) {
+    if not is_several_loads(candidate, singles, log.machine) { singles.push(candidate) }
+  }
+
+  singles
+}
+
+fn is_several_loads(candidate: Example, singles: [Example], machine: Machine) -> Bool {
+  // With a quiet minute added, a whole last load runs past the end of the example that it's like.
+  peaks = candidate.steps.map(step => step.watts) + [machine.standby_watts]
+  start = last_load_start(peaks, singles, machine) else return false
+  start > 0 and singles.any(single => {
+    fits = align(peaks[start..], single, machine.standby_watts)
+    fits.get(peaks.size - start - 1) is some(fit) and fit.is_past_end(single)
+  })
+}
+
+// Finds the cheapest way to read `peaks` as whole examples and then part of one, and returns the
+// minute at which that last part begins.
+pub fn last_load_start(peaks: [Watts], examples: [Example], machine: Machine) -> Size? {
+  standby = machine.standby_watts
+  longest_load = (machine.longest_program + machine.allowed_pause) / 1m
+
+  // The least cost of all the loads before each minute at which one could begin.
+  var cost_before = List.filled(peaks.size, F64.infinity())
+  cost_before[0] = 0.0
+  var best_start: Size? = none, best_cost = F64.infinity()
+  for start in 0..peaks.size {
+    if cost_before[start] == F64.infinity() { continue }
+    for example in examples {
+      for i, fit in align(peaks[start..min(start + longest_load, peaks.size)], example, standby) {
+        next = start + i + 1
+        cost = cost_before[start] + fit.cost
+        if next < peaks.size {
+          resumes = peaks[next - 1] <= standby < peaks[next]
+          if resumes and fit.is_past_end(example) and fit.is_close(i + 1) {
+            cost_before[next] = min(cost_before[next], cost + reload_cost)
+          }
+        } else if cost < best_cost {
+          best_start = start
+          best_cost = cost
+        }
+      }
+    }
+  }
+
+  best_start
+}

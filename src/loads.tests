@@ -1,0 +1,18 @@
+import ./samples { Stretch, cotton_wash, log_of, quick_wash, quiet }
+
+fn single_lengths(earlier: [List<Stretch>]) -> List<Int> {
+  var history: List<Stretch> = [quiet(20)]
+  for cycle in earlier { history += cycle + [quiet(20)] }
+  single_loads(log_of(history)).map(single => single.steps.size)
+}
+
+test "cycles that held several loads aren't learned from" {
+  two = quick_wash() + [quiet(4)] + cotton_wash()
+  three = quick_wash() + [quiet(2)] + quick_wash() + [quiet(9)] + quick_wash()
+  expect single_lengths([two, cotton_wash(), three, quick_wash()]) == [30, 63]
+}
+
+test "a program that goes on after a soak is a single load" {
+  with_rinse = quick_wash() + [quiet(8), :draws(150, each(3, 20))]
+  expect single_lengths([with_rinse, quick_wash()]).size == 2
+}
