@@ -19,3 +19,21 @@
 3. A time that's suggested to me never overlaps another resident's valid booking.
 4. A machine whose meter has gone silent is never called free.
 5. I'm never told to start in the past, or on a machine before it's expected to be free.
+
+## Other rules
+- A booking that the readings can't settle still stands, as does every booking in a room with no
+  machines. A start after the grace period doesn't bring a released booking back.
+- A machine is expected to be free one allowed pause after the end of its finish range.
+- A machine whose state is unknown is allowed its longest program from now. One in an unfamiliar
+  cycle is allowed that from the cycle's start, or from now once that has passed.
+- The time allowed for a load is what was enough for four in five of that machine's earlier loads,
+  or its longest program if it has none. Five minutes are allowed between the wash and the dry.
+- An earlier cycle isn't learned from if it's under five minutes, is longer than the longest
+  program, has a break in its readings or held several loads.
+- A suggested wash begins within its period, on a whole minute. The laundry may run on into
+  adjoining periods that are free or the resident's own, but not into a time that no period covers.
+- A suggestion with a dry beats one without, and then the one that's over first wins.
+- Where periods on the board overlap, another resident's valid booking wins.
+- Of two readings with the same time, the higher counts. One that's dated in the future is ignored.
+- If a day's readings can't be fetched or are malformed, that day and all before it are left out.
+- A call that fails is tried once more, where that could help.

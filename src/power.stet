@@ -42,6 +42,8 @@ pub type PowerLog {
 
 // Takes readings in any order. Those dated after `now` are left out, since they can't be true yet.
 pub fn PowerLog.new(take machine: Machine, received: [Reading], now: Moment) -> PowerLog {
+  claim result.machine == old machine
+
   // No reading is made up, and no sign of activity is lost.
   claim every kept in result.readings { kept.at <= now and received.has(kept) }
   claim every sent in received {
