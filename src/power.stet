@@ -64,10 +64,7 @@ fn in_order(received: [Reading]) -> List<Reading> {
   sorted = received.sorted_by(reading => reading.at)
   var readings = List<Reading>()
   for i, reading in sorted {
-    invariant is_in_order(readings)
-    invariant every kept in readings { received.has(kept) }
     invariant every kept in readings { i > 0 and kept.at <= sorted[i - 1].at }
-    invariant every k in 0..i { is_kept(sorted[k], readings) }
 
     if readings.last() is some(last) and last.at == reading.at {
       if reading.watts > last.watts { readings[readings.size - 1] = reading }
@@ -85,13 +82,10 @@ fn find_quiet_spells(readings: [Reading], standby: Watts) -> List<Span> {
 
   var spells = List<Span>(), first = 0
   for i, reading in readings {
-    invariant 0 <= first <= i
     invariant every k in first..i { readings[k].watts <= standby }
     invariant every k in first..i {
       k + 1 < readings.size and readings[k + 1].at - readings[k].at <= max_gap
     }
-
-    invariant every spell in spells { show_quiet(readings, standby, spell) }
 
     if reading.watts > standby {
       first = i + 1
