@@ -23,6 +23,7 @@
 ## Other rules
 - A booking that the readings can't settle still stands, as does every booking in a room with no
   machines. A start after the grace period doesn't bring a released booking back.
+- If a grace period begins or ends between two readings, both have to be quiet for a release.
 - A machine is expected to be free one allowed pause after the end of its finish range.
 - A machine whose state is unknown is allowed its longest program from now. One in an unfamiliar
   cycle is allowed that from the cycle's start, or from now once that has passed.

@@ -70,7 +70,8 @@ These hold for any board and any readings, once they've been read from the servi
   for the whole allowed pause, and the last is at most 90 seconds old. An earlier cycle counts as
   finished only if such a quiet follows it. (src/cycles.stet, src/outlooks.stet)
 - **A booking is released only on evidence.** Its grace period has to be over, and every machine's
-  readings have to be unbroken and quiet throughout it. (src/bookings.stet)
+  readings have to be unbroken and quiet throughout it, from the last one at or before its start to
+  the first at or after its end. (src/bookings.stet)
 - **A suggested wash or dry never overlaps another resident's booking,** unless that evidence has
   released it. It doesn't begin before the time of the report, or before its machine is expected to
   be free. (src/plan.stet)

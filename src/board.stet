@@ -1,9 +1,9 @@
 // The booking board's service, which lists the room's machines and its periods.
 import json { Json }
 import web
-import ./room { Kind, Machine, Period, Span, Watts }
+import ./room { Kind, Length, Machine, Period, Span, Watts }
 
-pub data Board { grace: Duration, machines: List<Machine>, periods: List<Period> }
+pub data Board { grace: Length, machines: List<Machine>, periods: List<Period> }
 
 pub type Minutes = Int where it >= 1
 

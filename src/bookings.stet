@@ -1,9 +1,9 @@
 // Decides whether a booking still stands.
 import ./power { PowerLog, show_quiet }
-import ./room { Period, Span }
+import ./room { Length, Period, Span }
 
 pub data Room {
-  grace: Duration,  // A booking is released if nothing is started within this long of its start.
+  grace: Length,  // A booking is released if nothing is started within this long of its start.
   periods: List<Period>,
   logs: List<PowerLog>,  // There's one for each machine, even if its meter couldn't be read.
 }
@@ -33,6 +33,14 @@ pub fn Room.standing(self, period: Period, now: Moment) -> Standing {
     every reading in log.readings {
       is_in_time = period.span.start <= reading.at <= period.span.start + @grace
       if is_in_time and reading.watts > log.machine.standby_watts { result is not :released }
+    }
+  }
+
+  // Nor does someone who may have: their machine was working when it was next read.
+  claim every log in @logs {
+    deadline = period.span.start + @grace
+    if log.readings.first_where(reading => reading.at >= deadline) is some(next) {
+      if next.watts > log.machine.standby_watts { result is not :released }
     }
   }
 

@@ -1,4 +1,5 @@
 import ./power { Reading }
+import ./room { Watts }
 import ./samples { Stretch, log_of, minute, minutes, quiet, washer }
 
 // The standing of a booking whose grace period is from minute 10 to minute 25.
@@ -44,4 +45,16 @@ test "a start between the last quiet reading and the deadline can't be ruled out
   }
 
   expect standing_at(40, [PowerLog(washer(), readings, minute(40))]) == :unverified
+}
+
+test "a grace period that falls between two readings is released only if both are quiet" {
+  (before, after) = (each(3, 2000), each(3, 2000))
+  readings = [
+    Reading { at: minute(10) - 15s, watts: Watts(before) },
+    Reading { at: minute(11) + 15s, watts: Watts(after) },
+  ]
+  booking = Period { span: minutes(10, 190), booked_by: "1101" }
+  room = Room { grace: 1m, periods: [booking], logs: [PowerLog(washer(), readings, minute(12))] }
+  expect room.standing(booking, minute(12))
+    == if before == 3 and after == 3 { :released } else { :unverified }
 }

@@ -1,4 +1,4 @@
-import ./samples { Stretch, log_of, minute, minutes, quiet }
+import ./samples { Stretch, log_of, minute, minutes, quiet, washer }
 
 // The state at the last minute that the stretches cover.
 fn state_after(stretches: [Stretch]) -> State {
@@ -59,4 +59,11 @@ test "a machine is free just when its last eleven reports were quiet" (steps: Li
     expect (state_after(stretches) is :free) == (quiet_reports >= 11)
     expect earlier_cycles(log_of(stretches)).all(cycle => cycle.start < cycle.end)
   }
+}
+
+test "the pause is timed from the first quiet reading, and not from the last active one" {
+  var readings: List<Reading> = [Reading { at: minute(0), watts: 2000 }]
+  for n in 1..=10 { readings.push(Reading { at: minute(n) + 30s, watts: 3 }) }
+  now = minute(10) + 30s
+  expect state(PowerLog(washer(), readings, now), now) is :in_cycle(_)
 }

@@ -17,6 +17,8 @@ spec fn is_kept(sent: Reading, readings: [Reading]) -> Bool {
 }
 
 // The readings reach both ends of the span, no break touches it, and none in it is above standby.
+// Where an end falls between two readings, the one outside the span has to be quiet too, since the
+// machine may have been working at any time between them.
 pub spec fn show_quiet(readings: [Reading], standby: Int, span: Span) -> Bool {
   readings.size > 0
     and readings[0].at <= span.start
@@ -24,6 +26,8 @@ pub spec fn show_quiet(readings: [Reading], standby: Int, span: Span) -> Bool {
     and every i in 1..readings.size {
       if readings[i - 1].at < span.end and span.start < readings[i].at {
         readings[i].at - readings[i - 1].at <= 90s
+          and readings[i - 1].watts <= standby
+          and readings[i].watts <= standby
       }
     }
     and every reading in readings {

@@ -7,6 +7,9 @@ pub fn Span.length(self) -> Duration { @end - @start }
 
 pub fn Span.covers(self, other: Span) -> Bool { @start <= other.start and other.end <= @end }
 
+// The board and the options give lengths in minutes, and less than one is refused.
+pub type Length = Duration where it >= 1m
+
 // The largest machines draw about a fifth of this.
 pub type Watts = Int where 0 <= it <= 100_000
 
@@ -16,9 +19,9 @@ pub data Machine {
   id: Text,
   name: Text,
   kind: Kind,
-  standby_watts: Watts,     // The most that it draws while it's doing nothing.
-  allowed_pause: Duration,  // A program may go quiet for anything less than this.
-  longest_program: Duration,
+  standby_watts: Watts,   // The most that it draws while it's doing nothing.
+  allowed_pause: Length,  // A program may go quiet for anything less than this.
+  longest_program: Length,
 }
 
 // A period in which the whole room can be booked. Outside all periods, the room is closed.
