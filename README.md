@@ -66,12 +66,12 @@ while several programs look alike, and narrows once they differ.
 
 ## What's proved
 These hold for any board and any readings, once they've been read from the services.
-- **A soak isn't a finish.** A machine is free only if its latest readings are unbroken and quiet
+- **A soak isn't a finish.** A machine is free just when its latest readings are unbroken and quiet
   for the whole allowed pause, and the last is at most 90 seconds old. An earlier cycle counts as
   finished only if such a quiet follows it. (src/cycles.stet, src/outlooks.stet)
 - **A booking is released only on evidence.** Its grace period has to be over, and every machine's
   readings have to be unbroken and quiet throughout it, from the last one at or before its start to
-  the first at or after its end. (src/bookings.stet)
+  the first at or after its end. Given that evidence, it is released. (src/bookings.stet)
 - **A suggested wash or dry never overlaps another resident's booking,** unless that evidence has
   released it. It doesn't begin before the time of the report, or before its machine is expected to
   be free. (src/plan.stet)
@@ -79,8 +79,7 @@ These hold for any board and any readings, once they've been read from the servi
   of the report. (src/power.stet)
 
 ## What's only tested
-- That a machine *is* called free, a booking *is* released and a time *is* suggested when they
-  should be, and that the time is the best one and is within opening hours.
+- That a time *is* suggested when one fits, and that it's the best one and is within opening hours.
 - The phases, the range for the finish and the usual lengths. They're estimates, and have been
   tried only on made-up readings.
 - Fetching and reading the replies, asking for every machine's readings, and printing the report.

@@ -26,6 +26,7 @@ pub spec fn is_forfeited(room: Room, period: Period, now: Moment) -> Bool {
 pub fn Room.standing(self, period: Period, now: Moment) -> Standing {
   // **Released only on evidence.**
   claim if result is :released { is_forfeited(self, period, now) }
+  claim if period.booked_by is not none and is_forfeited(self, period, now) { result is :released }
   claim (result is :unbooked) == (period.booked_by is none)
 
   // Someone who started any machine in time never loses their booking.

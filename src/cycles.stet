@@ -17,19 +17,23 @@ spec fn rests_from(log: PowerLog, start: Moment) -> Bool {
   show_quiet(log.readings, log.machine.standby_watts, pause)
 }
 
+// The latest readings are recent, and are quiet for the whole of the allowed pause.
+pub spec fn is_at_rest(log: PowerLog, now: Moment) -> Bool {
+  log.readings.last() is some(latest)
+    and now - latest.at <= 90s
+    and show_quiet(log.readings, log.machine.standby_watts, Span {
+      start: latest.at - log.machine.allowed_pause,
+      end: latest.at,
+    })
+}
+
 fn rests(log: PowerLog) -> List<Span> {
   log.quiet_spells.filter(spell => spell.length() >= log.machine.allowed_pause)
 }
 
 pub fn state(log: PowerLog, now: Moment) -> State {
-  // **A soak isn't a finish.** A free machine's latest readings are quiet for the allowed pause.
-  claim if result is :free {
-    log.readings.last() is some(latest)
-      and show_quiet(log.readings, log.machine.standby_watts, Span {
-        start: latest.at - log.machine.allowed_pause,
-        end: latest.at,
-      })
-  }
+  // **A soak isn't a finish.**
+  claim (result is :free) == is_at_rest(log, now)
 
   // Nobody is sent to a machine that was working a moment ago, or that nothing is known about.
   claim if result is :free and log.readings.all(reading => reading.at <= now) {

@@ -35,6 +35,24 @@ pub spec fn show_quiet(readings: [Reading], standby: Int, span: Span) -> Bool {
     }
 }
 
+// Every quiet reading is in a spell, and a spell ends only where the quiet or the readings do.
+spec fn misses_no_quiet(spells: [Span], readings: [Reading], standby: Watts) -> Bool {
+  (every reading in readings {
+    if reading.watts <= standby {
+      any spell in spells { spell.start <= reading.at <= spell.end }
+    }
+  }) and every spell in spells { is_end_of_quiet(spell.end, readings, standby) }
+}
+
+spec fn is_end_of_quiet(time: Moment, readings: [Reading], standby: Watts) -> Bool {
+  any i in 0..readings.size {
+    readings[i].at == time
+      and (i + 1 == readings.size
+        or readings[i + 1].watts > standby
+        or readings[i + 1].at - time > 90s)
+  }
+}
+
 pub type PowerLog {
   pub readonly machine: Machine,
   pub readonly readings: List<Reading>,
@@ -43,6 +61,7 @@ pub type PowerLog {
 }
   claim is_in_order(@readings)
   claim every spell in @quiet_spells { show_quiet(@readings, @machine.standby_watts, spell) }
+  claim misses_no_quiet(@quiet_spells, @readings, @machine.standby_watts)
 
 // Takes readings in any order. Those dated after `now` are left out, since they can't be true yet.
 pub fn PowerLog.new(take machine: Machine, received: [Reading], now: Moment) -> PowerLog {
@@ -83,12 +102,22 @@ fn in_order(received: [Reading]) -> List<Reading> {
 fn find_quiet_spells(readings: [Reading], standby: Watts) -> List<Span> {
   proved require is_in_order(readings)
   claim every spell in result { show_quiet(readings, standby, spell) }
+  claim misses_no_quiet(result, readings, standby)
 
   var spells = List<Span>(), first = 0
   for i, reading in readings {
     invariant every k in first..i { readings[k].watts <= standby }
     invariant every k in first..i {
-      k + 1 < readings.size and readings[k + 1].at - readings[k].at <= max_gap
+      k + 1 < readings.size
+        and readings[k + 1].at - readings[k].at <= max_gap
+        and readings[k + 1].watts <= standby
+    }
+
+    invariant every spell in spells { is_end_of_quiet(spell.end, readings, standby) }
+    invariant every k in 0..first {
+      if readings[k].watts <= standby {
+        any spell in spells { spell.start <= readings[k].at <= spell.end }
+      }
     }
 
     if reading.watts > standby {
@@ -110,6 +139,18 @@ fn stays_quiet_after(readings: [Reading], i: Size, standby: Watts) -> Bool {
 
 pub fn PowerLog.is_quiet_throughout(self, span: Span) -> Bool {
   claim if result { show_quiet(@readings, @machine.standby_watts, span) }
+  claim if span.start <= span.end and show_quiet(@readings, @machine.standby_watts, span) {
+    result
+  } by {
+    if @readings.find_last_where(reading => reading.at <= span.start) is some(k) {
+      prove if k + 1 < @readings.size { @readings[k + 1].at > span.start }
+      prove @readings[k].watts <= @machine.standby_watts
+      prove any spell in @quiet_spells { spell.start <= @readings[k].at <= spell.end }
+      prove every spell in @quiet_spells {
+        if spell.start <= @readings[k].at <= spell.end { spell.covers(span) }
+      }
+    }
+  }
 
   @quiet_spells.any(spell => spell.covers(span))
 }
