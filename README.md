@@ -69,8 +69,8 @@ These hold for any board and any readings, once they've been read from the servi
 - **A soak isn't a finish.** A machine is free just when its latest readings are unbroken and quiet
   for the whole allowed pause, and the last is at most 90 seconds old. An earlier cycle counts as
   finished only if such a quiet follows it. (src/cycles.stet, src/outlooks.stet)
-- **A booking is released only on evidence.** Its grace period has to be over, and every machine's
-  readings have to be unbroken and quiet throughout it, from the last one at or before its start to
+- **A booking is released only on evidence.** Its grace period has to be over, and the readings
+  of every machine on the board have to be unbroken and quiet throughout it, from the last one at or before its start to
   the first at or after its end. Given that evidence, it is released. (src/bookings.stet)
 - **A suggested wash or dry never overlaps another resident's booking,** unless that evidence has
   released it. It doesn't begin before the time of the report, or before its machine is expected to
@@ -82,7 +82,7 @@ These hold for any board and any readings, once they've been read from the servi
 - That a time *is* suggested when one fits, and that it's the best one and is within opening hours.
 - The phases, the range for the finish and the usual lengths. They're estimates, and have been
   tried only on made-up readings.
-- Fetching and reading the replies, asking for every machine's readings, and printing the report.
+- Fetching and reading the replies, and printing the report.
 
 A week of readings taken every second from two machines, with a year of periods, takes under a
 second of processor time and about 60 MB.

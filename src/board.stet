@@ -1,9 +1,7 @@
 // The booking board's service, which lists the room's machines and its periods.
 import json { Json }
 import web
-import ./room { Kind, Length, Machine, Period, Span, Watts }
-
-pub data Board { grace: Length, machines: List<Machine>, periods: List<Period> }
+import ./room { Board, Kind, Machine, Period, Span, Watts }
 
 pub type Minutes = Int where it >= 1
 

@@ -1,11 +1,19 @@
 // Decides whether a booking still stands.
 import ./power { PowerLog, show_quiet }
-import ./room { Length, Period, Span }
+import ./room { Board, Machine, Period, Span }
 
-pub data Room {
-  grace: Length,  // A booking is released if nothing is started within this long of its start.
-  periods: List<Period>,
-  logs: List<PowerLog>,  // There's one for each machine, even if its meter couldn't be read.
+// Every machine on the board has its log, even if its meter couldn't be read.
+pub spec fn are_logs_of(logs: [PowerLog], machines: [Machine]) -> Bool {
+  logs.size == machines.size and every i in 0..logs.size { logs[i].machine == machines[i] }
+}
+
+pub type Room { pub readonly board: Board, pub readonly logs: List<PowerLog> }
+  claim are_logs_of(@logs, @board.machines)
+
+pub fn Room.new(take board: Board, take logs: List<PowerLog>) -> Room {
+  proved require are_logs_of(logs, board.machines)
+
+  Room { board, logs }
 }
 
 pub type Standing =
@@ -15,12 +23,13 @@ pub type Standing =
   | unverified  // No start was seen, but the readings can't rule one out. It still stands.
   | released
 
-// The grace period is over, and every machine's unbroken readings show no start during it.
+// The grace period is over, and the unbroken readings of every machine on the board show no start
+// during it.
 pub spec fn is_forfeited(room: Room, period: Period, now: Moment) -> Bool {
-  grace = Span { start: period.span.start, end: period.span.start + room.grace }
-  grace.end <= now
-    and room.logs.size > 0
-    and every log in room.logs { show_quiet(log.readings, log.machine.standby_watts, grace) }
+  grace = Span { start: period.span.start, end: period.span.start + room.board.grace }
+  grace.end <= now and room.board.machines.size > 0 and every i, machine in room.board.machines {
+    show_quiet(room.logs[i].readings, machine.standby_watts, grace)
+  }
 }
 
 pub fn Room.standing(self, period: Period, now: Moment) -> Standing {
@@ -32,14 +41,14 @@ pub fn Room.standing(self, period: Period, now: Moment) -> Standing {
   // Someone who started any machine in time never loses their booking.
   claim every log in @logs {
     every reading in log.readings {
-      is_in_time = period.span.start <= reading.at <= period.span.start + @grace
+      is_in_time = period.span.start <= reading.at <= period.span.start + @board.grace
       if is_in_time and reading.watts > log.machine.standby_watts { result is not :released }
     }
   }
 
   // Nor does someone who may have: their machine was working when it was next read.
   claim every log in @logs {
-    deadline = period.span.start + @grace
+    deadline = period.span.start + @board.grace
     if log.readings.first_where(reading => reading.at >= deadline) is some(next) {
       if next.watts > log.machine.standby_watts { result is not :released }
     }
@@ -47,7 +56,7 @@ pub fn Room.standing(self, period: Period, now: Moment) -> Standing {
 
   if period.booked_by is none { return :unbooked }
 
-  grace = Span { start: period.span.start, end: period.span.start + @grace }
+  grace = Span { start: period.span.start, end: period.span.start + @board.grace }
   if @logs.any(log => is_active_during(log, grace)) { return :started }
   if now < grace.end { return :awaited(grace.end) }
 

@@ -1,11 +1,11 @@
 import ./power { Reading }
 import ./room { Watts }
-import ./samples { Stretch, log_of, minute, minutes, quiet, washer }
+import ./samples { Stretch, log_of, minute, minutes, quiet, room_of, washer }
 
 // The standing of a booking whose grace period is from minute 10 to minute 25.
 fn standing_at(now: Int, take logs: List<PowerLog>) -> Standing {
   booking = Period { span: minutes(10, 190), booked_by: "1101" }
-  Room { grace: 15m, periods: [booking], logs }.standing(booking, minute(now))
+  room_of([booking], logs).standing(booking, minute(now))
 }
 
 test "a booking is released when its grace period ends with no start" {
@@ -54,7 +54,7 @@ test "a grace period that falls between two readings is released only if both ar
     Reading { at: minute(11) + 15s, watts: Watts(after) },
   ]
   booking = Period { span: minutes(10, 190), booked_by: "1101" }
-  room = Room { grace: 1m, periods: [booking], logs: [PowerLog(washer(), readings, minute(12))] }
+  room = room_of([booking], [PowerLog(washer(), readings, minute(12))], grace: 1m)
   expect room.standing(booking, minute(12))
     == if before == 3 and after == 3 { :released } else { :unverified }
 }

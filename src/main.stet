@@ -7,7 +7,7 @@ import settings
 import tasks
 import web
 import ./board { Minutes }
-import ./bookings { Room }
+import ./bookings { Room, are_logs_of }
 import ./meters
 import ./outlooks { outlook }
 import ./plan { Request, advise }
@@ -42,14 +42,21 @@ fn connect() -> (web.Client, web.Client) {
   (client(board_url), client(meters_url))
 }
 
+// The advice is about the board as it was fetched, with none of its machines or bookings left out.
+claim before advise(room, _, _) {
+  any board.fetch(_) returned listed { room.board == listed }
+}
+
 // A meter that can't be read gets a warning, and its machine is judged by the readings that came.
 fn read_meters(api: web.Client, machines: [Machine], now: Moment) -> List<PowerLog> {
+  claim are_logs_of(result, machines)
+
   var logs = List<PowerLog>()
-  for fetched in take tasks.map(
-    machines,
-    max_tasks: 8,
-    machine => meters.fetch(api, machine, now),
-  ) {
+  replies = tasks.map(machines, max_tasks: 8, machine => meters.fetch(api, machine, now))
+  for i, fetched in take replies {
+    // The logs stay in the board's order, whichever meter answered first.
+    invariant are_logs_of(logs, machines[..i])
+
     if fetched.problem is some(problem) {
       Log.line("washer-free: some readings of {fetched.log.machine.name} are missing: {problem}")
     }
@@ -69,7 +76,7 @@ fn main() -> u8 {
 
   now = Clock.now()
   logs = read_meters(meters_api, listed.machines, now)
-  room = Room { grace: listed.grace, periods: listed.periods, logs }
+  room = Room(listed, logs)
   request = Request {
     apartment: options.apartment,
     now,

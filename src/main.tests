@@ -13,7 +13,11 @@ with scenarios
 fn at(minutes: Int) -> Moment { minute(9 * 60 + minutes) }
 
 // Each machine's stretches end with the reading at 10:00. The meter of any other machine fails.
-shared type Laundry { periods: List<Text> = [], meters: Map<Text, List<Stretch>> = Map() }
+shared type Laundry {
+  machines: List<Text> = [washer_and_dryer],
+  periods: List<Text> = [],
+  meters: Map<Text, List<Stretch>> = Map(),
+}
 
 fn Laundry.list(edit self, start: Int, end: Int, booked_by: Str?) {
   holder = booked_by.map(name => json.quote(name)) else "null"
@@ -22,7 +26,16 @@ fn Laundry.list(edit self, start: Int, end: Int, booked_by: Str?) {
 
 fn Laundry.meter(edit self, id: Str, take stretches: List<Stretch>) { @meters[id] = stretches }
 
-const machines = `
+fn Laundry.add_washer(edit self, id: Str, take stretches: List<Stretch>) {
+  listed =
+    json.object().put("id", id).put("name", id).put("kind", "washer").put("standby_watts", 10)
+  @machines.push(
+    listed.put("allowed_pause_minutes", 10).put("longest_program_minutes", 120).finish()
+  )
+  @meter(id, stretches)
+}
+
+const washer_and_dryer = `
   {"id": "w&1", "name": "Washer", "kind": "washer", "standby_watts": 10,
     "allowed_pause_minutes": 10, "longest_program_minutes": 120},
   {"id": "d1", "name": "Dryer", "kind": "dryer", "standby_watts": 10,
@@ -33,7 +46,7 @@ Laundry is Peers {
   fn respond(edit self, request: PeerRequest) -> FakeResponse {
     if request.peer == "board" {
       expect request.route == ["GET", "board"]
-      periods = @periods.join(",")
+      (machines, periods) = (@machines.join(","), @periods.join(","))
       return FakeResponse {
         body: "\{\"grace_minutes\": 15, \"machines\": [{machines}], \"periods\": [{periods}]\}",
       }
@@ -134,6 +147,20 @@ test "if one meter can't be read, its machine is unknown and nothing is released
     expect run.exit_code == 0 and run.stderr.contains("some readings of Dryer are missing")
     expect run.stdout.contains("Washer  free\nDryer   unknown: its meter has no recent readings\n")
     expect run.stdout.ends_with("booked: no start was seen, but the readings can't rule one out\n")
+  })
+}
+
+test "in a room of more machines than are read at once, a start on any of them keeps the booking" {
+  with_laundry(() => {
+    started = each(0, 5, 6, 8)
+    for n in 0..9 {
+      Peers.add_washer("W{n}", [quiet(30), :draws(if n == started { 150 } else { 3 }, 15)])
+    }
+
+    Peers.list(-20, 160, "1101")
+    stdout = simulate(only: [], () => run_command("")).stdout
+    expect stdout.ends_with("booked, and in use\n")
+    for n in 0..9 { expect stdout.contains("W{n}      free\n") == (n != started) }
   })
 }
 

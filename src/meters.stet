@@ -20,6 +20,8 @@ pub data Fetched { log: PowerLog, problem: error.Error? }
 // Fetches a day at a time, newest first, and keeps what it has if a day can't be read. Missing
 // readings are safe, since they never make a machine free or release a booking.
 pub fn fetch(api: web.Client, machine: Machine, now: Moment) -> Fetched {
+  claim result.log.machine == machine
+
   var readings = List<Reading>()
   for days_ago in 0..days_of_history {
     to = now - 24h * days_ago

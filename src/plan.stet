@@ -62,7 +62,7 @@ pub fn advise(room: Room, outlooks: [Outlook], request: Request) -> List<Advice>
     if advice.suggestion is some(suggestion) {
       request.now <= suggestion.wash.span.start
         and is_washed_first(suggestion)
-        and every period in room.periods {
+        and every period in room.board.periods {
           if is_valid_for_another(room, period, request) { avoids(suggestion, period.span) }
         }
     }
@@ -76,9 +76,10 @@ pub fn advise(room: Room, outlooks: [Outlook], request: Request) -> List<Advice>
     if advice.is_usable { not is_valid_for_another(room, advice.period, request) }
   }
 
-  periods = room.periods.sorted_by(period => period.span.start)
-  taken =
-    room.periods.filter(period => not is_usable(room, period, request)).map(period => period.span)
+  periods = room.board.periods.sorted_by(period => period.span.start)
+  taken = room.board.periods
+    .filter(period => not is_usable(room, period, request))
+    .map(period => period.span)
 
   var advice = List<Advice>()
   for period in periods {

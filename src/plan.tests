@@ -1,5 +1,5 @@
 import ./room { Machine }
-import ./samples { dryer, log_of, minute, minutes, quiet, washer }
+import ./samples { dryer, log_of, minute, minutes, quiet, room_of, washer }
 
 fn ready_at(ready: Int, take machine: Machine, usual_length: Duration = 60m) -> Outlook {
   Outlook { machine, status: :free, ready: minute(ready), usual_length }
@@ -16,7 +16,7 @@ fn advice_on(
   take periods: List<Period>,
   machines: [Outlook] = [ready_at(30, washer()), ready_at(30, dryer())],
 ) -> List<Advice> {
-  room = Room { grace: 15m, periods, logs: [log_of([:silent(10), quiet(21)])] }
+  room = room_of(periods, [log_of([:silent(10), quiet(21)])])
   advise(room, machines, Request { apartment: "1203", now: minute(30), until: minute(600) })
 }
 

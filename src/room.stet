@@ -26,3 +26,9 @@ pub data Machine {
 
 // A period in which the whole room can be booked. Outside all periods, the room is closed.
 pub data Period { span: Span, booked_by: Text? }
+
+pub data Board {
+  grace: Length,  // A booking is released if nothing is started within this long of its start.
+  machines: List<Machine>,
+  periods: List<Period>,
+}

@@ -1,6 +1,7 @@
 // Machines and readings for the other tests. Times are in minutes after an arbitrary midnight.
+import ./bookings { Room }
 import ./power { PowerLog, Reading }
-import ./room { Machine, Span, Watts }
+import ./room { Board, Length, Machine, Period, Span, Watts }
 
 pub fn minute(n: Int) -> Moment { Moment.from_seconds(1_803_859_200) + 1m * n }
 
@@ -50,6 +51,11 @@ pub fn readings_of(stretches: [Stretch]) -> List<Reading> {
 
 pub fn log_of(stretches: [Stretch], take machine: Machine = washer()) -> PowerLog {
   PowerLog(machine, readings_of(stretches), minute(1_000_000))
+}
+
+pub fn room_of(take periods: List<Period>, take logs: List<PowerLog>, grace: Length = 15m) -> Room {
+  machines = logs.map(log => log.machine)
+  Room(Board { grace, machines, periods }, logs)
 }
 
 // Takes 63 minutes when it heats for 15.
