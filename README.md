@@ -75,6 +75,9 @@ These hold for any board and any readings, once they've been read from the servi
 - **A suggested wash or dry never overlaps another resident's booking,** unless that evidence has
   released it. It doesn't begin before the time of the report, or before its machine is expected to
   be free. (src/plan.stet)
+- **A suggested load is a whole one.** The wash is on one of the board's washers and the dry on one
+  of its dryers, and each lasts exactly as long as was asked for, or else its machine's usual
+  length. (src/plan.stet, src/main.stet)
 - Putting a meter's readings in order makes none up, and loses no sign of activity up to the time
   of the report. (src/power.stet)
 

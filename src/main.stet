@@ -42,11 +42,6 @@ fn connect() -> (web.Client, web.Client) {
   (client(board_url), client(meters_url))
 }
 
-// The advice is about the board as it was fetched, with none of its machines or bookings left out.
-claim before advise(room, _, _) {
-  any board.fetch(_) returned listed { room.board == listed }
-}
-
 // A meter that can't be read gets a warning, and its machine is judged by the readings that came.
 fn read_meters(api: web.Client, machines: [Machine], now: Moment) -> List<PowerLog> {
   claim are_logs_of(result, machines)
@@ -65,6 +60,35 @@ fn read_meters(api: web.Client, machines: [Machine], now: Moment) -> List<PowerL
   }
 
   logs
+}
+
+// The advice is about the board as it was fetched, with none of its machines or bookings left out.
+claim before advise(room, _, _) {
+  any board.fetch(_) returned listed { room.board == listed }
+}
+
+// Loads are planned on the board's machines and no others, as their own readings show them.
+claim before advise(room, outlooks, request) {
+  outlooks.size == room.board.machines.size and every i, each_outlook in outlooks {
+    each_outlook.machine == room.board.machines[i]
+      and each_outlook == outlook(room.logs[i], request.now)
+  }
+}
+
+// It's planned for the resident who asked, and for the lengths that they asked for.
+claim before advise(_, _, request) {
+  any cli.read<Options>(_, _, _, _, _) returned options {
+    request.apartment == options.apartment
+      and request.wash_length == options.wash.map(minutes => 1m * minutes)
+      and request.dry_length == options.dry.map(minutes => 1m * minutes)
+  }
+}
+
+// What's reported is that advice and those outlooks, unchanged.
+claim before report(outlooks, advice, request) {
+  any advise(_, planned_on, planned_for) returned planned {
+    planned == advice and planned_on == outlooks and planned_for == request
+  }
 }
 
 fn main() -> u8 {

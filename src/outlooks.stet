@@ -4,7 +4,7 @@ import ./loads { single_loads }
 import ./power { PowerLog }
 import ./profiles { Example }
 import ./recognition { Forecast, forecast }
-import ./room { Machine }
+import ./room { Length, Machine }
 
 pub type Status = free | busy(since: Moment, Forecast) | unconfirmed | silent
 
@@ -12,10 +12,12 @@ pub data Outlook {
   machine: Machine,
   status: Status,
   ready: Moment,  // When the meter is expected to have shown that it's free.
-  usual_length: Duration,
+  usual_length: Length,
 }
 
 pub fn outlook(log: PowerLog, now: Moment) -> Outlook {
+  claim result.machine == log.machine
+
   // However much a cycle looks finished, only a rest makes a machine free.
   claim (result.status is :free) == (cycles.state(log, now) is :free)
   claim if result.status is :free { result.ready == now } else { result.ready >= now + 1m }
@@ -51,7 +53,7 @@ fn ready_time(machine: Machine, status: Status, now: Moment) -> Moment {
 
 // The time that was enough for four in five earlier loads, so that one slow eco wash doesn't set
 // the pace for everyone.
-fn usual_length(machine: Machine, examples: [Example]) -> Duration {
+fn usual_length(machine: Machine, examples: [Example]) -> Length {
   minutes = examples.map(example => example.steps.size).sorted()
   if minutes.is_empty() { return machine.longest_program }
 

@@ -1,7 +1,7 @@
 // Finds the periods that a resident can use, and the first wash and dry that fit in each.
 import ./bookings { Room, Standing, is_forfeited }
 import ./outlooks { Outlook }
-import ./room { Kind, Period, Span }
+import ./room { Kind, Length, Period, Span }
 
 // For carrying the laundry from the washer to the dryer.
 const moving_time: Duration = 5m
@@ -11,8 +11,8 @@ pub data Request {
   now: Moment,
   until: Moment,  // Periods that begin at this time or later aren't listed.
   // Without these, each machine's usual length is allowed.
-  wash_length: Duration? = none,
-  dry_length: Duration? = none,
+  wash_length: Length? = none,
+  dry_length: Length? = none,
 }
 
 pub type Load { pub readonly on: Outlook, pub readonly span: Span }
@@ -55,6 +55,18 @@ spec fn is_washed_first(suggestion: Suggestion) -> Bool {
   if suggestion.dry is some(dry) { suggestion.wash.span.end <= dry.span.start }
 }
 
+// It's on one of these machines, of the right kind, and has all the time that it needs.
+spec fn is_whole_load(load: Load, kind: Kind, asked: Length?, outlooks: [Outlook]) -> Bool {
+  outlooks.has(load.on)
+    and load.on.machine.kind == kind
+    and load.span.end - load.span.start == (asked else load.on.usual_length)
+}
+
+spec fn has_whole_loads(suggestion: Suggestion, outlooks: [Outlook], request: Request) -> Bool {
+  is_whole_load(suggestion.wash, :washer, request.wash_length, outlooks)
+    and if suggestion.dry is some(dry) { is_whole_load(dry, :dryer, request.dry_length, outlooks) }
+}
+
 // Returns advice on each period that's under way or begins before `request.until`, in order.
 pub fn advise(room: Room, outlooks: [Outlook], request: Request) -> List<Advice> {
   // **Nobody's booking is intruded on,** whether or not it's among the periods that are listed.
@@ -66,6 +78,11 @@ pub fn advise(room: Room, outlooks: [Outlook], request: Request) -> List<Advice>
           if is_valid_for_another(room, period, request) { avoids(suggestion, period.span) }
         }
     }
+  }
+
+  // A load that was cut short would keep clear of the next booking on paper alone.
+  claim every advice in result {
+    if advice.suggestion is some(suggestion) { has_whole_loads(suggestion, outlooks, request) }
   }
 
   claim every advice in result {
@@ -122,6 +139,8 @@ fn suggest(
       and every booking in taken { avoids(suggestion, booking) }
   }
 
+  claim if result is some(suggestion) { has_whole_loads(suggestion, outlooks, request) }
+
   // If the board lists a booking that overlaps this period, there's another chance when it ends.
   var openings: List<Moment> = [span.start]
   for booking in taken {
@@ -135,8 +154,8 @@ fn suggest(
     for washer in outlooks {
       if washer.machine.kind is not :washer { continue }
 
-      wash = first_load(washer, from, request.wash_length)
-      if wash.span.start >= span.end or wash.span.end > deadline.time() { continue }
+      wash = first_load(washer, from, deadline, request.wash_length) else continue
+      if wash.span.start >= span.end { continue }
       dry = first_dry(wash, deadline, outlooks, request.dry_length)
       suggestions.push(Suggestion { wash, dry, deadline })
     }
@@ -167,22 +186,26 @@ fn deadline_after(from: Moment, periods: [Period], taken: [Span]) -> Deadline {
 }
 
 // Returns the dry that's over soonest, if any is over by the deadline.
-fn first_dry(wash: Load, deadline: Deadline, outlooks: [Outlook], length: Duration?) -> Load? {
+fn first_dry(wash: Load, deadline: Deadline, outlooks: [Outlook], length: Length?) -> Load? {
   claim if result is some(dry) {
-    wash.span.end <= dry.span.start and dry.span.end <= deadline.time()
+    wash.span.end <= dry.span.start
+      and dry.span.end <= deadline.time()
+      and is_whole_load(dry, :dryer, length, outlooks)
   }
 
   outlooks
     .filter(outlook => outlook.machine.kind is :dryer)
-    .map(dryer => first_load(dryer, wash.span.end + moving_time, length))
-    .filter(dry => dry.span.end <= deadline.time())
+    .filter_map(dryer => first_load(dryer, wash.span.end + moving_time, deadline, length))
     .min_by(dry => dry.span.end)
 }
 
-// Loads begin on whole minutes, since that's how they're printed.
-fn first_load(on: Outlook, from: Moment, length: Duration?) -> Load {
-  claim from <= result.span.start
+// Returns none if it wouldn't be over by the deadline. Loads begin on whole minutes, since that's
+// how they're printed.
+fn first_load(on: Outlook, from: Moment, deadline: Deadline, asked: Length?) -> Load? {
+  claim if result is some(load) { from <= load.span.start and load.span.end <= deadline.time() }
 
   start = max(from, on.ready).round_up(1m)
-  Load { on, span: Span { start, end: start + (length else on.usual_length) } }
+  length = asked else on.usual_length
+  if length > deadline.time() - start { return none }
+  Load { on, span: Span { start, end: start + length } }
 }

@@ -1,7 +1,7 @@
 import ./room { Machine }
 import ./samples { dryer, log_of, minute, minutes, quiet, room_of, washer }
 
-fn ready_at(ready: Int, take machine: Machine, usual_length: Duration = 60m) -> Outlook {
+fn ready_at(ready: Int, take machine: Machine, usual_length: Length = 60m) -> Outlook {
   Outlook { machine, status: :free, ready: minute(ready), usual_length }
 }
 
@@ -67,6 +67,13 @@ test "it waits for busy machines, and picks those that finish first" {
   expect times(advice_on([open(0, 400)], machines)[0])
     == (minutes(50, 110), minutes(120, 180), :closing(minute(400)))
   expect times(advice_on([open(0, 50), open(50, 400)], machines[1..])[0]) is none
+}
+
+test "a load isn't cut short to fit before the last time that a clock can hold" {
+  last = minute(0) + Duration.from_seconds(Int.max_value())
+  endless = Period { span: Span { start: minute(0), end: last }, booked_by: none }
+  machines = [ready_at(30, washer(), usual_length: last - minute(0))]
+  expect times(advice_on([endless], machines)[0]) is none
 }
 
 type Hour = Int where 0 <= it <= 6

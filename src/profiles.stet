@@ -11,7 +11,7 @@ pub type Phase = heating | washing | soaking | spinning | drying | tumbling | pa
 pub data Step { watts: Watts, phase: Phase }
 
 // An earlier cycle, with a step for each minute up to its last active one.
-pub data Example { steps: List<Step> }
+pub data Example { steps: List<Step> } where steps.size > 0
 
 // Returns the highest reading in each minute of a span that begins and ends with a reading. The
 // highest is used because a drum stops for a few seconds whenever it turns around. Minutes are
