@@ -69,6 +69,11 @@ These hold for any board and any readings, once they've been read from the servi
 - **A soak isn't a finish.** A machine is free just when its latest readings are unbroken and quiet
   for the whole allowed pause, and the last is at most 90 seconds old. An earlier cycle counts as
   finished only if such a quiet follows it. (src/cycles.stet, src/outlooks.stet)
+- **A machine that isn't free is given its time.** One that's silent or unconfirmed is expected to
+  be free after its longest program and the allowed pause, from now. An unfamiliar cycle gets that
+  from a start that's after the machine's last rest, or from now once that program would be over.
+  Whatever the estimate, no machine is expected to be free within the allowed pause of its last
+  activity. (src/outlooks.stet)
 - **A booking is released only on evidence.** Its grace period has to be over, and the readings
   of every machine on the board have to be unbroken and quiet throughout it, from the last one at or before its start to
   the first at or after its end. Given that evidence, it is released. (src/bookings.stet)

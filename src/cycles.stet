@@ -44,6 +44,15 @@ pub fn state(log: PowerLog, now: Moment) -> State {
 
   claim (result is :silent) == not log.readings.any(reading => now - reading.at <= 90s)
 
+  // A cycle never reaches back past a rest, or its longest program would be over too soon.
+  claim if result is :in_cycle(cycle) {
+    log.readings.last() is some(latest) and cycle.end == latest.at and every quiet: Span {
+      if cycle.start <= quiet.start and show_quiet(log.readings, log.machine.standby_watts, quiet) {
+        quiet.end - quiet.start < log.machine.allowed_pause
+      }
+    }
+  }
+
   latest = log.readings.last() else return :silent
   if now - latest.at > max_gap { return :silent }
 
@@ -51,6 +60,17 @@ pub fn state(log: PowerLog, now: Moment) -> State {
   if log.is_quiet_throughout(pause) { return :free }
 
   rested_until = rests(log).last()?.end else log.readings[0].at
+  prove every spell in log.quiet_spells {
+    if spell.length() >= log.machine.allowed_pause { spell.end <= rested_until }
+  }
+
+  prove every quiet: Span {
+    if quiet.length() >= log.machine.allowed_pause
+        and show_quiet(log.readings, log.machine.standby_watts, quiet) {
+      log.is_quiet_throughout(quiet) and quiet.end <= rested_until
+    }
+  }
+
   first_active = log.readings_in(Span { start: rested_until, end: latest.at })
       .first_where(reading => reading.watts > log.machine.standby_watts)
     else return :unconfirmed

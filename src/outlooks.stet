@@ -19,10 +19,33 @@ pub fn outlook(log: PowerLog, now: Moment) -> Outlook {
   claim result.machine == log.machine
 
   // However much a cycle looks finished, only a rest makes a machine free.
-  claim (result.status is :free) == (cycles.state(log, now) is :free)
+  claim (result.status is :free) == cycles.is_at_rest(log, now)
   claim if result.status is :free { result.ready == now } else { result.ready >= now + 1m }
-  claim if result.status is :busy(_, :recognized(estimate)) {
-    result.ready >= estimate.finish.end + log.machine.allowed_pause
+
+  // The status is the one that the readings show, and a cycle is timed from its own start.
+  claim match cycles.state(log, now) {
+    :free => result.status is :free
+    :in_cycle(cycle) => result.status is :busy(since, _) and since == cycle.start
+    :unconfirmed => result.status is :unconfirmed
+    :silent => result.status is :silent
+  }
+
+  // It's allowed the time that its program may still take, and then the pause.
+  spec longest = log.machine.longest_program
+  spec pause = log.machine.allowed_pause
+  claim match result.status {
+    :free => true
+    :busy(_, :recognized(estimate)) => result.ready >= estimate.finish.end + pause
+    :busy(_, :quiet_at_end(since)) => result.ready >= since + pause
+    :busy(since, :unfamiliar) if since + longest > now => result.ready == since + longest + pause
+    :busy(_, :unfamiliar) | :unconfirmed | :silent => result.ready == now + longest + pause
+  }
+
+  // However wrong the estimate is, nobody is sent to a machine while its last soak could go on.
+  claim if log.readings.all(reading => reading.at <= now) {
+    every reading in log.readings {
+      if reading.watts > log.machine.standby_watts { result.ready >= reading.at + pause }
+    }
   }
 
   examples = single_loads(log)

@@ -53,6 +53,12 @@ spec fn is_end_of_quiet(time: Moment, readings: [Reading], standby: Watts) -> Bo
   }
 }
 
+spec fn end_in_order(spells: [Span]) -> Bool {
+  every j in 0..spells.size {
+    every i in 0..j { spells[i].end < spells[j].end }
+  }
+}
+
 pub type PowerLog {
   pub readonly machine: Machine,
   pub readonly readings: List<Reading>,
@@ -62,6 +68,7 @@ pub type PowerLog {
   claim is_in_order(@readings)
   claim every spell in @quiet_spells { show_quiet(@readings, @machine.standby_watts, spell) }
   claim misses_no_quiet(@quiet_spells, @readings, @machine.standby_watts)
+  claim end_in_order(@quiet_spells)
 
 // Takes readings in any order. Those dated after `now` are left out, since they can't be true yet.
 pub fn PowerLog.new(take machine: Machine, received: [Reading], now: Moment) -> PowerLog {
@@ -103,6 +110,7 @@ fn find_quiet_spells(readings: [Reading], standby: Watts) -> List<Span> {
   proved require is_in_order(readings)
   claim every spell in result { show_quiet(readings, standby, spell) }
   claim misses_no_quiet(result, readings, standby)
+  claim end_in_order(result)
 
   var spells = List<Span>(), first = 0
   for i, reading in readings {
@@ -113,6 +121,8 @@ fn find_quiet_spells(readings: [Reading], standby: Watts) -> List<Span> {
         and readings[k + 1].watts <= standby
     }
 
+    invariant every spell in spells { i > 0 and spell.end <= readings[i - 1].at }
+    invariant end_in_order(spells)
     invariant every spell in spells { is_end_of_quiet(spell.end, readings, standby) }
     invariant every k in 0..first {
       if readings[k].watts <= standby {

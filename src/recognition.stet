@@ -1,7 +1,7 @@
 // Works out what a running machine is doing, and when it will finish, from its earlier cycles.
 import ./alignment { Fit, align, difference, is_still_close }
 import ./loads { last_load_start }
-import ./power { PowerLog }
+import ./power { PowerLog, show_quiet }
 import ./profiles { Example, Phase, profile }
 import ./room { Span, Watts }
 
@@ -21,6 +21,15 @@ data Match { example: read Example, fit: Fit }
 
 // `cycle` is the part of the current cycle that's been seen so far.
 pub fn forecast(log: PowerLog, cycle: Span, examples: [Example]) -> Forecast {
+  // Whatever the comparison finds, it never puts the finish before the latest activity.
+  claim if result is :recognized(estimate) {
+    cycle.end <= estimate.finish.start <= estimate.finish.end
+  }
+
+  claim if result is :quiet_at_end(since) {
+    show_quiet(log.readings, log.machine.standby_watts, Span { start: since, end: cycle.end })
+  }
+
   standby = log.machine.standby_watts
   whole = profile(log, cycle)
   load_start = last_load_start(whole, examples, log.machine) else return :unfamiliar
