@@ -35,6 +35,7 @@
   adjoining periods that are free or the resident's own, but not into a time that no period covers.
 - A suggestion with a dry beats one without, and then the one that's over first wins.
 - Where periods on the board overlap, another resident's valid booking wins.
+- In the hour that comes twice when the clocks go back, a time is followed by CEST or CET.
 - Of two readings with the same time, the higher counts. One that's dated in the future is ignored.
 - If a day's readings can't be fetched or are malformed, that day and all before it are left out.
 - A call that fails is tried once more, where that could help.

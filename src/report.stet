@@ -97,7 +97,16 @@ fn describe_load(load: Load, heading_time: Moment, clock: WallClock) -> Text {
   "{start}–{end}  {printf.replace_control_chars(load.on.machine.name)}"
 }
 
-fn WallClock.date_and_time(self, time: Moment) -> Text { @zone.format("%a %-d %b %H:%M", time) }
+fn WallClock.date_and_time(self, time: Moment) -> Text {
+  "{@zone.format("%a %-d %b", time)} {@time_of_day(time)}"
+}
+
+// When the clocks go back, an hour comes twice. Taking one for the other could mean washing in a
+// neighbor's booking, so a time in that hour says which it is.
+fn WallClock.time_of_day(self, time: Moment) -> Text {
+  comes_twice = @zone.to_moment(@zone.to_local(time)) is :ambiguous(_, _)
+  if comes_twice { @zone.format("%H:%M %Z", time) } else { @zone.format("%H:%M", time) }
+}
 
 fn WallClock.time(self, time: Moment) -> Text { @time_after(@now, time) }
 
@@ -108,5 +117,5 @@ fn WallClock.range(self, span: Span) -> Text {
 // Leaves out the date if it's the same as that of `known`.
 fn WallClock.time_after(self, known: Moment, time: Moment) -> Text {
   is_same_day = @zone.to_local(known).date == @zone.to_local(time).date
-  if is_same_day { @zone.format("%H:%M", time) } else { @date_and_time(time) }
+  if is_same_day { @time_of_day(time) } else { @date_and_time(time) }
 }
