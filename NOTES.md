@@ -33,6 +33,8 @@
   program, has a break in its readings or held several loads.
 - A suggested wash begins within its period, on a whole minute. The laundry may run on into
   adjoining periods that are free or the resident's own, but not into a time that no period covers.
+- The report describes the room as it was when the meters were asked. If they're slow to answer, a
+  suggested wash begins after they have.
 - A suggestion with a dry beats one without, and then the one that's over first wins.
 - Where periods on the board overlap, another resident's valid booking wins.
 - In the hour that comes twice when the clocks go back, a time is followed by CEST or CET.

@@ -104,6 +104,7 @@ fn main() -> u8 {
   request = Request {
     apartment: options.apartment,
     now,
+    answered_at: Clock.now(),
     until: now + 1h * options.hours,
     wash_length: options.wash.map(minutes => 1m * minutes),
     dry_length: options.dry.map(minutes => 1m * minutes),

@@ -3,8 +3,8 @@
 import json
 import time
 import server/scenarios {
-  Behavior, CommandResult, FakeResponse, PeerRequest, Peers, peer_address, run_command, set_peer,
-  set_peer_behavior,
+  Behavior, CommandResult, FakeResponse, PeerRequest, Peers, checkpoint, peer_address, run_command,
+  set_peer, set_peer_behavior,
 }
 import ./samples { Stretch, cotton_wash, minute, quiet, readings_of, tumble_dry }
 
@@ -187,6 +187,17 @@ test "whatever call fails, a started booking is never offered" {
     run = simulate(() => run_command(""))
     expect not run.stdout.contains("released") and not run.stdout.contains("Wash ")
     expect run_command("").stdout.ends_with("booked, and in use\n")
+  })
+}
+
+test "if the meters are slow to answer, the wash still isn't suggested for a time that has passed" {
+  with_laundry(() => {
+    Peers.list(-20, 160, none)
+    set_peer("meters", :slow(9s))
+    run = run_command("--wash 30")
+    expect at(1) < Moment.from_ms(checkpoint().at) < at(2)
+    expect run.stdout.contains("Washer  free\n")
+    expect run.stdout.contains("Wash 10:02–10:32")
   })
 }
 

@@ -7,9 +7,10 @@ import ./room { Kind, Length, Period, Span }
 const moving_time: Duration = 5m
 
 pub data Request {
-  apartment: Text?,  // Without one, every booking is someone else's.
-  now: Moment,
-  until: Moment,  // Periods that begin at this time or later aren't listed.
+  apartment: Text?,     // Without one, every booking is someone else's.
+  now: Moment,          // The machines and the bookings are judged by the readings up to this time.
+  answered_at: Moment,  // When those readings had all come, which may be minutes later.
+  until: Moment,        // Periods that begin at this time or later aren't listed.
   // Without these, each machine's usual length is allowed.
   wash_length: Length? = none,
   dry_length: Length? = none,
@@ -51,6 +52,10 @@ spec fn ends_by(suggestion: Suggestion, time: Moment) -> Bool {
   suggestion.wash.span.end <= time and if suggestion.dry is some(dry) { dry.span.end <= time }
 }
 
+spec fn is_still_to_come(suggestion: Suggestion, request: Request) -> Bool {
+  request.now <= suggestion.wash.span.start and request.answered_at <= suggestion.wash.span.start
+}
+
 spec fn is_washed_first(suggestion: Suggestion) -> Bool {
   if suggestion.dry is some(dry) { suggestion.wash.span.end <= dry.span.start }
 }
@@ -72,7 +77,7 @@ pub fn advise(room: Room, outlooks: [Outlook], request: Request) -> List<Advice>
   // **Nobody's booking is intruded on,** whether or not it's among the periods that are listed.
   claim every advice in result {
     if advice.suggestion is some(suggestion) {
-      request.now <= suggestion.wash.span.start
+      is_still_to_come(suggestion, request)
         and is_washed_first(suggestion)
         and every period in room.board.periods {
           if is_valid_for_another(room, period, request) { avoids(suggestion, period.span) }
@@ -134,7 +139,7 @@ fn suggest(
   request: Request,
 ) -> Suggestion? {
   claim if result is some(suggestion) {
-    request.now <= suggestion.wash.span.start
+    is_still_to_come(suggestion, request)
       and is_washed_first(suggestion)
       and every booking in taken { avoids(suggestion, booking) }
   }
@@ -149,7 +154,7 @@ fn suggest(
 
   var suggestions = List<Suggestion>()
   for opening in openings {
-    from = max(opening, request.now).round_up(1m)
+    from = max(opening, max(request.now, request.answered_at)).round_up(1m)
     deadline = deadline_after(from, periods, taken)
     for washer in outlooks {
       if washer.machine.kind is not :washer { continue }

@@ -17,7 +17,8 @@ fn advice_on(
   machines: [Outlook] = [ready_at(30, washer()), ready_at(30, dryer())],
 ) -> List<Advice> {
   room = room_of(periods, [log_of([:silent(10), quiet(21)])])
-  advise(room, machines, Request { apartment: "1203", now: minute(30), until: minute(600) })
+  now = minute(30)
+  advise(room, machines, Request { apartment: "1203", now, answered_at: now, until: minute(600) })
 }
 
 fn times(advice: Advice) -> (Span, Span?, Deadline)? {

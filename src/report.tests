@@ -14,9 +14,13 @@ fn period(start: Str, end: Str, take booked_by: Text? = none) -> Period {
   Period { span: Span { start: utc(start), end: utc(end) }, booked_by }
 }
 
-// Apartment 1203 asks. Both machines are free, and each takes an hour.
+fn request_at(now: Str) -> Request {
+  Request { apartment: "1203", now: utc(now), answered_at: utc(now), until: utc(now) + 24h }
+}
+
+// Both machines are free, and each takes an hour.
 fn report_at(now: Str, take periods: List<Period>) -> Text {
-  request = Request { apartment: "1203", now: utc(now), until: utc(now) + 24h }
+  request = request_at(now)
   outlooks = [washer(), dryer()].map(machine => {
     Outlook { machine, status: :free, ready: request.now, usual_length: 1h }
   })
@@ -104,7 +108,7 @@ test heading_at {
 
 // `now` is when the resident asks.
 fn washer_status(now: Str, status: Status, ready: Moment) -> Text {
-  request = Request { apartment: none, now: utc(now), until: utc(now) + 24h }
+  request = request_at(now)
   outlook = Outlook { machine: washer(), status, ready, usual_length: 1h }
   report([outlook], [], request).lines()[2].trim_prefix("Washer 1  ")
 }
