@@ -83,11 +83,13 @@ These hold for any board and any readings, once they've been read from the servi
 - **A suggested load is a whole one.** The wash is on one of the board's washers and the dry on one
   of its dryers, and each lasts exactly as long as was asked for, or else its machine's usual
   length. (src/plan.stet, src/main.stet)
+- A suggested wash begins within its period, on a whole minute, and the dry at least five minutes
+  after it ends. The board's periods cover all the time until both are over. (src/plan.stet)
 - Putting a meter's readings in order makes none up, and loses no sign of activity up to the time
   of the report. (src/power.stet)
 
 ## What's only tested
-- That a time *is* suggested when one fits, and that it's the best one and is within opening hours.
+- That a time *is* suggested when one fits, and that it's the best one.
 - The phases, the range for the finish and the usual lengths. They're estimates, and have been
   tried only on made-up readings.
 - Fetching and reading the replies, and printing the report.

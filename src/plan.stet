@@ -18,6 +18,8 @@ pub data Request {
 
 pub type Load { pub readonly on: Outlook, pub readonly span: Span }
   claim @on.ready <= @span.start
+  // Seconds aren't printed, so any other start would be shown as earlier than it is.
+  claim @span.start.micros() % 60_000_000 == 0
 
 // What the laundry has to be done by.
 pub type Deadline = next_booking(Moment) | closing(Moment)
@@ -57,7 +59,7 @@ spec fn is_still_to_come(suggestion: Suggestion, request: Request) -> Bool {
 }
 
 spec fn is_washed_first(suggestion: Suggestion) -> Bool {
-  if suggestion.dry is some(dry) { suggestion.wash.span.end <= dry.span.start }
+  if suggestion.dry is some(dry) { dry.span.start - suggestion.wash.span.end >= 5m }
 }
 
 // It's on one of these machines, of the right kind, and has all the time that it needs.
@@ -70,6 +72,21 @@ spec fn is_whole_load(load: Load, kind: Kind, asked: Length?, outlooks: [Outlook
 spec fn has_whole_loads(suggestion: Suggestion, outlooks: [Outlook], request: Request) -> Bool {
   is_whole_load(suggestion.wash, :washer, request.wash_length, outlooks)
     and if suggestion.dry is some(dry) { is_whole_load(dry, :dryer, request.dry_length, outlooks) }
+}
+
+spec fn is_open_throughout(periods: [Period], from: Moment, to: Moment) -> Bool {
+  every time: Moment {
+    if from <= time < to {
+      any period in periods { period.span.start <= time < period.span.end }
+    }
+  }
+}
+
+// The wash begins during `span`, and the room stays open until the laundry is done.
+spec fn keeps_to_hours(suggestion: Suggestion, span: Span, periods: [Period]) -> Bool {
+  span.start <= suggestion.wash.span.start < span.end
+    and ends_by(suggestion, suggestion.deadline.time())
+    and is_open_throughout(periods, suggestion.wash.span.start, suggestion.deadline.time())
 }
 
 // Returns advice on each period that's under way or begins before `request.until`, in order.
@@ -88,6 +105,12 @@ pub fn advise(room: Room, outlooks: [Outlook], request: Request) -> List<Advice>
   // A load that was cut short would keep clear of the next booking on paper alone.
   claim every advice in result {
     if advice.suggestion is some(suggestion) { has_whole_loads(suggestion, outlooks, request) }
+  }
+
+  claim every advice in result {
+    if advice.suggestion is some(suggestion) {
+      keeps_to_hours(suggestion, advice.period.span, room.board.periods)
+    }
   }
 
   claim every advice in result {
@@ -130,6 +153,22 @@ fn is_usable(room: Room, period: Period, request: Request) -> Bool {
     or room.standing(period, request.now) is :unbooked | :released
 }
 
+// All that `advise` claims of a suggestion, for a wash that begins during `span`.
+spec fn is_sound(
+  suggestion: Suggestion,
+  span: Span,
+  periods: [Period],
+  taken: [Span],
+  outlooks: [Outlook],
+  request: Request,
+) -> Bool {
+  is_still_to_come(suggestion, request)
+    and is_washed_first(suggestion)
+    and has_whole_loads(suggestion, outlooks, request)
+    and keeps_to_hours(suggestion, span, periods)
+    and every booking in taken { avoids(suggestion, booking) }
+}
+
 // Returns the best suggestion whose wash begins during `span`. It may run on into later periods.
 fn suggest(
   span: Span,
@@ -139,24 +178,30 @@ fn suggest(
   request: Request,
 ) -> Suggestion? {
   claim if result is some(suggestion) {
-    is_still_to_come(suggestion, request)
-      and is_washed_first(suggestion)
-      and every booking in taken { avoids(suggestion, booking) }
+    is_sound(suggestion, span, periods, taken, outlooks, request)
   }
-
-  claim if result is some(suggestion) { has_whole_loads(suggestion, outlooks, request) }
 
   // If the board lists a booking that overlaps this period, there's another chance when it ends.
   var openings: List<Moment> = [span.start]
   for booking in taken {
+    invariant every opening in openings { span.start <= opening }
+
     if span.start < booking.end < span.end { openings.push(booking.end) }
   }
 
   var suggestions = List<Suggestion>()
   for opening in openings {
+    invariant every found in suggestions {
+      is_sound(found, span, periods, taken, outlooks, request)
+    }
+
     from = max(opening, max(request.now, request.answered_at)).round_up(1m)
     deadline = deadline_after(from, periods, taken)
     for washer in outlooks {
+      invariant every found in suggestions {
+        is_sound(found, span, periods, taken, outlooks, request)
+      }
+
       if washer.machine.kind is not :washer { continue }
 
       wash = first_load(washer, from, deadline, request.wash_length) else continue
@@ -174,9 +219,12 @@ fn Suggestion.end(self) -> Moment { @dry?.span.end else @wash.span.end }
 // `periods` are in order of their starts.
 fn deadline_after(from: Moment, periods: [Period], taken: [Span]) -> Deadline {
   claim every booking in taken { booking.end <= from or result.time() <= booking.start }
+  claim is_open_throughout(periods, from, result.time())
 
   var closing = from
   for period in periods {
+    invariant is_open_throughout(periods, from, closing)
+
     if period.span.start <= closing < period.span.end { closing = period.span.end }
   }
 
@@ -193,7 +241,7 @@ fn deadline_after(from: Moment, periods: [Period], taken: [Span]) -> Deadline {
 // Returns the dry that's over soonest, if any is over by the deadline.
 fn first_dry(wash: Load, deadline: Deadline, outlooks: [Outlook], length: Length?) -> Load? {
   claim if result is some(dry) {
-    wash.span.end <= dry.span.start
+    dry.span.start - wash.span.end >= 5m
       and dry.span.end <= deadline.time()
       and is_whole_load(dry, :dryer, length, outlooks)
   }
