@@ -27,6 +27,20 @@ data ListedPeriod { start: Moment, end: Moment, booked_by: Text?? }
     booked_by is not none, "needs booked_by, which is null if it's free"
 
 pub fn fetch(api: web.Client) -> Board {
+  // No machine or period in the reply is left out, and no booking loses its holder or its times.
+  claim if succeeds {
+    any web.Client.get_json<Reply>(_, _) returned reply {
+      result.grace == 1m * reply.grace_minutes
+        and result.machines == reply.machines.map(listed => listed.machine())
+        and result.periods.size == reply.periods.size
+        and every i, listed in reply.periods {
+          result.periods[i].span.start == listed.start
+            and result.periods[i].span.end == listed.end
+            and listed.booked_by == some(result.periods[i].booked_by)
+        }
+    }
+  }
+
   reply = api.get_json<Reply>("/board")
   Board {
     grace: 1m * reply.grace_minutes,

@@ -45,6 +45,9 @@ fn connect() -> (web.Client, web.Client) {
 // A meter that can't be read gets a warning, and its machine is judged by the readings that came.
 fn read_meters(api: web.Client, machines: [Machine], now: Moment) -> List<PowerLog> {
   claim are_logs_of(result, machines)
+  claim every log in result {
+    every reading in log.readings { reading.at <= now }
+  }
 
   var logs = List<PowerLog>()
   replies = tasks.map(machines, max_tasks: 8, machine => meters.fetch(api, machine, now))
@@ -65,6 +68,13 @@ fn read_meters(api: web.Client, machines: [Machine], now: Moment) -> List<PowerL
 // The advice is about the board as it was fetched, with none of its machines or bookings left out.
 claim before advise(room, _, _) {
   any board.fetch(_) returned listed { room.board == listed }
+}
+
+// A reading that's dated in the future can't make a silent meter look alive.
+claim before advise(room, _, request) {
+  every log in room.logs {
+    every reading in log.readings { reading.at <= request.now }
+  }
 }
 
 // Loads are planned on the board's machines and no others, as their own readings show them.

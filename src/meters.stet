@@ -21,6 +21,7 @@ pub data Fetched { log: PowerLog, problem: error.Error? }
 // readings are safe, since they never make a machine free or release a booking.
 pub fn fetch(api: web.Client, machine: Machine, now: Moment) -> Fetched {
   claim result.log.machine == machine
+  claim every reading in result.log.readings { reading.at <= now }
 
   var readings = List<Reading>()
   for days_ago in 0..days_of_history {
@@ -42,6 +43,11 @@ fn fetch_between(api: web.Client, machine: Machine, from: Moment, to: Moment) ->
 
 // Rounds up, so that anything above standby stays above it.
 fn ListedReading.reading(self) -> Reading? {
+  claim (result is none) == (@watts is none)
+  claim if result is some(reading) and @watts is some(metered) {
+    reading.at == @at and F64(reading.watts) >= metered
+  }
+
   watts = (try @watts).ceil().to_int() else panic("its range was checked")
   Reading { at: @at, watts: Watts(watts) }
 }
