@@ -50,6 +50,11 @@ pub fn fetch(api: web.Client) -> Board {
 }
 
 fn ListedMachine.machine(self) -> Machine {
+  // Every rule is judged by these, so they have to be the machine's own.
+  claim result.id == @id and result.kind == @kind and result.standby_watts == @standby_watts
+  claim result.allowed_pause == 1m * @allowed_pause_minutes
+  claim result.longest_program == 1m * @longest_program_minutes
+
   Machine {
     id: @id,
     name: @name,

@@ -27,12 +27,19 @@ test "it reads the board" {
   expect fetch_from(sample) == Board { grace: 15m, machines: [washer()], periods }
 }
 
+test "a machine's standby level and lengths are its own" {
+  changed = sample.replace(`watts": 10`, `watts": 4`).replace(`minutes": 10`, `minutes": 25`)
+  expect fetch_from(changed).machines
+    == [Machine { ..washer(), standby_watts: 4, allowed_pause: 25m }]
+}
+
 test "a board that can't be trusted is refused whole" {
   (right, wrong) = each(
     (`"booked_by": "1101"`, `"holder": "1101"`),
     ("T12:00", "T09:00"),
     (`"grace_minutes": 15`, `"grace_minutes": 0`),
     (`"allowed_pause_minutes": 10`, `"allowed_pause_minutes": 0`),
+    (`"longest_program_minutes": 120`, `"longest_program_minutes": 0`),
     (`"washer"`, `"mangle"`),
   )
   expect fetch_from(sample.replace(right, wrong)) fails _

@@ -210,6 +210,16 @@ test "without the board, nothing is reported" {
   })
 }
 
+test "a call that fails is tried just once more" {
+  with_laundry(() => {
+    (peer, path, calls) = each(("board", "GET /board", 2), ("meters", "GET /readings", 4))
+    set_peer(peer, :status(503))
+    since = checkpoint()
+    _ = run_command("")
+    expect since.outgoing_calls(path).size == calls
+  })
+}
+
 test "wrong options are refused" {
   with_laundry(() => {
     expect run_command(each("--hours 0", "--wash 0", "--dry -5", "--apartment=")).exit_code == 2
@@ -220,6 +230,13 @@ test "it says which setting is missing" {
   scenarios.run(main, autostart: false, () => {
     expect run_command("")
       == CommandResult { exit_code: 2, stderr: "washer-free: BOARD_URL isn't set\n" }
+  })
+}
+
+test "the meters' address is needed too" {
+  scenarios.run(main, autostart: false, settings: ["BOARD_URL={peer_address("board")}"], () => {
+    expect run_command("")
+      == CommandResult { exit_code: 2, stderr: "washer-free: METERS_URL isn't set\n" }
   })
 }
 

@@ -33,3 +33,19 @@ test "if a day can't be read, the days since then are kept" {
   fetched = fetch_from([today, yesterday])
   expect fetched.problem is not none and fetched.log.readings.size == 1
 }
+
+fn reply_with(times: [Moment]) -> Text {
+  listed = times.map(at => "\{\"at\": \"{at}\", \"watts\": 3\}")
+  "\{\"readings\": [{listed.join(",")}]\}"
+}
+
+test "the days join up, and reach back exactly a week" {
+  week = List.filled_by(7 * 24 + 1, hour => minute(60) - 24h * 7 + 1h * hour)
+  everything = reply_with([week[0] - 1s] + week)
+  expect fetch_from(List.filled(7, everything[..])).log.readings.map(reading => reading.at) == week
+}
+
+test "the days before one that can't be read are left out" {
+  (today, earlier) = (reply_with([minute(60)]), reply_with([minute(60) - 50h]))
+  expect fetch_from([today, "<html>", earlier]).log.readings.size == 1
+}
