@@ -131,6 +131,51 @@ test "a released booking can be used, for loads of the resident's own lengths" {
   })
 }
 
+test "the resident's own booking says how it stands" {
+  with_laundry(() => {
+    Peers.list(-20, 160, "1203")
+    (dryer, standing) = each<(List<Stretch>, Str)>(
+      ([quiet(60)], "free: your booking was released, since nothing was started in time"),
+      ([quiet(45), :draws(11, 1), quiet(14)], "yours"),
+      (
+        [quiet(45), :silent(1), quiet(14)],
+        "yours: no start was seen, but the readings can't rule one out",
+      ),
+    )
+    Peers.meter("d1", dryer)
+    expect run_command("-a 1203").stdout.contains("09:40–12:40  {standing}\n  Wash 10:01–11:04")
+  })
+}
+
+test "only the periods that begin within the hours asked for are listed" {
+  with_laundry(() => {
+    Peers.list(90, 200, "1101")
+    expect run_command("--hours 1").stdout.ends_with("The board lists no periods in that time.\n")
+    expect run_command("--hours 2").stdout.ends_with("11:30–13:20  booked\n")
+  })
+}
+
+test "a machine's name can't add a line to the report" {
+  with_laundry(() => {
+    Peers.add_washer("W\nWasher  free", [quiet(20)])
+    Peers.list(0, 180, none)
+    Peers.meter("w&1", [:draws(2000, 5)])
+    stdout = run_command("").stdout
+    expect stdout.contains("Wash 10:01–12:01  W") and not stdout.contains("\nWasher  free")
+  })
+}
+
+test "periods at both ends of the calendar are handled" {
+  with_laundry(() => {
+    Peers.periods.push(
+      `{"start": "0000-01-01T00:00:00Z", "end": "9999-12-31T23:59:59Z", "booked_by": "1101"}`
+    )
+    Peers.list(0, 180, none)
+    run = run_command("")
+    expect run.exit_code == 0 and run.stdout.ends_with("free\n  A wash doesn't fit.\n")
+  })
+}
+
 test "a booking in its grace period isn't offered" {
   with_laundry(() => {
     Peers.list(-10, 160, "1101")

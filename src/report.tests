@@ -55,6 +55,17 @@ test "in summer, the times and the day are two hours ahead of UTC" {
     """
 }
 
+test "a dry that begins after midnight gives its day" {
+  expect report_at("07-01T21:00", [period("07-01T20:00", "07-02T02:00")])
+    .contains("  Wash 23:00–Fri 2 Jul 00:00  Washer 1\n  Dry  Fri 2 Jul 00:05–01:05  Dryer\n")
+}
+
+test "a neighbor's booking says when it will be released from the moment that it begins" {
+  periods: List<Period> = [period("07-01T08:00", "07-01T11:00", "1101")]
+  expect report_at("07-01T07:59", periods).ends_with("booked\n")
+  expect report_at("07-01T08:00", periods).contains("booked, but will be released at 10:15 unless")
+}
+
 test "when the clocks go forward, the hour that's skipped isn't time to wash in" {
   expect report_at("03-27T20:00", [period("03-28T00:30", "03-28T02:30")]) == """
     The laundry room on Sat 27 Mar 21:00
