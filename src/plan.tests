@@ -11,14 +11,17 @@ fn booked(start: Int, end: Int, apartment: Str = "1101") -> Period {
   Period { span: minutes(start, end), booked_by: apartment }
 }
 
+fn at_minute_30() -> Request {
+  Request { apartment: "1203", now: minute(30), answered_at: minute(30), until: minute(600) }
+}
+
 // Apartment 1203 asks at minute 30, and the meters have been quiet since minute 10.
 fn advice_on(
   take periods: List<Period>,
   machines: [Outlook] = [ready_at(30, washer()), ready_at(30, dryer())],
 ) -> List<Advice> {
   room = room_of(periods, [log_of([:silent(10), quiet(21)])])
-  now = minute(30)
-  advise(room, machines, Request { apartment: "1203", now, answered_at: now, until: minute(600) })
+  advise(room, machines, at_minute_30())
 }
 
 fn times(advice: Advice) -> (Span, Span?, Deadline)? {
@@ -81,15 +84,19 @@ type Hour = Int where 0 <= it <= 6
 type Hours = Int where 1 <= it <= 4
 type Holder = nobody | me | neighbor
 
+fn held(start: Int, end: Int, holder: Holder) -> Period {
+  match holder {
+    :nobody => open(start, end)
+    :me => booked(start, end, "1203")
+    :neighbor => booked(start, end)
+  }
+}
+
 test "a wash is suggested just when one fits, minute by minute, on any board" (
   board: List<(Hour, Hours, Holder)>,
   washer_ready: Hour,
 ) {
-  periods = board.map(((start, length, holder)) => match holder {
-    :nobody => open(60 * start, 60 * (start + length))
-    :me => booked(60 * start, 60 * (start + length), "1203")
-    :neighbor => booked(60 * start, 60 * (start + length))
-  })
+  periods = board.map(((start, length, holder)) => held(60 * start, 60 * (start + length), holder))
 
   // The readings release none of these. Every change is on a half hour.
   is_mine = List.filled_by(30, half => {
@@ -111,5 +118,72 @@ test "a wash is suggested just when one fits, minute by minute, on any board" (
 
     expect listed.suggestion?.wash.span == (first_with_dry else first_wash)
     expect (listed.suggestion?.dry is none) == (first_with_dry is none)
+  }
+}
+
+test "a short dry that begins later beats a long one" {
+  dryers = [ready_at(30, dryer(), usual_length: 90m), ready_at(110, dryer(), usual_length: 30m)]
+  expect times(advice_on([open(0, 400)], [ready_at(30, washer())] + dryers)[0])
+    == (minutes(30, 90), minutes(110, 140), :closing(minute(400)))
+}
+
+test "a wash that leaves room for a dry after a booking beats one that's over before it" {
+  machines = [ready_at(30, washer()), ready_at(30, dryer())]
+  expect times(advice_on([open(0, 400), booked(90, 100), booked(400, 500)], machines)[0])
+    == (minutes(100, 160), minutes(165, 225), :next_booking(minute(400)))
+}
+
+// The model below counts time in slots of five minutes. The resident asks at slot 6.
+type Slot = Int where 0 <= it <= 24
+type Slots = Int where 1 <= it <= 12
+data ModelMachine { ready: Slot, usual: Slots }
+type ModelMachines = List<ModelMachine> where it.size <= 3
+type ModelBoard = List<(Hour, Hours, Holder)> where it.size <= 5
+
+// Tries every start on every machine, and lists the loads that fit as (start, end).
+fn every_load(machines: [ModelMachine], asked: Slots?, is_mine: [Bool]) -> List<(Int, Int)> {
+  var loads = List<(Int, Int)>()
+  for machine in machines {
+    length = asked else machine.usual
+    for start in machine.ready..is_mine.size - length {
+      if not is_mine[start..start + length].has(false) { loads.push((start, start + length)) }
+    }
+  }
+
+  loads
+}
+
+test "with several machines, the suggestion is the best of all that could be made" (
+  board: ModelBoard,
+  washers: ModelMachines,
+  dryers: ModelMachines,
+  wash: Slots?,
+  dry: Slots?,
+) {
+  periods = board.map(((start, length, holder)) => held(30 * start, 30 * (start + length), holder))
+  is_mine = List.filled_by(61, slot => {
+    holders = board.filter(((start, length, _)) => 6 * start <= slot < 6 * (start + length))
+    slot >= 6 and holders.size > 0 and holders.all(holder => holder.2 is not :neighbor)
+  })
+
+  outlooks = washers.map(machine => ready_at(5 * machine.ready, washer(), 5m * machine.usual))
+    + dryers.map(machine => ready_at(5 * machine.ready, dryer(), 5m * machine.usual))
+  request = Request {
+    ..at_minute_30(),
+    wash_length: wash.map(slots => 5m * slots),
+    dry_length: dry.map(slots => 5m * slots),
+  }
+
+  dries = every_load(dryers, dry, is_mine)
+  for advice in advise(room_of(periods, []), outlooks, request) {
+    washes = every_load(washers, wash, is_mine)
+      .filter(((start, _)) => advice.period.span.covers(minutes(5 * start, 5 * start + 1)))
+    after_a_wash = dries.filter(((start, _)) => {
+      washes.any(((_, washed)) => washed < start and not is_mine[washed..start].has(false))
+    })
+
+    best = if after_a_wash.is_empty() { washes } else { after_a_wash }
+    expect advice.suggestion?.end() == best.map(load => minute(5 * load.1)).min()
+    expect (advice.suggestion?.dry is none) == after_a_wash.is_empty()
   }
 }
