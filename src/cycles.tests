@@ -43,6 +43,24 @@ test "only whole, unbroken cycles of a plausible length are learned from" {
   expect earlier_cycles(log) == [minutes(50, 80), minutes(390, 510)]
 }
 
+fn is_learned_from(cycle: [Stretch]) -> Bool {
+  earlier_cycles(log_of([quiet(20)] + cycle + [quiet(20)])).size == 1
+}
+
+test is_learned_from {
+  [:draws(150, 4)]                               => false
+  [:draws(150, 5)]                               => true
+  [:draws(150, 10), :silent(1), :draws(150, 10)] => false
+}
+
+test "a cycle is learned from if its meter reports only every 90 seconds" {
+  readings = List.filled_by(30, n => {
+    Reading { at: minute(0) + 90s * n, watts: if 10 <= n < 20 { 150 } else { 3 } }
+  })
+
+  expect earlier_cycles(PowerLog(washer(), readings, minute(60))) == [minutes(15, 30)]
+}
+
 type Length = Int where 1 <= it <= 13
 type Step = works(Length) | idles(Length) | drops_out(Length)
 

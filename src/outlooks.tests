@@ -1,4 +1,5 @@
-import ./samples { Stretch, cotton_wash, minute, quiet, readings_of, washer }
+import ./power { Reading }
+import ./samples { Stretch, cotton_wash, dryer, minute, quiet, readings_of, washer }
 
 fn outlook_at(now: Int, stretches: [Stretch]) -> Outlook {
   outlook(PowerLog(washer(), readings_of(stretches), minute(now)), minute(now))
@@ -41,5 +42,56 @@ test usual_length_after {
   []                    => 2h
   [40]                  => 40m
   [60, 40]              => 60m
+  [60, 30, 50, 40]      => 60m
   [50, 110, 40, 60, 45] => 60m
+}
+
+// A meter's readings over a while, at one power and one pace.
+data Burst { power: Power, pace: Pace, count: Count }
+type Bursts = List<Burst> where it.size <= 12
+type Count = Int where 1 <= it <= 15
+
+table Power | watts: Int {
+  off       | 0
+  standby   | 10
+  barely_on | 11
+  motor     | 150
+  heater    | 2000
+  most      | 100_000
+}
+
+table Pace | gap: Duration {
+  repeated | 0s
+  rapid    | 7s
+  usual    | 60s
+  slowest  | 90s
+  broken   | 91s
+}
+
+// The claims are about calls that return, so this also looks for a panic in the estimates.
+test "however uneven the readings, a machine is free just after an unbroken pause" (
+  bursts: Bursts,
+  is_dryer: Bool,
+) {
+  machine = Machine { ..if is_dryer { dryer() } else { washer() }, allowed_pause: 3m }
+  var readings = List<Reading>(), now = minute(0)
+  var quiet_since: Moment? = none, last_active: Moment? = none
+
+  // It goes through them twice, so that later cycles have earlier ones to be compared with.
+  for burst in bursts + bursts {
+    for _ in 0..burst.count {
+      now += burst.pace.gap
+      readings.push(Reading { at: now, watts: burst.power.watts })
+      if burst.power.watts > 10 { last_active = now }
+      if last_active == now {
+        quiet_since = none
+      } else if quiet_since is none or burst.pace is :broken {
+        quiet_since = now
+      }
+    }
+
+    found = outlook(PowerLog(machine, readings, now), now)
+    expect (found.status is :free) == (quiet_since is some(since) and now - since >= 3m)
+    if last_active is some(active) { expect found.ready >= active + 3m }
+  }
 }
