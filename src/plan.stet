@@ -114,11 +114,13 @@ pub fn advise(room: Room, outlooks: [Outlook], request: Request) -> List<Advice>
   }
 
   claim every advice in result {
-    if advice.standing is :released { is_forfeited(room, advice.period, request.now) }
+    room.board.periods.has(advice.period)
+      and (advice.standing is :released)
+        == (advice.period.booked_by is not none and is_forfeited(room, advice.period, request.now))
   }
 
   claim every advice in result {
-    if advice.is_usable { not is_valid_for_another(room, advice.period, request) }
+    advice.is_usable == not is_valid_for_another(room, advice.period, request)
   }
 
   periods = room.board.periods.sorted_by(period => period.span.start)
@@ -147,7 +149,7 @@ pub fn advise(room: Room, outlooks: [Outlook], request: Request) -> List<Advice>
 }
 
 fn is_usable(room: Room, period: Period, request: Request) -> Bool {
-  claim if result { not is_valid_for_another(room, period, request) }
+  claim result == not is_valid_for_another(room, period, request)
 
   period.booked_by == request.apartment
     or room.standing(period, request.now) is :unbooked | :released
