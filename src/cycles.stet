@@ -60,6 +60,8 @@ pub fn state(log: PowerLog, now: Moment) -> State {
   if log.is_quiet_throughout(pause) { return :free }
 
   rested_until = rests(log).last()?.end else log.readings[0].at
+
+  // No rest ends later, so none comes after the cycle's start.
   prove every spell in log.quiet_spells {
     if spell.length() >= log.machine.allowed_pause { spell.end <= rested_until }
   }

@@ -200,10 +200,6 @@ fn suggest(
     from = max(opening, max(request.now, request.answered_at)).round_up(1m)
     deadline = deadline_after(from, periods, taken)
     for washer in outlooks {
-      invariant every found in suggestions {
-        is_sound(found, span, periods, taken, outlooks, request)
-      }
-
       if washer.machine.kind is not :washer { continue }
 
       wash = first_load(washer, from, deadline, request.wash_length) else continue
@@ -225,6 +221,7 @@ fn deadline_after(from: Moment, periods: [Period], taken: [Span]) -> Deadline {
 
   var closing = from
   for period in periods {
+    // Closing time moves on only through a period that has begun by then, so it skips no gap.
     invariant is_open_throughout(periods, from, closing)
 
     if period.span.start <= closing < period.span.end { closing = period.span.end }

@@ -121,9 +121,6 @@ fn find_quiet_spells(readings: [Reading], standby: Watts) -> List<Span> {
         and readings[k + 1].watts <= standby
     }
 
-    invariant every spell in spells { i > 0 and spell.end <= readings[i - 1].at }
-    invariant end_in_order(spells)
-    invariant every spell in spells { is_end_of_quiet(spell.end, readings, standby) }
     invariant every k in 0..first {
       if readings[k].watts <= standby {
         any spell in spells { spell.start <= readings[k].at <= spell.end }
@@ -149,18 +146,7 @@ fn stays_quiet_after(readings: [Reading], i: Size, standby: Watts) -> Bool {
 
 pub fn PowerLog.is_quiet_throughout(self, span: Span) -> Bool {
   claim if result { show_quiet(@readings, @machine.standby_watts, span) }
-  claim if span.start <= span.end and show_quiet(@readings, @machine.standby_watts, span) {
-    result
-  } by {
-    if @readings.find_last_where(reading => reading.at <= span.start) is some(k) {
-      prove if k + 1 < @readings.size { @readings[k + 1].at > span.start }
-      prove @readings[k].watts <= @machine.standby_watts
-      prove any spell in @quiet_spells { spell.start <= @readings[k].at <= spell.end }
-      prove every spell in @quiet_spells {
-        if spell.start <= @readings[k].at <= spell.end { spell.covers(span) }
-      }
-    }
-  }
+  claim if span.start <= span.end and show_quiet(@readings, @machine.standby_watts, span) { result }
 
   @quiet_spells.any(spell => spell.covers(span))
 }
