@@ -65,34 +65,50 @@ the phase, and all that are nearly as close give the range for the finish. So th
 while several programs look alike, and narrows once they differ.
 
 ## What's proved
-These hold for any board and any readings, once they've been read from the services.
-- **A soak isn't a finish.** A machine is free just when its latest readings are unbroken and quiet
-  for the whole allowed pause, and the last is at most 90 seconds old. An earlier cycle counts as
-  finished only if such a quiet follows it. (src/cycles.stet, src/outlooks.stet)
-- **A machine that isn't free is given its time.** One that's silent or unconfirmed is expected to
-  be free after its longest program and the allowed pause, from now. An unfamiliar cycle gets that
-  from a start that's after the machine's last rest, or from now once that program would be over.
-  Whatever the estimate, no machine is expected to be free within the allowed pause of its last
-  activity. (src/outlooks.stet)
-- **A booking is released only on evidence.** Its grace period has to be over, and the readings
-  of every machine on the board have to be unbroken and quiet throughout it, from the last one at or before its start to
-  the first at or after its end. Given that evidence, it is released. (src/bookings.stet)
+These hold for any board and any readings, once they've been parsed. A time is *shown quiet* if a
+machine's readings are at standby and at most 90 seconds apart, from the last one at or before its
+start to the first at or after its end.
+- **A soak isn't a finish.** A machine is free just when the allowed pause up to its last reading
+  is shown quiet, and that reading is at most 90 seconds old. An earlier cycle counts as finished
+  only if such a quiet follows it. (src/cycles.stet, src/outlooks.stet)
+- **A booking is released on evidence, and only then.** Its grace period has to be over, and shown
+  quiet for every machine on the board, of which there's at least one. A period is usable just when
+  it's unbooked, released or your own. (src/bookings.stet, src/plan.stet)
 - **A suggested wash or dry never overlaps another resident's booking,** unless that evidence has
   released it. It doesn't begin before the time of the report, or before its machine is expected to
   be free. (src/plan.stet)
 - **A suggested load is a whole one.** The wash is on one of the board's washers and the dry on one
   of its dryers, and each lasts exactly as long as was asked for, or else its machine's usual
   length. (src/plan.stet, src/main.stet)
-- A suggested wash begins within its period, on a whole minute, and the dry at least five minutes
-  after it ends. The board's periods cover all the time until both are over. (src/plan.stet)
-- Putting a meter's readings in order makes none up, and loses no sign of activity up to the time
-  of the report. (src/power.stet)
+- **A suggestion keeps to the opening hours.** The wash begins within its period, on a whole minute,
+  and the dry at least five minutes after it ends. The board's periods cover all the time until both
+  are over. (src/plan.stet)
+- **A machine that isn't free is given its time.** One that's silent or unconfirmed is expected to
+  be free after its longest program and the allowed pause, counted from now. For an unfamiliar cycle
+  they're counted from a start that no rest has followed, or from now once that program would be
+  over. Whatever the estimate, no machine is expected to be free within the allowed pause of its
+  last activity. (src/outlooks.stet)
+- **The rules are applied to what was sent.** The advice that's handed to the report is for every
+  machine and booking in the board's reply, with its own limits, and for the apartment and lengths
+  in the options. Watts are never rounded down. Putting a meter's readings in order makes none up,
+  keeps none from the future, and loses no other sign of activity. (src/main.stet, src/board.stet,
+  src/meters.stet, src/power.stet)
+
+The proofs stop at the report's wording, and don't rule out a panic. That a usual length is at least
+a minute is checked at run time.
 
 ## What's only tested
-- That a time *is* suggested when one fits, and that it's the best one.
+- That a time *is* suggested when one fits, and that it's the best one. It's compared with a search
+  of every start on every machine.
 - The phases, the range for the finish and the usual lengths. They're estimates, and have been
-  tried only on made-up readings.
-- Fetching and reading the replies, and printing the report.
+  tried only on made-up readings. So a load may really take longer than the time suggested for it.
+- Which minute a cycle began in, which earlier cycles are learned from, which periods are listed,
+  and how a booking that isn't released is described.
+- Fetching and parsing the replies, asking the right meter for the whole week, and passing on all
+  of its readings.
+- That the clock is read again once the meters have answered, so that a slow service can't put a
+  suggested start in the past.
+- The report's wording and its Swedish times, including summer time and both changes of the clocks.
 
 A week of readings taken every second from two machines, with a year of periods, takes under a
 second of processor time and about 60 MB.
