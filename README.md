@@ -88,11 +88,11 @@ start to the first at or after its end.
   they're counted from a start that no rest has followed, or from now once that program would be
   over. Whatever the estimate, no machine is expected to be free within the allowed pause of its
   last activity. (src/outlooks.stet)
-- **The rules are applied to what was sent.** The advice that's handed to the report is for every
-  machine and booking in the board's reply, with its own limits, and for the apartment and lengths
-  in the options. Watts are never rounded down. Putting a meter's readings in order makes none up,
-  keeps none from the future, and loses no other sign of activity. (src/main.stet, src/board.stet,
-  src/meters.stet, src/power.stet)
+- **Nothing on the board is overlooked.** The advice that's handed to the report is worked out from
+  every machine and booking in the board's reply, with each machine's own limits, and for the
+  apartment and lengths in the options. (src/board.stet, src/main.stet)
+- Watts are never rounded down. Putting a meter's readings in order makes none up, keeps none from
+  the future, and loses no other sign of activity. (src/meters.stet, src/power.stet)
 
 The proofs stop at the report's wording, and don't rule out a panic. That a usual length is at least
 a minute is checked at run time.
