@@ -6,7 +6,7 @@ import server/scenarios {
   Behavior, CommandResult, FakeResponse, PeerRequest, Peers, checkpoint, peer_address, run_command,
   set_peer, set_peer_behavior,
 }
-import ./samples { Stretch, cotton_wash, minute, quiet, readings_of, tumble_dry }
+import ./samples { Stretch, cotton_wash, minute, quick_wash, quiet, readings_of, rinse, tumble_dry }
 
 with scenarios
 
@@ -217,6 +217,23 @@ test "a machine that may be soaking isn't called free" {
       == "Washer  in use since 09:21; no earlier cycle is like this one, so there's no estimate"
     expect washer_line([quiet(20), :silent(30), quiet(10)])
       == "Washer  unknown: it's quiet, but its readings were broken, so it may be soaking"
+  })
+}
+
+test "a cotton wash's soak isn't taken for the end of a quick wash that a rinse followed" {
+  with_laundry(() => {
+    var history: List<Stretch> = [quiet(20)]
+    for cycle in [quick_wash(), rinse()] + List.filled(8, cotton_wash()) {
+      history += cycle + [quiet(20)]
+    }
+
+    expect washer_line(history + cotton_wash()[..3] + [quiet(6)])
+      .starts_with("Washer  soaking, should finish")
+
+    Peers.meter("w&1", history)
+    Peers.list(0, 45, none)
+    Peers.list(45, 180, "1101")
+    expect run_command("").stdout.contains("10:00–10:45  free\n  A wash doesn't fit.\n")
   })
 }
 

@@ -75,5 +75,8 @@ pub fn quick_wash() -> List<Stretch> {
   [:draws(120, 3), :draws(2000, 7), :draws(150, 15), :draws(500, 5)]
 }
 
+// Takes 23 minutes, and is much like the end of a cotton wash.
+pub fn rinse() -> List<Stretch> { [:draws(150, 15), :draws(500, 8)] }
+
 // Takes 50 minutes.
 pub fn tumble_dry() -> List<Stretch> { [:draws(2400, 42), :draws(200, 8)] }
