@@ -4,7 +4,8 @@ import ./loads { single_loads }
 import ./power { Reading }
 import ./room { Machine }
 import ./samples {
-  Stretch, cotton_wash, dryer, minute, minutes, quick_wash, quiet, readings_of, tumble_dry, washer,
+  Stretch, cotton_wash, dryer, log_of, minute, minutes, quick_wash, quiet, readings_of, rinse,
+  tumble_dry, washer,
 }
 
 // Runs the earlier cycles with rests between them, and starts the current one at minute 0. Returns
@@ -131,4 +132,66 @@ test "with noisy readings, the range holds the real finish" (
   finish = estimate(forecast_at(now, cotton_wash(heating), earlier, seed: seed)).finish
   expect finish.covers(minutes(48 + heating, 48 + heating))
   if now >= 45 { expect finish.length() <= 16m }
+}
+
+// A wash that soaks, or a dry that pauses, before its work is done.
+data Interrupted { is_dry: Bool, heating: Stage, before: Stage, pause: Pause, after: Stage }
+type Stage = Int where 4 <= it <= 20
+type Pause = Int where 1 <= it <= 9
+
+fn Interrupted.machine(self) -> Machine {
+  if @is_dry { dryer() } else { washer() }
+}
+
+fn Interrupted.first_half(self) -> List<Stretch> {
+  if @is_dry { return [:draws(2400, @heating + @before)] }
+  [:draws(120, 3), :draws(2000, @heating), :draws(150, @before)]
+}
+
+fn Interrupted.second_half(self) -> List<Stretch> {
+  if @is_dry { return [:draws(2400, @after), :draws(200, 8)] }
+  [:draws(150, @after), :draws(500, 8)]
+}
+
+fn Interrupted.whole(self) -> List<Stretch> { @first_half() + [quiet(@pause)] + @second_half() }
+
+fn length_of(stretches: [Stretch]) -> Int { stretches.sum(stretch => stretch.length()) }
+
+// What else the machine ran that week. The halves are what's seen of a run that was stopped for
+// longer than the allowed pause.
+type Other = short_program | cold_program | first_half | second_half
+type Others = List<Other> where it.size <= 4
+
+fn Interrupted.other(self, other: Other) -> List<Stretch> {
+  match other {
+    :short_program => if @is_dry { [:draws(2400, 15), :draws(200, 3)] } else { quick_wash() }
+    :cold_program => if @is_dry { [:draws(200, 15)] } else { rinse() }
+    :first_half => @first_half()
+    :second_half => @second_half()
+  }
+}
+
+test "a program that soaks is learned and timed whole, whatever else the machine has run" (
+  program: Interrupted,
+  others: Others,
+) {
+  earlier = others.map(other => program.other(other)) + [program.whole()]
+  history = [quiet(20)] + earlier.flat_map(cycle => cycle + [quiet(20)])
+  expect single_loads(log_of(history, program.machine())).size == earlier.size
+
+  (soak_start, end) = (length_of(program.first_half()), length_of(program.whole()))
+  for now in soak_start..=soak_start + program.pause {
+    found = forecast_at(now, program.whole(), earlier, program.machine())
+    expect estimate(found).finish.covers(minutes(end, end))
+  }
+}
+
+test "a new program's soak isn't taken for the end of one that finishes differently" (
+  program: Interrupted,
+) {
+  earlier = [program.other(:short_program), program.second_half()]
+  soak_start = length_of(program.first_half())
+  for now in soak_start..soak_start + program.pause {
+    expect forecast_at(now, program.whole(), earlier, program.machine()) is not :quiet_at_end(_)
+  }
 }
