@@ -31,6 +31,8 @@
   or its longest program if it has none. Five minutes are allowed between the wash and the dry.
 - An earlier cycle isn't learned from if it's under five minutes, is longer than the longest
   program, has a break in its readings or held several loads.
+- A quiet shorter than the allowed pause is taken for a change of load only straight after a spin,
+  or a dryer's cool tumble, and where what came before it is like a whole earlier cycle.
 - A suggested wash begins within its period, on a whole minute. The laundry may run on into
   adjoining periods that are free or the resident's own, but not into a time that no period covers.
 - The report describes the room as it was when the meters were asked. If they're slow to answer, a

@@ -1,5 +1,6 @@
 // A machine that's reloaded within the allowed pause never rests, so one cycle may hold several
-// loads. They're told apart by comparison with cycles that held one.
+// loads. They're told apart by comparison with cycles that held one, and only where the machine had
+// wound down, since the parts on either side of a soak may each look like a whole program.
 import ./alignment { align }
 import ./cycles
 import ./power { PowerLog }
@@ -43,13 +44,16 @@ pub fn last_load_start(peaks: [Watts], examples: [Example], machine: Machine) ->
   var best_start: Size? = none, best_cost = F64.infinity()
   for start in 0..peaks.size {
     if cost_before[start] == F64.infinity() { continue }
-    for example in examples {
-      for i, fit in align(peaks[start..min(start + longest_load, peaks.size)], example, standby) {
+    for earlier in examples {
+      for i, fit in align(peaks[start..min(start + longest_load, peaks.size)], earlier, standby) {
         next = start + i + 1
         cost = cost_before[start] + fit.cost
         if next < peaks.size {
           resumes = peaks[next - 1] <= standby < peaks[next]
-          if resumes and fit.is_past_end(example) and fit.is_close(i + 1) {
+          if resumes
+              and fit.is_past_end(earlier)
+              and fit.is_close(i + 1)
+              and example(machine, peaks[start..next]).has_wound_down() {
             cost_before[next] = min(cost_before[next], cost + reload_cost)
           }
         } else if cost < best_cost {

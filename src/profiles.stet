@@ -45,6 +45,13 @@ pub fn example(machine: Machine, peaks: [Watts]) -> Example {
   Example { steps: List.filled_by(cycle.size, i => Step { watts: cycle[i], phase: phases[i] }) }
 }
 
+// Whether the activity ended as a finished load's does, with a spin or a dryer's cool tumble. A
+// soak has water in the drum, so it doesn't follow a spin. The last minute may be just the drum
+// slowing.
+pub fn Example.has_wound_down(self) -> Bool {
+  @steps.last_items(2).any(step => step.phase is :spinning | :tumbling)
+}
+
 fn washer_phases(cycle: [Watts], standby: Watts) -> List<Phase> {
   // The lower quartile, since a short program may spin for half of the time that its motor runs.
   motor = cycle.filter(watts => standby < watts < least_heater_watts).sorted()

@@ -3,7 +3,7 @@ import ./alignment { Fit, align, difference, is_still_close }
 import ./loads { last_load_start }
 import ./power { PowerLog, show_quiet }
 import ./profiles { Example, Phase, profile }
-import ./room { Span, Watts }
+import ./room { Machine, Span, Watts }
 
 pub type Forecast =
   | recognized(Estimate)
@@ -30,11 +30,10 @@ pub fn forecast(log: PowerLog, cycle: Span, examples: [Example]) -> Forecast {
     show_quiet(log.readings, log.machine.standby_watts, Span { start: since, end: cycle.end })
   }
 
-  standby = log.machine.standby_watts
   whole = profile(log, cycle)
   load_start = last_load_start(whole, examples, log.machine) else return :unfamiliar
   peaks = whole[load_start..]
-  matches = best_matches(peaks, examples, standby)
+  matches = best_matches(peaks, examples, log.machine)
   if matches.is_empty() { return :unfamiliar }
 
   if matches.all(each => each.has_ended())
@@ -53,11 +52,14 @@ pub fn forecast(log: PowerLog, cycle: Span, examples: [Example]) -> Forecast {
 
 // Returns the closest earlier cycle, followed by all those that are nearly as close. Programs often
 // begin alike, so there may be several kinds among them.
-fn best_matches(peaks: [Watts], examples: [Example], standby: Watts) -> List<Match> {
+fn best_matches(peaks: [Watts], examples: [Example], machine: Machine) -> List<Match> {
+  has_wound_down = profiles.example(machine, peaks).has_wound_down()
   var matches = List<Match>()
   for example in examples {
-    fits = align(peaks, example, standby)
+    fits = align(peaks, example, machine.standby_watts)
     if fits.get(peaks.size - 1) is some(fit) and is_still_close(fits) {
+      // A missing spin costs little in a long line-up, but it's what tells a soak from the end.
+      if fit.is_past_end(example) and example.has_wound_down() and not has_wound_down { continue }
       matches.push(Match { example, fit })
     }
   }
