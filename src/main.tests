@@ -237,6 +237,26 @@ test "a cotton wash's soak isn't taken for the end of a quick wash that a rinse 
   })
 }
 
+test "no finish is guessed across a long break in the readings" {
+  with_laundry(() => {
+    unseen = "or earlier; its start wasn't seen, so there's no estimate"
+    (stretches, status) = each<(List<Stretch>, Text)>(
+      // The wash from before the break was over long ago, so this may be anyone's new one.
+      (
+        cotton_wash()[..4] + [:draws(150, 10), :silent(40), :draws(150, 2)],
+        "in use since 09:59 {unseen}",
+      ),
+      // This cotton wash heated during the break, and has 35 minutes left.
+      (rinse() + [quiet(20), :silent(18), :draws(150, 10)], "in use since 09:51 {unseen}"),
+      (
+        cotton_wash() + [quiet(2), :silent(35), quiet(2)],
+        "unknown: it's quiet, but its readings were broken, so it may be soaking",
+      ),
+    )
+    expect washer_line(after_one_wash(stretches)) == "Washer  {status}"
+  })
+}
+
 fn washer_line(take stretches: List<Stretch>) -> Text {
   Peers.meter("w&1", stretches)
   run_command("").stdout.lines()[2]
