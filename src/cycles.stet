@@ -27,6 +27,20 @@ pub spec fn is_at_rest(log: PowerLog, now: Moment) -> Bool {
     })
 }
 
+// No break in the readings after this time is long enough to hide a rest.
+spec fn is_watched_after(log: PowerLog, time: Moment) -> Bool {
+  every i in 1..log.readings.size {
+    gap = log.readings[i].at - log.readings[i - 1].at
+    if time < log.readings[i].at { gap <= 90s or gap < log.machine.allowed_pause }
+  }
+}
+
+pub spec fn is_watched_since_a_rest(log: PowerLog) -> Bool {
+  any spell in log.quiet_spells {
+    spell.end - spell.start >= log.machine.allowed_pause and is_watched_after(log, spell.end)
+  }
+}
+
 fn rests(log: PowerLog) -> List<Span> {
   log.quiet_spells.filter(spell => spell.length() >= log.machine.allowed_pause)
 }
@@ -52,6 +66,9 @@ pub fn state(log: PowerLog, now: Moment) -> State {
       }
     }
   }
+
+  // Nor does it reach back past a break in which one wash could have ended and another begun.
+  claim if result is :in_cycle(cycle) { is_watched_after(log, cycle.start) }
 
   latest = log.readings.last() else return :silent
   if now - latest.at > max_gap { return :silent }

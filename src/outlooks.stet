@@ -30,6 +30,11 @@ pub fn outlook(log: PowerLog, now: Moment) -> Outlook {
     :silent => result.status is :silent
   }
 
+  // A finish is estimated only for a cycle that's been watched from its start.
+  claim if result.status is :busy(_, :recognized(_) | :quiet_at_end(_)) {
+    cycles.is_watched_since_a_rest(log)
+  }
+
   // It's allowed the time that its program may still take, and then the pause.
   spec longest = log.machine.longest_program
   spec pause = log.machine.allowed_pause
