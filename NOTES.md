@@ -25,6 +25,9 @@
   machines. A start after the grace period doesn't bring a released booking back.
 - If a grace period begins or ends between two readings, both have to be quiet for a release.
 - A machine is expected to be free one allowed pause after the end of its finish range.
+- A break in the readings that's as long as the allowed pause may hide one wash's end and another's
+  start. No finish is estimated after it until the machine has rested, and until then a cycle is
+  treated as an unfamiliar one that began when it was first seen.
 - A machine whose state is unknown is allowed its longest program from now. One in an unfamiliar
   cycle is allowed that from the cycle's start, or from now once that has passed.
 - The time allowed for a load is what was enough for four in five of that machine's earlier loads,

@@ -8,7 +8,7 @@ const shortest_cycle: Duration = 5m
 
 pub type State =
   | free
-  | in_cycle(Span)  // From the first activity after the last rest, to the latest reading.
+  | in_cycle(Span)  // From the first activity after the last rest or outage, to the latest reading.
   | unconfirmed     // It's been quiet since a break in the readings, but that may be a soak.
   | silent          // The meter has sent nothing lately.
 
@@ -45,6 +45,28 @@ fn rests(log: PowerLog) -> List<Span> {
   log.quiet_spells.filter(spell => spell.length() >= log.machine.allowed_pause)
 }
 
+// Returns the time of the first reading since the last outage, which is a break that's long enough
+// to hide a rest. Without an outage that's the first reading of all.
+fn watched_since(log: PowerLog) -> Moment {
+  require not log.readings.is_empty()
+  claim is_watched_after(log, result)
+
+  for i in reverse 1..log.readings.size {
+    gap = log.readings[i].at - log.readings[i - 1].at
+    if gap > max_gap and gap >= log.machine.allowed_pause { return log.readings[i].at }
+  }
+
+  log.readings[0].at
+}
+
+// Whether the machine has rested since the last outage. If not, there's no telling how long its
+// current cycle has been going.
+pub fn is_start_seen(log: PowerLog) -> Bool {
+  claim if result { is_watched_since_a_rest(log) }
+
+  rests(log).last() is some(rest) and watched_since(log) <= rest.end
+}
+
 pub fn state(log: PowerLog, now: Moment) -> State {
   // **A soak isn't a finish.**
   claim (result is :free) == is_at_rest(log, now)
@@ -67,7 +89,7 @@ pub fn state(log: PowerLog, now: Moment) -> State {
     }
   }
 
-  // Nor does it reach back past a break in which one wash could have ended and another begun.
+  // Nor does it reach back past an outage, in which one wash could have ended and another begun.
   claim if result is :in_cycle(cycle) { is_watched_after(log, cycle.start) }
 
   latest = log.readings.last() else return :silent
@@ -90,9 +112,11 @@ pub fn state(log: PowerLog, now: Moment) -> State {
     }
   }
 
-  first_active = log.readings_in(Span { start: rested_until, end: latest.at })
-      .first_where(reading => reading.watts > log.machine.standby_watts)
-    else return :unconfirmed
+  first_active = log.readings_in(Span {
+    start: max(rested_until, watched_since(log)),
+    end: latest.at,
+  }).first_where(reading => reading.watts > log.machine.standby_watts) else return :unconfirmed
+
   :in_cycle(Span { start: first_active.at, end: latest.at })
 }
 

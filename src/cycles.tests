@@ -85,3 +85,14 @@ test "the pause is timed from the first quiet reading, and not from the last act
   now = minute(10) + 30s
   expect state(PowerLog(washer(), readings, now), now) is :in_cycle(_)
 }
+
+test "a break as long as the allowed pause starts the cycle afresh, with its start unseen" {
+  before: [Stretch] = [quiet(20), :draws(150, 10)]
+  short = before + [:silent(8), :draws(150, 5)]
+  expect state_after(short) == :in_cycle(minutes(20, 42)) and is_start_seen(log_of(short))
+
+  long = before + [:silent(9), :draws(150, 5)]
+  expect state_after(long) == :in_cycle(minutes(39, 43)) and not is_start_seen(log_of(long))
+  expect is_start_seen(log_of(long + [quiet(11), :draws(150, 5)]))
+  expect not is_start_seen(log_of([quiet(10), :draws(150, 5)]))
+}

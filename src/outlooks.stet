@@ -42,8 +42,10 @@ pub fn outlook(log: PowerLog, now: Moment) -> Outlook {
     :free => true
     :busy(_, :recognized(estimate)) => result.ready >= estimate.finish.end + pause
     :busy(_, :quiet_at_end(since)) => result.ready >= since + pause
-    :busy(since, :unfamiliar) if since + longest > now => result.ready == since + longest + pause
-    :busy(_, :unfamiliar) | :unconfirmed | :silent => result.ready == now + longest + pause
+    :busy(since, :unfamiliar | :start_unseen) if since + longest > now =>
+      result.ready == since + longest + pause
+    :busy(_, :unfamiliar | :start_unseen) | :unconfirmed | :silent =>
+      result.ready == now + longest + pause
   }
 
   // However wrong the estimate is, nobody is sent to a machine while its last soak could go on.
@@ -71,9 +73,9 @@ fn ready_time(machine: Machine, status: Status, now: Moment) -> Moment {
     :free => return now
     :busy(_, :recognized(estimate)) => estimate.finish.end
     :busy(_, :quiet_at_end(since)) => since
-    :busy(since, :unfamiliar) if since + longest > now => since + longest
+    :busy(since, :unfamiliar | :start_unseen) if since + longest > now => since + longest
     // For all that's known, the longest program has only just begun.
-    :busy(_, :unfamiliar) | :unconfirmed | :silent => now + longest
+    :busy(_, :unfamiliar | :start_unseen) | :unconfirmed | :silent => now + longest
   }
 
   max(latest_finish + machine.allowed_pause, now + 1m)

@@ -1,5 +1,6 @@
 // Works out what a running machine is doing, and when it will finish, from its earlier cycles.
 import ./alignment { Fit, align, difference, is_still_close }
+import ./cycles
 import ./loads { last_load_start }
 import ./power { PowerLog, show_quiet }
 import ./profiles { Example, Phase, profile }
@@ -9,6 +10,7 @@ pub type Forecast =
   | recognized(Estimate)
   | quiet_at_end(Moment)  // Every similar cycle had ended here. It's been quiet since this time.
   | unfamiliar
+  | start_unseen  // There's no telling which part of an earlier cycle to compare it with.
 
 pub data Estimate {
   phase: Phase?,  // None if the latest minute is unlike the similar cycles.
@@ -29,6 +31,8 @@ pub fn forecast(log: PowerLog, cycle: Span, examples: [Example]) -> Forecast {
   claim if result is :quiet_at_end(since) {
     show_quiet(log.readings, log.machine.standby_watts, Span { start: since, end: cycle.end })
   }
+
+  if not cycles.is_start_seen(log) { return :start_unseen }
 
   whole = profile(log, cycle)
   load_start = last_load_start(whole, examples, log.machine) else return :unfamiliar

@@ -1,5 +1,4 @@
 import random
-import ./cycles
 import ./loads { single_loads }
 import ./power { Reading }
 import ./room { Machine }
@@ -104,6 +103,7 @@ fn forecast_after_reload(
     })
     :quiet_at_end(since) => :quiet_at_end(since - shift)
     :unfamiliar => :unfamiliar
+    :start_unseen => :start_unseen
   }
 }
 

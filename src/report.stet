@@ -32,6 +32,8 @@ fn machine_row(outlook: Outlook, clock: WallClock) -> List<Text> {
       + "free at {clock.time(outlook.ready.round_up(1m))} if it stays quiet"
     :busy(since, :unfamiliar) => "in use since {clock.time(since)}; "
       + "no earlier cycle is like this one, so there's no estimate"
+    :busy(since, :start_unseen) => "in use since {clock.time(since)} or earlier; "
+      + "its start wasn't seen, so there's no estimate"
     :unconfirmed => "unknown: it's quiet, but its readings were broken, so it may be soaking"
     :silent => "unknown: its meter has no recent readings"
   }
