@@ -27,6 +27,11 @@ test "an unfamiliar cycle is allowed the longest program, and then another" {
   expect outlook_at(140, [quiet(20), :draws(900, 300)]).ready == minute(270)
 }
 
+test "an unfamiliar load that followed another without a rest is allowed its own program" {
+  reloaded: [Stretch] = [quiet(20), :draws(150, 105), quiet(5), :draws(2000, 60)]
+  expect outlook_at(134, reloaded).ready == minute(260)
+}
+
 test "a machine that nothing is known about may have just begun its longest program" {
   expect outlook_at(30, [quiet(20)]).ready == minute(160)
   expect outlook_at(30, [quiet(20), :silent(8), quiet(3)]).ready == minute(160)
