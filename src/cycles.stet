@@ -41,6 +41,16 @@ pub spec fn is_watched_since_a_rest(log: PowerLog) -> Bool {
   }
 }
 
+// The machine is working, and no reading in the 90 seconds before says that it already was. That's
+// how a new load would look, if the last one was taken out within the allowed pause.
+pub spec fn may_begin_load(log: PowerLog, reading: Reading) -> Bool {
+  reading.watts > log.machine.standby_watts and every earlier in log.readings {
+    if earlier.at < reading.at and earlier.watts > log.machine.standby_watts {
+      reading.at - earlier.at > 90s
+    }
+  }
+}
+
 fn rests(log: PowerLog) -> List<Span> {
   log.quiet_spells.filter(spell => spell.length() >= log.machine.allowed_pause)
 }

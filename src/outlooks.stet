@@ -48,6 +48,15 @@ pub fn outlook(log: PowerLog, now: Moment) -> Outlook {
       result.ready == now + longest + pause
   }
 
+  // Without an estimate, nobody is sent to a machine while any load in it could still be going.
+  claim if result.status is :busy(_, :unfamiliar | :start_unseen) {
+    every reading in log.readings {
+      if reading.at <= now and cycles.may_begin_load(log, reading) {
+        result.ready >= reading.at + longest + pause
+      }
+    }
+  }
+
   // However wrong the estimate is, nobody is sent to a machine while its last soak could go on.
   claim if log.readings.all(reading => reading.at <= now) {
     every reading in log.readings {
