@@ -29,7 +29,8 @@
   start. No finish is estimated after it until the machine has rested, and until then a cycle is
   treated as an unfamiliar one that began when it was first seen.
 - A machine whose state is unknown is allowed its longest program from now. One in an unfamiliar
-  cycle is allowed that from the cycle's start, or from now once that has passed.
+  cycle is allowed that from when it last began to work after more than 90 seconds without a sign of
+  it, since that may have been a new load, or from now once that has passed.
 - The time allowed for a load is what was enough for four in five of that machine's earlier loads,
   or its longest program if it has none. Five minutes are allowed between the wash and the dry.
 - An earlier cycle isn't learned from if it's under five minutes, is longer than the longest

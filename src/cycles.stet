@@ -130,6 +130,40 @@ pub fn state(log: PowerLog, now: Moment) -> State {
   :in_cycle(Span { start: first_active.at, end: latest.at })
 }
 
+// Returns the latest time at which the load that's in the machine may have begun.
+pub fn latest_load_start(log: PowerLog, cycle_start: Moment) -> Moment {
+  claim cycle_start <= result
+  claim every reading in log.readings {
+    if may_begin_load(log, reading) { reading.at <= result }
+  }
+
+  claim result == cycle_start
+    or any reading in log.readings { reading.at == result and may_begin_load(log, reading) }
+
+  var start = cycle_start, last_active: Moment? = none
+  for i, reading in log.readings {
+    invariant every earlier in log.readings[..i] {
+      if earlier.watts > log.machine.standby_watts {
+        last_active is some(active) and earlier.at <= active
+      }
+    }
+
+    invariant if last_active is some(active) {
+      any earlier in log.readings[..i] {
+        earlier.at == active and earlier.watts > log.machine.standby_watts
+      }
+    }
+
+    if reading.watts <= log.machine.standby_watts { continue }
+
+    was_working = last_active is some(active) and reading.at - active <= max_gap
+    if not was_working { start = max(start, reading.at) }
+    last_active = reading.at
+  }
+
+  start
+}
+
 // Returns the finished cycles that are fit to learn from, oldest first. Each was seen from one rest
 // to the next without a break, and is no longer than a single program can be.
 pub fn earlier_cycles(log: PowerLog) -> List<Span> {

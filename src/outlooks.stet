@@ -42,10 +42,11 @@ pub fn outlook(log: PowerLog, now: Moment) -> Outlook {
     :free => true
     :busy(_, :recognized(estimate)) => result.ready >= estimate.finish.end + pause
     :busy(_, :quiet_at_end(since)) => result.ready >= since + pause
-    :busy(since, :unfamiliar | :start_unseen) if since + longest > now =>
-      result.ready == since + longest + pause
-    :busy(_, :unfamiliar | :start_unseen) | :unconfirmed | :silent =>
-      result.ready == now + longest + pause
+    :busy(since, :unfamiliar | :start_unseen) => {
+      finish = cycles.latest_load_start(log, since) + longest
+      result.ready == if finish > now { finish + pause } else { now + longest + pause }
+    }
+    :unconfirmed | :silent => result.ready == now + longest + pause
   }
 
   // Without an estimate, nobody is sent to a machine while any load in it could still be going.
@@ -72,22 +73,25 @@ pub fn outlook(log: PowerLog, now: Moment) -> Outlook {
     :silent => :silent
   }
 
-  ready = ready_time(log.machine, status, now)
+  ready = ready_time(log, status, now)
   Outlook { machine: log.machine, status, ready, usual_length: usual_length(log.machine, examples) }
 }
 
-fn ready_time(machine: Machine, status: Status, now: Moment) -> Moment {
-  longest = machine.longest_program
+fn ready_time(log: PowerLog, status: Status, now: Moment) -> Moment {
+  longest = log.machine.longest_program
   latest_finish = match status {
     :free => return now
     :busy(_, :recognized(estimate)) => estimate.finish.end
     :busy(_, :quiet_at_end(since)) => since
-    :busy(since, :unfamiliar | :start_unseen) if since + longest > now => since + longest
+    :busy(since, :unfamiliar | :start_unseen) => {
+      finish = cycles.latest_load_start(log, since) + longest
+      if finish > now { finish } else { now + longest }
+    }
     // For all that's known, the longest program has only just begun.
-    :busy(_, :unfamiliar | :start_unseen) | :unconfirmed | :silent => now + longest
+    :unconfirmed | :silent => now + longest
   }
 
-  max(latest_finish + machine.allowed_pause, now + 1m)
+  max(latest_finish + log.machine.allowed_pause, now + 1m)
 }
 
 // The time that was enough for four in five earlier loads, so that one slow eco wash doesn't set

@@ -32,6 +32,14 @@ test "an unfamiliar load that followed another without a rest is allowed its own
   expect outlook_at(134, reloaded).ready == minute(260)
 }
 
+test "a drum that stops for a few seconds doesn't begin a new load" {
+  readings = List.filled_by(240, n => {
+    Reading { at: minute(0) + 15s * n, watts: if n < 80 or n % 4 == 3 { 3 } else { 150 } }
+  })
+
+  expect outlook(PowerLog(washer(), readings, minute(60)), minute(60)).ready == minute(150)
+}
+
 test "a machine that nothing is known about may have just begun its longest program" {
   expect outlook_at(30, [quiet(20)]).ready == minute(160)
   expect outlook_at(30, [quiet(20), :silent(8), quiet(3)]).ready == minute(160)
