@@ -147,6 +147,30 @@ test "the resident's own booking says how it stands" {
   })
 }
 
+test "the resident isn't told to wait for a quicker washer until their booking has been released" {
+  with_laundry(() => {
+    Peers.add_washer("Quick", [quiet(20)] + quick_wash() + [quiet(20), :silent(5)])
+    Peers.list(110, 400, "1203")
+    expect run_command("-a 1203").stdout
+      .contains("yours: start by 12:05 to keep it\n  Wash 11:50–12:53  Washer\n")
+  })
+}
+
+test "if no washer is expected to be free in time to keep the resident's booking, it says so" {
+  with_laundry(() => {
+    Peers.meter("w&1", after_one_wash([:silent(5)]))
+    Peers.list(110, 400, "1203")
+    expect run_command("-a 1203").stdout.ends_with("""
+      yours: start by 12:05 to keep it
+        Wash 12:11–13:14  Washer
+        Dry  13:19–14:09  Dryer
+        Both fit before closing time, at 16:40.
+        But your booking will be released at 12:05 unless something is started by then.
+
+      """)
+  })
+}
+
 test "only the periods that begin within the hours asked for are listed" {
   with_laundry(() => {
     Peers.list(90, 200, "1101")
