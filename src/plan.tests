@@ -116,6 +116,11 @@ test "a wash is suggested just when one fits, minute by minute, on any board" (
       }
     }
 
+    // A dry isn't worth losing the resident's booking for.
+    keeps_booking =
+      listed.period.booked_by == "1203" and first_wash?.start == listed.period.span.start
+    if keeps_booking and first_with_dry != first_wash { first_with_dry = none }
+
     expect listed.suggestion?.wash.span == (first_with_dry else first_wash)
     expect (listed.suggestion?.dry is none) == (first_with_dry is none)
   }
@@ -176,8 +181,13 @@ test "with several machines, the suggestion is the best of all that could be mad
 
   dries = every_load(dryers, dry, is_mine)
   for advice in advise(room_of(periods, []), outlooks, request) {
-    washes = every_load(washers, wash, is_mine)
+    var washes = every_load(washers, wash, is_mine)
       .filter(((start, _)) => advice.period.span.covers(minutes(5 * start, 5 * start + 1)))
+
+    // If any wash would keep the resident's booking, no other will do.
+    in_time = washes.filter(((start, _)) => minute(5 * start) <= advice.period.span.start + 15m)
+    if advice.period.booked_by == "1203" and not in_time.is_empty() { washes = in_time }
+
     after_a_wash = dries.filter(((start, _)) => {
       washes.any(((_, washed)) => washed < start and not is_mine[washed..start].has(false))
     })

@@ -4,7 +4,7 @@ import time
 import ./outlooks { Status }
 import ./plan { advise }
 import ./room { Machine, Period }
-import ./samples { dryer, room_of, washer }
+import ./samples { dryer, minute, minutes, room_of, washer }
 
 fn utc(date_and_time: Str) -> Moment {
   time.parse("2027-{date_and_time}:00Z") else panic("it's a date and a time")
@@ -99,6 +99,34 @@ test "when the clocks go back, a time in the hour that comes twice says which it
       Both fit before closing time, at 05:00.
 
     """
+}
+
+type Slot = Int where 0 <= it <= 30  // Each is five minutes.
+
+test "it warns just when a suggestion counts on a booking that it would let go" (
+  booking: Slot,
+  washer_ready: Slot,
+  dryer_ready: Slot,
+  is_own: Bool,
+) {
+  start = 5 * booking + 5
+  periods: List<Period> = [
+    Period { span: minutes(0, start), booked_by: none },
+    Period { span: minutes(start, 600), booked_by: if is_own { "1203" } else { none } },
+  ]
+  outlooks = [(washer(), washer_ready), (dryer(), dryer_ready)].map(((machine, ready)) => {
+    Outlook { machine, status: :free, ready: minute(5 * ready), usual_length: 30m }
+  })
+
+  request = request_at("03-01T00:00")
+  for advice in advise(room_of(periods, []), outlooks, request) {
+    suggestion = advice.suggestion else continue
+    loads = [suggestion.wash.span, suggestion.dry?.span else panic("there's time for a dry")]
+    is_running = List.filled_by(600, n => loads.any(load => load.covers(minutes(n, n + 1))))
+    lets_go =
+      is_own and not is_running[start..=start + 15].has(true) and is_running[start..].has(true)
+    expect report(outlooks, [advice], request).contains("your booking will be released") == lets_go
+  }
 }
 
 fn heading_at(now: Str) -> Text {
