@@ -41,7 +41,10 @@
   adjoining periods that are free or the resident's own, but not into a time that no period covers.
 - The report describes the room as it was when the meters were asked. If they're slow to answer, a
   suggested wash begins after they have.
-- A suggestion with a dry beats one without, and then the one that's over first wins.
+- In the resident's own booking, a wash that begins in time to keep it beats any other. Then a
+  suggestion with a dry beats one without, and then the one that's over first wins.
+- If a suggestion runs into the resident's own booking with no load running during its grace period,
+  the report says when that booking will be released.
 - Where periods on the board overlap, another resident's valid booking wins.
 - In the hour that comes twice when the clocks go back, a time is followed by CEST or CET.
 - Of two readings with the same time, the higher counts. One that's dated in the future is ignored.

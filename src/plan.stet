@@ -37,6 +37,8 @@ pub data Advice {
   standing: Standing,
   is_usable: Bool,
   suggestion: Suggestion?,  // None if the period isn't usable, or no wash fits.
+  // When a booking of the resident's that the suggestion counts on would be released.
+  missed_start: Moment?,
 }
 
 spec fn is_valid_for_another(room: Room, period: Period, request: Request) -> Bool {
@@ -133,12 +135,19 @@ pub fn advise(room: Room, outlooks: [Outlook], request: Request) -> List<Advice>
     if period.span.end <= request.now or period.span.start >= request.until { continue }
 
     usable = is_usable(room, period, request)
+    suggestion = if usable {
+      suggest(period.span, start_by(room, period, request), periods, taken, outlooks, request)
+    } else {
+      none
+    }
+
     advice.push(Advice {
       period,
       standing: room.standing(period, request.now),
       is_usable: usable,
-      suggestion: if usable {
-        suggest(period.span, periods, taken, outlooks, request)
+      suggestion,
+      missed_start: if suggestion is some(found) {
+        missed_start(found, room, request)
       } else {
         none
       },
@@ -153,6 +162,33 @@ fn is_usable(room: Room, period: Period, request: Request) -> Bool {
 
   period.booked_by == request.apartment
     or room.standing(period, request.now) is :unbooked | :released
+}
+
+// If it's the resident's booking and is waiting for a start, returns the last time for one.
+fn start_by(room: Room, period: Period, request: Request) -> Moment? {
+  if period.booked_by != request.apartment { return none }
+  :awaited(time) = room.standing(period, request.now) else return none
+  time
+}
+
+// Looks for a booking of the resident's that the laundry runs into, with no load running in time.
+fn missed_start(suggestion: Suggestion, room: Room, request: Request) -> Moment? {
+  missed = room.board.periods.filter_map(period => {
+    if period.span.end <= suggestion.wash.span.start or suggestion.end() <= period.span.start {
+      return none
+    }
+
+    grace = Span { start: period.span.start, end: try start_by(room, period, request) }
+    is_kept =
+      suggestion.wash.runs_during(grace) or (suggestion.dry is some(dry) and dry.runs_during(grace))
+    if is_kept { none } else { some(grace.end) }
+  })
+
+  missed.min()
+}
+
+fn Load.runs_during(self, grace: Span) -> Bool {
+  @span.start <= grace.end and grace.start < @span.end
 }
 
 // All that `advise` claims of a suggestion, for a wash that begins during `span`.
@@ -172,8 +208,10 @@ spec fn is_sound(
 }
 
 // Returns the best suggestion whose wash begins during `span`. It may run on into later periods.
+// One that begins by `keep_by` beats any other, since a later one loses the resident their booking.
 fn suggest(
   span: Span,
+  keep_by: Moment?,
   periods: [Period],
   taken: [Span],
   outlooks: [Outlook],
@@ -209,7 +247,10 @@ fn suggest(
     }
   }
 
-  suggestions.min_by(suggestion => (suggestion.dry is none, suggestion.end()))
+  suggestions.min_by(suggestion => {
+    is_late = keep_by is some(time) and time < suggestion.wash.span.start
+    (is_late, suggestion.dry is none, suggestion.end())
+  })
 }
 
 fn Suggestion.end(self) -> Moment { @dry?.span.end else @wash.span.end }

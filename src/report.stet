@@ -55,7 +55,11 @@ fn period_lines(advice: Advice, request: Request, clock: WallClock) -> Text {
   if not advice.is_usable { return heading }
 
   suggestion = advice.suggestion else return heading + "  A wash doesn't fit.\n"
-  heading + suggestion_lines(suggestion, span.start, clock)
+  lines = heading + suggestion_lines(suggestion, span.start, clock)
+  release = advice.missed_start else return lines
+  lines
+    + "  But your booking will be released at {clock.time_after(span.start, release)} "
+    + "unless something is started by then.\n"
 }
 
 fn describe_standing(advice: Advice, request: Request, clock: WallClock) -> Text {
