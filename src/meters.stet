@@ -2,7 +2,7 @@
 import error
 import json { Json }
 import web
-import ./power { PowerLog, Reading }
+import ./power { PowerLog, Reading, is_kept }
 import ./room { Machine, Watts }
 
 // Most households wash weekly, so this is enough to have seen their programs.
@@ -23,6 +23,17 @@ pub fn fetch(api: web.Client, machine: Machine, now: Moment) -> Fetched {
   claim result.log.machine == machine
   claim every reading in result.log.readings { reading.at <= now }
 
+  // A reading that was dropped could hide a start, and one that was made up could hide a break.
+  claim every fetch_between(_, _, _, _) returned day {
+    every sent in day {
+      if sent.at <= now { is_kept(sent, result.log.readings) }
+    }
+  }
+
+  claim every kept in result.log.readings {
+    any fetch_between(_, _, _, _) returned day { day.has(kept) }
+  }
+
   var readings = List<Reading>()
   for days_ago in 0..days_of_history {
     to = now - 24h * days_ago
@@ -35,6 +46,17 @@ pub fn fetch(api: web.Client, machine: Machine, now: Moment) -> Fetched {
 }
 
 fn fetch_between(api: web.Client, machine: Machine, from: Moment, to: Moment) -> List<Reading> {
+  claim if succeeds {
+    any web.Client.get_json<Reply>(_, _) returned reply {
+      (every listed in reply.readings {
+        if from <= listed.at <= to and listed.reading() is some(sent) { result.has(sent) }
+      })
+        and every kept in result {
+          any listed in reply.readings { listed.reading() == some(kept) }
+        }
+    }
+  }
+
   reply = api.get_json<Reply>("/readings?machine={machine.id}&from={from}&to={to}")
 
   // A meter that has lost its clock may date a reading in 1970.

@@ -12,7 +12,7 @@ spec fn is_in_order(readings: [Reading]) -> Bool {
   }
 }
 
-spec fn is_kept(sent: Reading, readings: [Reading]) -> Bool {
+pub spec fn is_kept(sent: Reading, readings: [Reading]) -> Bool {
   any kept in readings { kept.at == sent.at and kept.watts >= sent.watts }
 }
 
