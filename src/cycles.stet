@@ -122,16 +122,14 @@ pub fn state(log: PowerLog, now: Moment) -> State {
     }
   }
 
-  first_active = log.readings_in(Span {
-    start: max(rested_until, watched_since(log)),
-    end: latest.at,
-  }).first_where(reading => reading.watts > log.machine.standby_watts) else return :unconfirmed
-
+  recent = log.readings_in(Span { start: max(rested_until, watched_since(log)), end: latest.at })
+  first_active = recent.first_where(reading => reading.watts > log.machine.standby_watts)
+    else return :unconfirmed
   :in_cycle(Span { start: first_active.at, end: latest.at })
 }
 
 // Returns the latest time at which the load that's in the machine may have begun.
-pub fn latest_load_start(log: PowerLog, cycle_start: Moment) -> Moment {
+pub fn latest_possible_start(log: PowerLog, cycle_start: Moment) -> Moment {
   claim cycle_start <= result
   claim every reading in log.readings {
     if may_begin_load(log, reading) { reading.at <= result }

@@ -1,4 +1,4 @@
-import ./samples { Stretch, cotton_wash, log_of, quick_wash, quiet }
+import ./samples { Stretch, cotton_wash, dryer, log_of, quick_wash, quiet, tumble_dry }
 
 fn single_lengths(earlier: [List<Stretch>]) -> List<Int> {
   var history: List<Stretch> = [quiet(20)]
@@ -15,4 +15,10 @@ test "cycles that held several loads aren't learned from" {
 test "a program that goes on after a soak is a single load" {
   with_rinse = quick_wash() + [quiet(8), :draws(150, each(3, 20))]
   expect single_lengths([with_rinse, quick_wash()]).size == 2
+}
+
+test "a dryer that's reloaded after its cool tumble held two loads" {
+  two = tumble_dry() + [quiet(4)] + tumble_dry()
+  log = log_of([quiet(20)] + two + [quiet(20)] + tumble_dry() + [quiet(20)], dryer())
+  expect single_loads(log).map(single => single.steps.size) == [50]
 }

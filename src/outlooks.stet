@@ -43,7 +43,7 @@ pub fn outlook(log: PowerLog, now: Moment) -> Outlook {
     :busy(_, :recognized(estimate)) => result.ready >= estimate.finish.end + pause
     :busy(_, :quiet_at_end(since)) => result.ready >= since + pause
     :busy(since, :unfamiliar | :start_unseen) => {
-      finish = cycles.latest_load_start(log, since) + longest
+      finish = cycles.latest_possible_start(log, since) + longest
       result.ready == if finish > now { finish + pause } else { now + longest + pause }
     }
     :unconfirmed | :silent => result.ready == now + longest + pause
@@ -84,7 +84,7 @@ fn ready_time(log: PowerLog, status: Status, now: Moment) -> Moment {
     :busy(_, :recognized(estimate)) => estimate.finish.end
     :busy(_, :quiet_at_end(since)) => since
     :busy(since, :unfamiliar | :start_unseen) => {
-      finish = cycles.latest_load_start(log, since) + longest
+      finish = cycles.latest_possible_start(log, since) + longest
       if finish > now { finish } else { now + longest }
     }
     // For all that's known, the longest program has only just begun.
