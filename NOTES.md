@@ -10,7 +10,21 @@
   mistake.
 - **How long are the grace period and the allowed pause?** The board says, and there's no default.
 - **When are readings broken?** Taken as more than 90 seconds between two of them, so that a meter
-  that reports each minute can't miss one.
+  that reports each minute can't miss one. A faster meter's failed readings don't count as a break
+  unless they leave such a gap. The alternative is that any failed reading keeps a booking.
+- **Can a period be booked after it has begun?** The board doesn't say when a booking was made, so
+  its grace period is counted from the period's start. If a neighbor can take over a released
+  period, their booking is called released too, against rule 3. The board would have to give the
+  time of the booking, or list it as a new period.
+- **Does any program spin, go quiet and then carry on,** as a prewash might? If both parts look like
+  whole earlier cycles, the estimates take it for two loads and allow too little time. The
+  alternative is never to split a cycle, which widens the ranges wherever machines are reloaded.
+- **How sure should "it fits" be?** One load in five takes longer than the time that's allowed, and
+  could run into the next booking. The alternative is the longest load seen, so that fewer fit.
+- **Do the meters' clocks agree with the resident's?** Taken as yes. A meter that's two minutes fast
+  shows a start two minutes late, which could release a booking that was kept.
+- **Can a meter report slightly under 0 W?** Taken as malformed, so one such reading leaves its
+  machine unknown for a day. The alternative is to count it as 0 W, or as a failed reading.
 
 ## Rules that must always hold
 1. A quiet soak shorter than the allowed pause never counts as a finished wash.
@@ -19,6 +33,7 @@
 3. A time that's suggested to me never overlaps another resident's valid booking.
 4. A machine whose meter has gone silent is never called free.
 5. I'm never told to start in the past, or on a machine before it's expected to be free.
+6. I'm never given a time that would lose me the booking it counts on, without being told so.
 
 ## Other rules
 - A booking that the readings can't settle still stands, as does every booking in a room with no

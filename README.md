@@ -38,13 +38,15 @@ It prints something like this, in Swedish time:
 | `--wash MINUTES`, `--dry MINUTES` | How long your programs take. By default it's judged from earlier cycles |
 
 It exits with 0 after a report, 1 if the board can't be read, and 2 for a wrong option or setting.
-If a meter can't be read, it warns on standard error and reports what it does know.
+If a meter can't be read, it warns on standard error and reports what it does know. If the report
+can't be written it exits with 101, and a closed pipe ends it quietly.
 
 ## The services
 Times are RFC 3339, and each reply may be up to 16 MiB.
 
 `GET $BOARD_URL/board` lists the machines, and every current and future period. All of these fields
-are required. A `kind` is `washer` or `dryer`, and `booked_by` is null in a free period.
+are required. A `kind` is `washer` or `dryer`, and `booked_by` is null in a free period. The numbers
+are whole ones, and minutes are at least 1.
 
     {"grace_minutes": 15,
      "machines": [{"id": "w1", "name": "Washer 1", "kind": "washer", "standby_watts": 10,
@@ -62,7 +64,8 @@ reading. The last seven days are asked for, a day at a time.
 It splits each machine's week into cycles, and names the phases of the finished ones with hindsight.
 It then lines the current cycle up against each of them, by dynamic time warping. The closest gives
 the phase, and all that are nearly as close give the range for the finish. So the range is wide
-while several programs look alike, and narrows once they differ.
+while several programs look alike, and narrows once they differ. There's no estimate for a cycle
+that's unlike all the earlier ones, or whose start may have been lost in a break in the readings.
 
 ## What's proved
 These hold for any board and any readings, once they've been parsed. A time is *shown quiet* if a
@@ -84,15 +87,20 @@ start to the first at or after its end.
   and the dry at least five minutes after it ends. The board's periods cover all the time until both
   are over. (src/plan.stet)
 - **A machine that isn't free is given its time.** One that's silent or unconfirmed is expected to
-  be free after its longest program and the allowed pause, counted from now. For an unfamiliar cycle
-  they're counted from a start that no rest has followed, or from now once that program would be
-  over. Whatever the estimate, no machine is expected to be free within the allowed pause of its
-  last activity. (src/outlooks.stet)
+  be free after its longest program and the allowed pause, counted from now. For a cycle with no
+  estimate they're counted from no earlier than the last time that it began to work after more than
+  90 seconds without a sign of it, or from now once that program would be over. Whatever the
+  estimate, no machine is expected to be free within the allowed pause of its last activity.
+  (src/outlooks.stet)
+- **No finish is guessed across an outage.** One is estimated only if the machine has been shown
+  quiet for the allowed pause, and no break in its readings since then has been as long as that.
+  (src/cycles.stet, src/outlooks.stet)
 - **Nothing on the board is overlooked.** The advice that's handed to the report is worked out from
   every machine and booking in the board's reply, with each machine's own limits, and for the
   apartment and lengths in the options. (src/board.stet, src/main.stet)
-- Watts are never rounded down. Putting a meter's readings in order makes none up, keeps none from
-  the future, and loses no other sign of activity. (src/meters.stet, src/power.stet)
+- Watts are never rounded down. In collecting a meter's replies, no reading is made up or kept from
+  the future, and no sign of activity is lost from a day that was read. (src/meters.stet,
+  src/power.stet)
 
 The proofs stop at the report's wording, and don't rule out a panic. That a usual length is at least
 a minute is checked at run time.
@@ -100,12 +108,16 @@ a minute is checked at run time.
 ## What's only tested
 - That a time *is* suggested when one fits, and that it's the best one. It's compared with a search
   of every start on every machine.
+- That a wash which keeps your own booking is preferred, and that you're warned if a suggestion
+  would let it go.
+- That the estimates don't take a soak for the end of a load. They do take a short quiet for one if
+  it follows a spin, though that never makes a machine free.
 - The phases, the range for the finish and the usual lengths. They're estimates, and have been
   tried only on made-up readings. So a load may really take longer than the time suggested for it.
 - Which minute a cycle began in, which earlier cycles are learned from, which periods are listed,
   and how a booking that isn't released is described.
-- Fetching and parsing the replies, asking the right meter for the whole week, and passing on all
-  of its readings.
+- Fetching and parsing the replies, asking the right meter for the whole week, and judging each
+  machine by the readings that were collected for it.
 - That the clock is read again once the meters have answered, so that a slow service can't put a
   suggested start in the past.
 - The report's wording and its Swedish times, including summer time and both changes of the clocks.
