@@ -3,8 +3,8 @@
 import json
 import time
 import server/scenarios {
-  Behavior, CommandResult, FakeResponse, PeerRequest, Peers, checkpoint, peer_address, run_command,
-  set_peer, set_peer_behavior,
+  Behavior, CommandResult, FakeResponse, PeerRequest, Peers, checkpoint, move_clock, peer_address,
+  run_command, set_peer, set_peer_behavior,
 }
 import ./samples { Stretch, cotton_wash, minute, quick_wash, quiet, readings_of, rinse, tumble_dry }
 
@@ -12,27 +12,44 @@ with scenarios
 
 fn at(minutes: Int) -> Moment { minute(9 * 60 + minutes) }
 
-// Each machine's stretches end with the reading at 10:00. The meter of any other machine fails.
+// A meter lists its watts at each time, as JSON. The meter of any other machine fails.
 shared type Laundry {
   machines: List<Text> = [washer_and_dryer],
   periods: List<Text> = [],
-  meters: Map<Text, List<Stretch>> = Map(),
+  meters: Map<Text, Map<Moment, Text>> = Map(),
 }
 
-fn Laundry.list(edit self, start: Int, end: Int, booked_by: Str?) {
+// `booked_at` is JSON.
+fn Laundry.list(edit self, start: Int, end: Int, booked_by: Str?, booked_at: Str? = none) {
+  times = "\"start\": \"{at(start)}\", \"end\": \"{at(end)}\""
   holder = booked_by.map(name => json.quote(name)) else "null"
-  @periods.push("\{\"start\": \"{at(start)}\", \"end\": \"{at(end)}\", \"booked_by\": {holder}\}")
+  made = booked_at.map(value => ", \"booked_at\": {value}") else ""
+  @periods.push("\{{times}, \"booked_by\": {holder}{made}\}")
 }
 
-fn Laundry.meter(edit self, id: Str, take stretches: List<Stretch>) { @meters[id] = stretches }
+// The stretches end with the reading at 10:00.
+fn Laundry.meter(edit self, id: Str, stretches: [Stretch]) {
+  shift = at(0) - minute(stretches.sum(stretch => stretch.length()) - 1)
+  @meters[id] = Map.of(readings_of(stretches), reading => (reading.at + shift, "{reading.watts}"))
+}
 
-fn Laundry.add_washer(edit self, id: Str, take stretches: List<Stretch>) {
-  listed =
-    json.object().put("id", id).put("name", id).put("kind", "washer").put("standby_watts", 10)
-  @machines.push(
-    listed.put("allowed_pause_minutes", 10).put("longest_program_minutes", 120).finish()
-  )
+// Sets the readings on each minute and half minute, including both ends, or takes them away.
+fn Laundry.reads(edit self, id: Str, from: Moment, to: Moment, watts: Str?) {
+  edit meter = @meters.get_or_insert(id, Map())
+  for n in 0..=(to - from) / 30s {
+    time = from + 30s * n
+    if watts is some(value) { meter[time] = value } else { meter.swap_remove(time) }
+  }
+}
+
+fn Laundry.add_washer(edit self, id: Str, stretches: [Stretch]) {
+  @machines.push(listing(id, "washer"))
   @meter(id, stretches)
+}
+
+fn listing(id: Str, kind: Str, longest_program: Int = 120) -> Text {
+  listed = json.object().put("id", id).put("name", id).put("kind", kind).put("standby_watts", 10)
+  listed.put("allowed_pause_minutes", 10).put("longest_program_minutes", longest_program).finish()
 }
 
 const washer_and_dryer = `
@@ -53,18 +70,19 @@ Laundry is Peers {
     }
 
     expect request.route == ["GET", "readings"]
-    stretches = @meters.get(request.query["machine"]) else return FakeResponse { status: 404 }
+    meter = @meters.get(request.query["machine"]) else return FakeResponse { status: 404 }
     from = time.parse(request.query["from"]) else panic("from is a time")
     to = time.parse(request.query["to"]) else panic("to is a time")
-    readings_between(from, to, stretches)
+    readings_between(from, to, meter)
   }
 }
 
-fn readings_between(from: Moment, to: Moment, stretches: [Stretch]) -> FakeResponse {
-  shift = at(0) - minute(stretches.sum(stretch => stretch.length()) - 1)
-  listed = readings_of(stretches)
-    .filter(reading => from <= reading.at + shift <= to)
-    .map(reading => "\{\"at\": \"{reading.at + shift}\", \"watts\": {reading.watts}\}")
+fn readings_between(from: Moment, to: Moment, meter: Map<Moment, Text>) -> FakeResponse {
+  var listed = List<Text>()
+  for time, watts in meter {
+    if from <= time <= to { listed.push("\{\"at\": \"{time}\", \"watts\": {watts}\}") }
+  }
+
   FakeResponse { body: "\{\"readings\": [{listed.join(",")}]\}" }
 }
 
@@ -281,7 +299,7 @@ test "no finish is guessed across a long break in the readings" {
   })
 }
 
-fn washer_line(take stretches: List<Stretch>) -> Text {
+fn washer_line(stretches: [Stretch]) -> Text {
   Peers.meter("w&1", stretches)
   run_command("").stdout.lines()[2]
 }
@@ -352,5 +370,94 @@ test "the largest options are handled" {
     most = Int.max_value()
     expect run_command("--hours {most} --wash {most}").stdout.ends_with("A wash doesn't fit.\n")
     expect run_command("--dry {most}").stdout.ends_with("but a dry doesn't.\n")
+  })
+}
+
+// The tests below give times as the room's clock shows them.
+fn clock(hour: Int, minutes: Int) -> Moment { at(60 * (hour - 10) + minutes) }
+
+fn quoted(time: Moment) -> Text { "\"{time}\"" }
+
+// It's ten seconds after `now`. Washer and Dryer have read 3 W twice a minute for two days.
+fn with_idle_room(now: Moment, scene: fn()) {
+  with_laundry(() => {
+    Peers.machines = [listing("Washer", "washer"), listing("Dryer", "dryer")]
+    for id in ["Washer", "Dryer"] { Peers.reads(id, now - 48h, now, "3") }
+    move_clock(now + 10s - at(0))
+    scene()
+  })
+}
+
+// Lists the period from 12:00 to 16:00.
+fn list_afternoon(booked_by: Str? = "1305", booked_at: Str? = none) {
+  Peers.list(120, 360, booked_by, booked_at)
+}
+
+fn ask_as(apartment: Str) -> CommandResult { run_command("-a {apartment} --wash 60 --dry 45") }
+
+// All that's said of the afternoon's period, when it's the only one.
+fn afternoon_for(apartment: Str) -> Text {
+  ask_as(apartment).stdout.cut_text("12:00–16:00  ").1 else panic("the period is listed")
+}
+
+const released = "free: the booking was released, since nothing was started in time\n"
+const unverified = "booked: no start was seen, but the readings can't rule one out\n"
+
+test "a period that's booked after it has begun gets a whole grace period" {
+  with_idle_room(clock(13, 0), () => {
+    list_afternoon(booked_at: quoted(clock(12, 55)))
+    expect afternoon_for("1203")
+      == "booked, but will be released at 13:10 unless something is started\n"
+    expect afternoon_for("1305") == """
+      yours: start by 13:10 to keep it
+        Wash 13:01–14:01  Washer
+        Dry  14:06–14:51  Dryer
+        Both fit before closing time, at 16:00.
+
+      """
+  })
+}
+
+test "a late booking is released in its turn, whatever was run before it was made" {
+  with_idle_room(clock(13, 20), () => {
+    list_afternoon(booked_at: quoted(clock(12, 55)))
+    Peers.reads("Washer", clock(12, 5), clock(12, 30), each("3", "2000"))
+    expect afternoon_for("1203")
+      .starts_with("{released}  Wash 13:21–14:21  Washer\n  Dry  14:26–15:11  Dryer\n")
+  })
+}
+
+test "a start, or a break in the readings, keeps a late booking" {
+  with_idle_room(clock(13, 20), () => {
+    list_afternoon(booked_at: quoted(clock(12, 55)))
+    if each(true, false) {
+      Peers.reads("Washer", clock(13, 5), clock(13, 20), "2000")
+      expect afternoon_for("1203") == "booked, and in use\n"
+    } else {
+      Peers.reads("Dryer", clock(13, 0) + 30s, clock(13, 5) - 30s, none)
+      expect afternoon_for("1203") == unverified
+    }
+  })
+}
+
+test "a booking that was made earlier, or at no stated time, is judged from its period's start" {
+  with_idle_room(clock(13, 0), () => {
+    list_afternoon(booked_at: each<Text?>(quoted(clock(9, 0)), "null", none))
+    expect afternoon_for("1203").starts_with("{released}  Wash 13:01–14:01  Washer\n")
+  })
+}
+
+test "an unbooked period is free, whenever it was last booked" {
+  with_idle_room(clock(13, 0), () => {
+    list_afternoon(booked_by: none, booked_at: quoted(clock(12, 55)))
+    expect afternoon_for("1203").starts_with("free\n  Wash 13:01–14:01  Washer\n")
+  })
+}
+
+test "if the time of a booking isn't a time, nothing is reported" {
+  with_idle_room(clock(13, 0), () => {
+    list_afternoon(booked_at: `"soon"`)
+    run = ask_as("1203")
+    expect run.exit_code == 1 and run.stdout == ""
   })
 }
