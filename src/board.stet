@@ -22,7 +22,7 @@ data ListedMachine {
 
 // An unbooked period has to say null. If a missing field would do, a board that renamed it would
 // make every booking look free.
-data ListedPeriod { start: Moment, end: Moment, booked_by: Text?? }
+data ListedPeriod { start: Moment, end: Moment, booked_by: Text??, booked_at: Moment? }
   where start < end, "must end after it starts",
     booked_by is not none, "needs booked_by, which is null if it's free"
 
@@ -37,6 +37,7 @@ pub fn fetch(api: web.Client) -> Board {
           result.periods[i].span.start == listed.start
             and result.periods[i].span.end == listed.end
             and listed.booked_by == some(result.periods[i].booked_by)
+            and result.periods[i].booked_at == listed.booked_at
         }
     }
   }
@@ -67,5 +68,5 @@ fn ListedMachine.machine(self) -> Machine {
 
 fn ListedPeriod.period(self) -> Period {
   booked_by = @booked_by else panic("a period without booked_by is refused")
-  Period { span: Span { start: @start, end: @end }, booked_by }
+  Period { span: Span { start: @start, end: @end }, booked_by, booked_at: @booked_at }
 }

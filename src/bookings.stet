@@ -32,11 +32,19 @@ pub spec fn is_forfeited(room: Room, period: Period, now: Moment) -> Bool {
   }
 }
 
+// Its holder made the booking less than a whole grace period ago.
+pub spec fn is_newly_booked(room: Room, period: Period, now: Moment) -> Bool {
+  period.booked_by is not none and period.booked_at is some(made) and now < made + room.board.grace
+}
+
 pub fn Room.standing(self, period: Period, now: Moment) -> Standing {
   // **Released only on evidence.**
   claim if result is :released { is_forfeited(self, period, now) }
   claim if period.booked_by is not none and is_forfeited(self, period, now) { result is :released }
   claim (result is :unbooked) == (period.booked_by is none)
+
+  // Nobody loses a booking before they've had the time to start.
+  claim if is_newly_booked(self, period, now) { result is not :released }
 
   // Someone who started any machine in time never loses their booking.
   claim every log in @logs {

@@ -1,6 +1,6 @@
 import ./power { Reading }
 import ./room { Watts }
-import ./samples { Stretch, log_of, minute, minutes, quiet, room_of, washer }
+import ./samples { Stretch, log_of, minute, minutes, quiet, readings_of, room_of, washer }
 
 // The standing of a booking whose grace period is from minute 10 to minute 25.
 fn standing_at(now: Int, take logs: List<PowerLog>) -> Standing {
@@ -57,4 +57,32 @@ test "a grace period that falls between two readings is released only if both ar
   room = room_of([booking], [PowerLog(washer(), readings, minute(12))], grace: 1m)
   expect room.standing(booking, minute(12))
     == if before == 3 and after == 3 { :released } else { :unverified }
+}
+
+type Minute = Int where 0 <= it <= 60
+
+test "a booking is judged by the 15 minutes after both it and its period began, and no others" (
+  booked_at: Minute,
+  odd_minute: Minute,
+  is_missed: Bool,
+) {
+  booking = Period { span: minutes(10, 40), booked_by: "1101", booked_at: minute(booked_at) }
+  odd: Stretch = if is_missed { :silent(1) } else { :draws(150, 1) }
+  readings = readings_of([quiet(odd_minute), odd, quiet(80)])
+  first = max(booked_at, 10)
+  for now in 0..80 {
+    is_odd = first <= odd_minute <= min(first + 15, now)
+    expected: Standing = if is_odd and not is_missed {
+      :started
+    } else if now < first + 15 {
+      :awaited(minute(first + 15))
+    } else if is_odd {
+      :unverified
+    } else {
+      :released
+    }
+
+    room = room_of([booking], [PowerLog(washer(), readings, minute(now))])
+    expect room.standing(booking, minute(now)) == expected
+  }
 }

@@ -1,5 +1,5 @@
 // Finds the periods that a resident can use, and the first wash and dry that fit in each.
-import ./bookings { Room, Standing, is_forfeited }
+import ./bookings { Room, Standing, is_forfeited, is_newly_booked }
 import ./outlooks { Outlook }
 import ./room { Kind, Length, Period, Span }
 
@@ -101,6 +101,22 @@ pub fn advise(room: Room, outlooks: [Outlook], request: Request) -> List<Advice>
         and every period in room.board.periods {
           if is_valid_for_another(room, period, request) { avoids(suggestion, period.span) }
         }
+    }
+  }
+
+  // However long its period has stood idle, a new booking is neither called released nor offered.
+  claim every advice in result {
+    if is_newly_booked(room, advice.period, request.now) {
+      advice.standing is not :released
+        and advice.is_usable == (advice.period.booked_by == request.apartment)
+    }
+  }
+
+  claim every advice in result {
+    every period in room.board.periods {
+      if is_newly_booked(room, period, request.now) and period.booked_by != request.apartment {
+        if advice.suggestion is some(suggestion) { avoids(suggestion, period.span) }
+      }
     }
   }
 

@@ -197,3 +197,28 @@ test "with several machines, the suggestion is the best of all that could be mad
     expect (advice.suggestion?.dry is none) == after_a_wash.is_empty()
   }
 }
+
+// A booking that's dated after slot 6 comes from a board whose clock is fast.
+test "the resident's booking is kept, or they're warned, by the grace period since they made it" (
+  booked_at: Slot,
+  length: Slots,
+  washers: ModelMachines,
+) {
+  booking = Period { ..booked(20, 25 + 5 * length, "1203"), booked_at: minute(5 * booked_at) }
+  outlooks = washers.map(machine => ready_at(5 * machine.ready, washer(), 5m * machine.usual))
+  room = room_of([booking, open(25 + 5 * length, 600)], [])
+  advice =
+    advise(room, outlooks, at_minute_30()).first_where(each => each.period == booking) else return
+
+  // Each washer's first wash, as its slots.
+  washes = washers
+    .map(machine => List.filled_by(machine.usual, n => max(machine.ready, 6) + n))
+    .filter(slots => slots[0] < 5 + length)
+  first = max(booked_at, 4)
+  keeping = washes.filter(slots => slots.any(slot => first <= slot <= first + 3))
+  best = if keeping.is_empty() { washes } else { keeping }
+  expect advice.suggestion?.end() == best.map(slots => minute(5 * (slots[0] + slots.size))).min()
+
+  is_lost = keeping.is_empty() and not washes.is_empty()
+  expect advice.missed_start == if is_lost { some(minute(5 * first + 15)) } else { none }
+}

@@ -25,7 +25,11 @@ pub data Machine {
 }
 
 // A period in which the whole room can be booked. Outside all periods, the room is closed.
-pub data Period { span: Span, booked_by: Text? }
+pub data Period {
+  span: Span,
+  booked_by: Text?,
+  booked_at: Moment? = none,  // When the booking was made, which may be after the period began.
+}
 
 pub data Board {
   grace: Length,  // A booking is released if nothing is started within this long of its start.
