@@ -12,10 +12,6 @@
 - **When are readings broken?** Taken as more than 90 seconds between two of them, so that a meter
   that reports each minute can't miss one. A faster meter's failed readings don't count as a break
   unless they leave such a gap. The alternative is that any failed reading keeps a booking.
-- **Can a period be booked after it has begun?** The board doesn't say when a booking was made, so
-  its grace period is counted from the period's start. If a neighbor can take over a released
-  period, their booking is called released too, against rule 3. The board would have to give the
-  time of the booking, or list it as a new period.
 - **Does any program spin, go quiet and then carry on,** as a prewash might? If both parts look like
   whole earlier cycles, the estimates take it for two loads and allow too little time. The
   alternative is never to split a cycle, which widens the ranges wherever machines are reloaded.
@@ -34,6 +30,8 @@
 4. A machine whose meter has gone silent is never called free.
 5. I'm never told to start in the past, or on a machine before it's expected to be free.
 6. I'm never given a time that would lose me the booking it counts on, without being told so.
+7. My booking is never called released, or offered to anyone else, before I've had a whole grace
+   period since I made it.
 
 ## Other rules
 - A booking that the readings can't settle still stands, as does every booking in a room with no
@@ -56,8 +54,10 @@
   adjoining periods that are free or the resident's own, but not into a time that no period covers.
 - The report describes the room as it was when the meters were asked. If they're slow to answer, a
   suggested wash begins after they have.
-- In the resident's own booking, a wash that begins in time to keep it beats any other. Then a
+- In the resident's own booking, a wash that runs during its grace period beats any other. Then a
   suggestion with a dry beats one without, and then the one that's over first wins.
+- A `booked_at` in the future is taken at its word, but no wash is put off to wait for it.
+- The end of a grace period is printed without its seconds, so a start by that time is in time.
 - If a suggestion runs into the resident's own booking with no load running during its grace period,
   the report says when that booking will be released.
 - Where periods on the board overlap, another resident's valid booking wins.

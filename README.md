@@ -45,14 +45,18 @@ can't be written it exits with 101, and a closed pipe ends it quietly.
 Times are RFC 3339, and each reply may be up to 16 MiB.
 
 `GET $BOARD_URL/board` lists the machines, and every current and future period. All of these fields
-are required. A `kind` is `washer` or `dryer`, and `booked_by` is null in a free period. The numbers
-are whole ones, and minutes are at least 1.
+but `booked_at` are required. A `kind` is `washer` or `dryer`, and `booked_by` is null in a free
+period. The numbers are whole ones, and minutes are at least 1.
 
     {"grace_minutes": 15,
      "machines": [{"id": "w1", "name": "Washer 1", "kind": "washer", "standby_watts": 10,
                    "allowed_pause_minutes": 10, "longest_program_minutes": 120}],
      "periods": [{"start": "2027-01-07T07:00:00+01:00", "end": "2027-01-07T10:00:00+01:00",
-                  "booked_by": "1101"}]}
+                  "booked_by": "1101", "booked_at": "2027-01-07T07:55:00+01:00"}]}
+
+A booking's grace period begins at its period's start or at `booked_at`, whichever is later, and may
+run past the period's end. `booked_at` may be missing or null, and has no effect on a free period.
+If it's anything else that isn't a time, the board is refused.
 
 `GET $METERS_URL/readings?machine=ID&from=TIME&to=TIME` lists a machine's readings, in any order. A
 meter has to report at least once a minute. `watts` is from 0 to 100,000, or null for a failed
@@ -77,6 +81,8 @@ start to the first at or after its end.
 - **A booking is released on evidence, and only then.** Its grace period has to be over, and shown
   quiet for every machine on the board, of which there's at least one. A period is usable just when
   it's unbooked, released or your own. (src/bookings.stet, src/plan.stet)
+- **A new booking gets its whole grace period.** Until that long after its `booked_at`, it isn't
+  called released, and no time in it is suggested to anyone else. (src/bookings.stet, src/plan.stet)
 - **A suggested wash or dry never overlaps another resident's booking,** unless that evidence has
   released it. It doesn't begin before the time of the report, or before its machine is expected to
   be free. (src/plan.stet)

@@ -23,10 +23,19 @@ pub type Standing =
   | unverified  // No start was seen, but the readings can't rule one out. It still stands.
   | released
 
+// A booking's grace period, as the claims mean it. They don't rely on the code that works it out.
+spec fn grace_of(room: Room, period: Period) -> Span {
+  if period.booked_at is some(made) and made > period.span.start {
+    Span { start: made, end: made + room.board.grace }
+  } else {
+    Span { start: period.span.start, end: period.span.start + room.board.grace }
+  }
+}
+
 // The grace period is over, and the unbroken readings of every machine on the board show no start
 // during it.
 pub spec fn is_forfeited(room: Room, period: Period, now: Moment) -> Bool {
-  grace = Span { start: period.span.start, end: period.span.start + room.board.grace }
+  grace = grace_of(room, period)
   grace.end <= now and room.board.machines.size > 0 and every i, machine in room.board.machines {
     show_quiet(room.logs[i].readings, machine.standby_watts, grace)
   }
@@ -49,14 +58,14 @@ pub fn Room.standing(self, period: Period, now: Moment) -> Standing {
   // Someone who started any machine in time never loses their booking.
   claim every log in @logs {
     every reading in log.readings {
-      is_in_time = period.span.start <= reading.at <= period.span.start + @board.grace
+      is_in_time = grace_of(self, period).start <= reading.at <= grace_of(self, period).end
       if is_in_time and reading.watts > log.machine.standby_watts { result is not :released }
     }
   }
 
   // Nor does someone who may have: their machine was working when it was next read.
   claim every log in @logs {
-    deadline = period.span.start + @board.grace
+    deadline = grace_of(self, period).end
     if log.readings.first_where(reading => reading.at >= deadline) is some(next) {
       if next.watts > log.machine.standby_watts { result is not :released }
     }
@@ -64,7 +73,7 @@ pub fn Room.standing(self, period: Period, now: Moment) -> Standing {
 
   if period.booked_by is none { return :unbooked }
 
-  grace = Span { start: period.span.start, end: period.span.start + @board.grace }
+  grace = @board.grace_period(period)
   if @logs.any(log => is_active_during(log, grace)) { return :started }
   if now < grace.end { return :awaited(grace.end) }
 

@@ -461,3 +461,24 @@ test "if the time of a booking isn't a time, nothing is reported" {
     expect run.exit_code == 1 and run.stdout == ""
   })
 }
+
+test "a grace period may run past the end of its period" {
+  with_idle_room(clock(15, 58), () => {
+    list_afternoon(booked_at: quoted(clock(15, 55) + 40s))
+    Peers.list(360, 600, none)
+    expect afternoon_for("1203").starts_with("booked, but will be released at 16:10 unless")
+    expect afternoon_for("1305").starts_with("yours: start by 16:10 to keep it\n  Wash 15:59–16:59")
+  })
+}
+
+test "bookings that were made at both ends of the calendar are handled" {
+  with_idle_room(clock(13, 0), () => {
+    (booked_at, standing) = each<(Str, Str)>(
+      (`"0000-01-01T00:00:00Z"`, released),
+      // No time is shown as later than the end of that year.
+      (`"9999-12-31T23:59:59Z"`, "booked, but will be released at Fri 31 Dec 23:59 unless"),
+    )
+    list_afternoon(booked_at: booked_at)
+    expect afternoon_for("1203").starts_with(standing)
+  })
+}

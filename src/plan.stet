@@ -152,7 +152,7 @@ pub fn advise(room: Room, outlooks: [Outlook], request: Request) -> List<Advice>
 
     usable = is_usable(room, period, request)
     suggestion = if usable {
-      suggest(period.span, start_by(room, period, request), periods, taken, outlooks, request)
+      suggest(period.span, awaited_grace(room, period, request), periods, taken, outlooks, request)
     } else {
       none
     }
@@ -180,11 +180,11 @@ fn is_usable(room: Room, period: Period, request: Request) -> Bool {
     or room.standing(period, request.now) is :unbooked | :released
 }
 
-// If it's the resident's booking and is waiting for a start, returns the last time for one.
-fn start_by(room: Room, period: Period, request: Request) -> Moment? {
+// If it's the resident's booking and is waiting for a start, returns its grace period.
+fn awaited_grace(room: Room, period: Period, request: Request) -> Span? {
   if period.booked_by != request.apartment { return none }
-  :awaited(time) = room.standing(period, request.now) else return none
-  time
+  if room.standing(period, request.now) is not :awaited(_) { return none }
+  room.board.grace_period(period)
 }
 
 // Looks for a booking of the resident's that the laundry runs into, with no load running in time.
@@ -194,7 +194,7 @@ fn missed_start(suggestion: Suggestion, room: Room, request: Request) -> Moment?
       return none
     }
 
-    grace = Span { start: period.span.start, end: try start_by(room, period, request) }
+    grace = try awaited_grace(room, period, request)
     is_kept =
       suggestion.wash.runs_during(grace) or (suggestion.dry is some(dry) and dry.runs_during(grace))
     if is_kept { none } else { some(grace.end) }
@@ -224,10 +224,10 @@ spec fn is_sound(
 }
 
 // Returns the best suggestion whose wash begins during `span`. It may run on into later periods.
-// One that begins by `keep_by` beats any other, since a later one loses the resident their booking.
+// A wash that runs during `grace` beats any other, since it keeps the resident their booking.
 fn suggest(
   span: Span,
-  keep_by: Moment?,
+  grace: Span?,
   periods: [Period],
   taken: [Span],
   outlooks: [Outlook],
@@ -264,8 +264,8 @@ fn suggest(
   }
 
   suggestions.min_by(suggestion => {
-    is_late = keep_by is some(time) and time < suggestion.wash.span.start
-    (is_late, suggestion.dry is none, suggestion.end())
+    misses_grace = grace is some(awaited) and not suggestion.wash.runs_during(awaited)
+    (misses_grace, suggestion.dry is none, suggestion.end())
   })
 }
 

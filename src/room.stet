@@ -32,7 +32,13 @@ pub data Period {
 }
 
 pub data Board {
-  grace: Length,  // A booking is released if nothing is started within this long of its start.
+  grace: Length,  // A booking is released if nothing is started in a grace period of this length.
   machines: List<Machine>,
   periods: List<Period>,
+}
+
+// It begins once the period has both begun and been booked, and may run past the period's end.
+pub fn Board.grace_period(self, period: Period) -> Span {
+  start = max(period.span.start, period.booked_at else period.span.start)
+  Span { start, end: start + @grace }
 }
