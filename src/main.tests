@@ -482,3 +482,38 @@ test "bookings that were made at both ends of the calendar are handled" {
     expect afternoon_for("1203").starts_with(standing)
   })
 }
+
+// Both machines are free, nothing is warned of, and the period's standing begins with these words.
+fn expect_free_machines_and(standing: Str) {
+  run = ask_as("1203")
+  expect run.exit_code == 0 and run.stderr == ""
+  expect run.stdout.contains("Washer  free\nDryer   free\n\nMon 1 Mar 12:00–16:00  {standing}")
+}
+
+test "a meter that reads a little under zero is quiet" {
+  with_idle_room(clock(13, 0), () => {
+    list_afternoon()
+    (from, to, watts) = each<(Moment, Moment, Str)>(
+      (clock(12, 5), clock(12, 5), "-0.1"),
+      (clock(13, 0) - 48h, clock(13, 0), "-5"),
+    )
+    Peers.reads("Washer", from, to, watts)
+    expect_free_machines_and(released)
+  })
+}
+
+test "one impossible reading costs a meter none of its others" {
+  with_idle_room(clock(13, 0), () => {
+    list_afternoon()
+    Peers.reads("Washer", clock(12, 5), clock(12, 5), each("-2000", "4294967295", "1e999"))
+    expect_free_machines_and(released)
+  })
+}
+
+test "impossible readings aren't evidence that nothing was started" {
+  with_idle_room(clock(13, 0), () => {
+    list_afternoon()
+    Peers.reads("Washer", clock(12, 5), clock(12, 6), "-5.1")
+    expect_free_machines_and(unverified)
+  })
+}
