@@ -49,3 +49,52 @@ test "the days before one that can't be read are left out" {
   (today, earlier) = (reply_with([minute(60)]), reply_with([minute(60) - 50h]))
   expect fetch_from([today, "<html>", earlier]).log.readings.size == 1
 }
+
+// A meter's watts, as a number of tenths from one of the limits, or as a power of ten.
+type Sent = near(Limit, Tenths) | huge(is_negative: Bool, Exponent) | null
+type Tenths = Int where -12 <= it <= 12
+type Exponent = Int where 6 <= it <= 1000
+type Sents = List<Sent> where it.size <= 12
+
+table Limit | tenths: Int {
+  least     | -50
+  zero      | 0
+  most      | 1_000_000
+}
+
+fn Sent.written(self) -> Text {
+  match self {
+    :near(limit, tenths) => (F64(limit.tenths + tenths) / 10.0).to_fixed(1)
+    :huge(is_negative, exponent) => if is_negative { "-1e{exponent}" } else { "1e{exponent}" }
+    :null => "null"
+  }
+}
+
+fn Sent.counts_as(self) -> Watts? {
+  :near(limit, offset) = self else return none
+  match limit.tenths + offset {
+    -50..=0 => 0
+    1..=1_000_000 => Watts((limit.tenths + offset).ceil_div(10))
+    else => none
+  }
+}
+
+test "whatever numbers a meter sends, each is a reading or a failed one, and affects no other" (
+  sent: Sents,
+) {
+  var days = List<Text>(), expected = List<Reading>()
+  for day in 0..7 {
+    var listed = List<Text>()
+    for i, watts in sent {
+      at = minute(59 - i) - 24h * day
+      listed.push("\{\"at\": \"{at}\", \"watts\": {watts.written()}\}")
+      if watts.counts_as() is some(counted) { expected.push(Reading { at, watts: counted }) }
+    }
+
+    days.push("\{\"readings\": [{listed.join(",")}]\}")
+  }
+
+  fetched = fetch_from(days.map(body => body[..]))
+  expect fetched.problem is none
+  expect fetched.log.readings == expected.reversed()
+}
