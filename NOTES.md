@@ -19,8 +19,6 @@
   could run into the next booking. The alternative is the longest load seen, so that fewer fit.
 - **Do the meters' clocks agree with the resident's?** Taken as yes. A meter that's two minutes fast
   shows a start two minutes late, which could release a booking that was kept.
-- **Can a meter report slightly under 0 W?** Taken as malformed, so one such reading leaves its
-  machine unknown for a day. The alternative is to count it as 0 W, or as a failed reading.
 
 ## Rules that must always hold
 1. A quiet soak shorter than the allowed pause never counts as a finished wash.
@@ -32,6 +30,8 @@
 6. I'm never given a time that would lose me the booking it counts on, without being told so.
 7. My booking is never called released, or offered to anyone else, before I've had a whole grace
    period since I made it.
+8. A reading that's out of range never counts as quiet, unless it's from -5 to 0 W, and never costs
+   the meter its other readings.
 
 ## Other rules
 - A booking that the readings can't settle still stands, as does every booking in a room with no

@@ -60,7 +60,8 @@ If it's anything else that isn't a time, the board is refused.
 
 `GET $METERS_URL/readings?machine=ID&from=TIME&to=TIME` lists a machine's readings, in any order. A
 meter has to report at least once a minute. `watts` is from 0 to 100,000, or null for a failed
-reading. The last seven days are asked for, a day at a time.
+reading. From -5 up to 0 counts as 0, and any other number is a failed reading too. The last seven
+days are asked for, a day at a time.
 
     {"readings": [{"at": "2027-01-07T06:00:10Z", "watts": 2043.5}]}
 

@@ -8,12 +8,11 @@ import ./room { Machine, Watts }
 // Most households wash weekly, so this is enough to have seen their programs.
 const days_of_history = 7
 
-type MeteredWatts = F64 where 0.0 <= it <= 100_000.0
-
 data Reply is Json { readings: List<ListedReading> }
 
-// A meter that couldn't take a reading may list it as null.
-data ListedReading { at: Moment, watts: MeteredWatts? }
+// A meter that couldn't take a reading may list it as null, or as an impossible number. An F64
+// would refuse the whole reply for one as large as 1e999.
+data ListedReading { at: Moment, watts: json.Number? }
 
 pub data Fetched { log: PowerLog, problem: error.Error? }
 
@@ -60,16 +59,24 @@ fn fetch_between(api: web.Client, machine: Machine, from: Moment, to: Moment) ->
   reply = api.get_json<Reply>("/readings?machine={machine.id}&from={from}&to={to}")
 
   // A meter that has lost its clock may date a reading in 1970.
-  reply.readings.filter(listed => from <= listed.at <= to).filter_map(listed => listed.reading())
+  reply.readings.filter_map(listed => listed.reading()).filter(reading => from <= reading.at <= to)
 }
 
-// Rounds up, so that anything above standby stays above it.
+// Returns none for a failed reading. Rounds up, so that anything above standby stays above it.
 fn ListedReading.reading(self) -> Reading? {
-  claim (result is none) == (@watts is none)
-  claim if result is some(reading) and @watts is some(metered) {
-    reading.at == @at and F64(reading.watts) >= metered
+  claim (result is not none) == (@metered() is some(metered) and -5.0 <= metered <= 100_000.0)
+  claim if result is some(reading) and @metered() is some(metered) {
+    reading.at == @at and F64(reading.watts) >= metered and (reading.watts == 0) == (metered <= 0.0)
   }
 
-  watts = (try @watts).ceil().to_int() else panic("its range was checked")
+  metered = try @metered()
+  if not (-5.0 <= metered <= 100_000.0) { return none }
+
+  // An idle meter may read a little under zero.
+  if metered <= 0.0 { return Reading { at: @at, watts: 0 } }
+
+  watts = metered.ceil().to_int() else panic("its range was checked")
   Reading { at: @at, watts: Watts(watts) }
 }
+
+fn ListedReading.metered(self) -> F64? { (try @watts).float() }

@@ -27,10 +27,13 @@ test "if a day can't be read, the days since then are kept" {
   today = `{"readings": [{"at": "2027-03-01T01:00:00Z", "watts": 3}]}`
   yesterday = each(
     "<html>",
-    `{"readings": [{"at": "2027-02-28T00:00:00Z", "watts": -1}]}`,
-    `{"readings": [{"at": "2027-02-28T00:00:00Z", "watts": 1e30}]}`,
+    `{"readings": [{"at": "2027-02-28T00:00:00Z", "watts": "3"}]}`,
+    `{"readings": [{"at": "2027-02-28T00:00:00Z", "watts": "NaN"}]}`,
+    `{"readings": [{"at": "2027-02-28T00:00:00Z", "watts": "Infinity"}]}`,
+    `{"readings": [{"at": "2027-02-28T00:00:00Z", "watts": true}]}`,
+    `{"readings": [{"at": "yesterday", "watts": -2000}]}`,
   )
-  fetched = fetch_from([today, yesterday])
+  fetched = fetch_from([today, yesterday] + List.filled(5, `{"readings": []}`))
   expect fetched.problem is not none and fetched.log.readings.size == 1
 }
 
