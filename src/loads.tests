@@ -1,4 +1,6 @@
-import ./samples { Stretch, cotton_wash, dryer, log_of, quick_wash, quiet, tumble_dry }
+import ./samples {
+  Stretch, cotton_wash, dryer, log_of, minutes, quick_wash, quiet, rinse, tumble_dry,
+}
 
 fn single_lengths(earlier: [List<Stretch>]) -> List<Int> {
   var history: List<Stretch> = [quiet(20)]
@@ -21,4 +23,15 @@ test "a dryer that's reloaded after its cool tumble held two loads" {
   two = tumble_dry() + [quiet(4)] + tumble_dry()
   log = log_of([quiet(20)] + two + [quiet(20)] + tumble_dry() + [quiet(20)], dryer())
   expect single_loads(log).map(single => single.steps.size) == [50]
+}
+
+test "a second load's washing isn't taken for a spin because the first load was gentler" {
+  gentle: List<Stretch> = [:draws(70, 30), :draws(300, 4)]
+  until_soak = cotton_wash()[..3]
+  history = [quiet(20)] + gentle + [quiet(20)] + until_soak + [quiet(20)] + rinse() + [quiet(20)]
+  log = log_of(gentle + [quiet(4)] + cotton_wash())
+
+  // The cotton wash goes on at minute 76, after its soak.
+  start = last_load_start(profile(log, minutes(0, 80)), single_loads(log_of(history)), log.machine)
+  expect start == 38
 }

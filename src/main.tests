@@ -517,3 +517,23 @@ test "impossible readings aren't evidence that nothing was started" {
     expect_free_machines_and(unverified)
   })
 }
+
+test "a wash that soaks a few minutes after a spin is allowed all of its time" {
+  with_idle_room(clock(13, 0), () => {
+    quick: List<(Int, Str)> = [(2, "120"), (5, "2050"), (12, "160"), (6, "520")]
+    rinsing: List<(Int, Str)> = [(2, "120"), (8, "160"), (6, "520")]
+    cotton = quick + [(3, "160"), (7, "3")] + rinsing
+    for i, program in [quick, rinsing] + List.filled(5, cotton) {
+      var start = clock(13, 0) - 4h * (7 - i)
+      for (length, watts) in program {
+        Peers.reads("Washer", start, start + 1m * length - 30s, watts)
+        start += 1m * length
+      }
+    }
+
+    list_afternoon(booked_by: none)
+
+    // That's its 51 minutes, and the one in which it's first seen to be quiet.
+    expect run_command("-a 1203 --dry 45").stdout.contains("free\n  Wash 13:01–13:53  Washer\n")
+  })
+}

@@ -49,6 +49,11 @@ pub fn example(machine: Machine, peaks: [Watts]) -> Example {
 // soak has water in the drum, so it doesn't follow a spin. The last minute may be just the drum
 // slowing.
 pub fn Example.has_wound_down(self) -> Bool {
+  claim result == any i, step in @steps {
+    minutes_since = @steps.size - 1 - i
+    step.phase is :spinning | :tumbling and minutes_since <= 1
+  }
+
   @steps.last_items(2).any(step => step.phase is :spinning | :tumbling)
 }
 

@@ -195,3 +195,26 @@ test "a new program's soak isn't taken for the end of one that finishes differen
     expect forecast_at(now, program.whole(), earlier, program.machine()) is not :quiet_at_end(_)
   }
 }
+
+// A program that spins, or tumbles cool, and then works on for some minutes before it goes quiet.
+fn works_on_after_spin(minutes_more: Int, is_dry: Bool) -> List<Stretch> {
+  if is_dry { return tumble_dry() + [:draws(2400, minutes_more)] }
+  quick_wash() + [:draws(150, minutes_more)]
+}
+
+// The earlier programs are just like the two sides of the quiet, so only the spin can tell.
+test "a quiet ends a load just when it comes within a minute of a spin or a cool tumble" {
+  (minutes_more, is_dry) = (each(0..=14), each(false, true))
+  machine = if is_dry { dryer() } else { washer() }
+  first = works_on_after_spin(minutes_more, is_dry)
+  second: List<Stretch> = if is_dry { [:draws(2400, 15), :draws(200, 3)] } else { rinse() }
+  whole = first + [quiet(7)] + second
+  history = [quiet(20)] + [first, second, whole].flat_map(cycle => cycle + [quiet(20)])
+  learned = single_loads(log_of(history, machine)).map(single => single.steps.size)
+  is_reload = minutes_more <= 1
+  expect learned.has(length_of(whole)) == not is_reload
+
+  // Nor is a machine that has worked on said to be done, like a program that ends with that spin.
+  found = forecast_at(length_of(first) + 5, whole, [works_on_after_spin(0, is_dry)], machine)
+  expect (found is :quiet_at_end(_)) == is_reload
+}
