@@ -59,7 +59,7 @@
 - A `booked_at` in the future is taken at its word, but no wash is put off to wait for it.
 - The end of a grace period is printed without its seconds, so a start by that time is in time.
 - If a suggestion runs into the resident's own booking with no load running during its grace period,
-  the report says when that booking will be released.
+  the report says when that booking will be released. Of several, it gives the earliest.
 - Where periods on the board overlap, another resident's valid booking wins.
 - In the hour that comes twice when the clocks go back, a time is followed by CEST or CET.
 - Of two readings with the same time, the higher counts. One that's dated in the future is ignored.

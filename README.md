@@ -87,6 +87,9 @@ start to the first at or after its end.
 - **A suggested wash or dry never overlaps another resident's booking,** unless that evidence has
   released it. It doesn't begin before the time of the report, or before its machine is expected to
   be free. (src/plan.stet)
+- **You're warned in time of a booking that you'd lose.** The advice has a warning just when its
+  laundry runs into a booking of yours that's waiting for a start, with no load running during that
+  grace period. Of several, it gives the earliest release. (src/bookings.stet, src/plan.stet)
 - **A suggested load is a whole one.** The wash is on one of the board's washers and the dry on one
   of its dryers, and each lasts exactly as long as was asked for, or else its machine's usual
   length. (src/plan.stet, src/main.stet)
@@ -115,8 +118,7 @@ a minute is checked at run time.
 ## What's only tested
 - That a time *is* suggested when one fits, and that it's the best one. It's compared with a search
   of every start on every machine.
-- That a wash which keeps your own booking is preferred, and that you're warned if a suggestion
-  would let it go.
+- That a wash which keeps your own booking is preferred.
 - That the estimates don't take a soak for the end of a load. They do take a short quiet for one if
   it follows a spin, though that never makes a machine free.
 - The phases, the range for the finish and the usual lengths. They're estimates, and have been

@@ -24,7 +24,7 @@ pub type Standing =
   | released
 
 // A booking's grace period, as the claims mean it. They don't rely on the code that works it out.
-spec fn grace_of(room: Room, period: Period) -> Span {
+pub spec fn grace_of(room: Room, period: Period) -> Span {
   if period.booked_at is some(made) and made > period.span.start {
     Span { start: made, end: made + room.board.grace }
   } else {
@@ -46,11 +46,23 @@ pub spec fn is_newly_booked(room: Room, period: Period, now: Moment) -> Bool {
   period.booked_by is not none and period.booked_at is some(made) and now < made + room.board.grace
 }
 
+// The booking's grace period isn't over, and no machine has been seen working during it.
+pub spec fn is_awaited(room: Room, period: Period, now: Moment) -> Bool {
+  grace = grace_of(room, period)
+  period.booked_by is not none and now < grace.end and every log in room.logs {
+    every reading in log.readings {
+      if grace.start <= reading.at <= grace.end { reading.watts <= log.machine.standby_watts }
+    }
+  }
+}
+
 pub fn Room.standing(self, period: Period, now: Moment) -> Standing {
   // **Released only on evidence.**
   claim if result is :released { is_forfeited(self, period, now) }
   claim if period.booked_by is not none and is_forfeited(self, period, now) { result is :released }
   claim (result is :unbooked) == (period.booked_by is none)
+  claim (result is :awaited(_)) == is_awaited(self, period, now)
+  claim if result is :awaited(deadline) { deadline == grace_of(self, period).end }
 
   // Nobody loses a booking before they've had the time to start.
   claim if is_newly_booked(self, period, now) { result is not :released }

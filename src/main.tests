@@ -537,3 +537,22 @@ test "a wash that soaks a few minutes after a spin is allowed all of its time" {
     expect run_command("-a 1203 --dry 45").stdout.contains("free\n  Wash 13:01–13:53  Washer\n")
   })
 }
+
+test "if a suggestion would lose several bookings, the warning gives the earliest release" {
+  with_idle_room(clock(12, 0), () => {
+    Peers.machines[0] = listing("Washer", "washer", longest_program: 15)
+    for id in ["Washer", "Dryer"] { Peers.meter(id, []) }
+    for (start, end) in each([(125, 215), (215, 425)], [(215, 425), (125, 215)]) {
+      Peers.list(start, end, "1203")
+    }
+
+    expect ask_as("1203").stdout.contains("""
+      12:05–13:35  yours: start by 12:20 to keep it
+        Wash 12:26–13:26  Washer
+        Dry  14:11–14:56  Dryer
+        Both fit before closing time, at 17:05.
+        But your booking will be released at 12:20 unless something is started by then.
+
+      """)
+  })
+}

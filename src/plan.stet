@@ -1,5 +1,5 @@
 // Finds the periods that a resident can use, and the first wash and dry that fit in each.
-import ./bookings { Room, Standing, is_forfeited, is_newly_booked }
+import ./bookings { Room, Standing, grace_of, is_awaited, is_forfeited, is_newly_booked }
 import ./outlooks { Outlook }
 import ./room { Kind, Length, Period, Span }
 
@@ -91,6 +91,22 @@ spec fn keeps_to_hours(suggestion: Suggestion, span: Span, periods: [Period]) ->
     and is_open_throughout(periods, suggestion.wash.span.start, suggestion.deadline.time())
 }
 
+// The laundry runs into a booking of the resident's that's waiting for a start, and gives it none.
+spec fn lets_go(suggestion: Suggestion, room: Room, period: Period, request: Request) -> Bool {
+  grace = grace_of(room, period)
+  done = if suggestion.dry is some(dry) { dry.span.end } else { suggestion.wash.span.end }
+  period.booked_by == request.apartment
+    and is_awaited(room, period, request.now)
+    and suggestion.wash.span.start < period.span.end
+    and period.span.start < done
+    and misses(suggestion.wash, grace)
+    and if suggestion.dry is some(dry) { misses(dry, grace) }
+}
+
+spec fn misses(load: Load, grace: Span) -> Bool {
+  load.span.end <= grace.start or grace.end < load.span.start
+}
+
 // Returns advice on each period that's under way or begins before `request.until`, in order.
 pub fn advise(room: Room, outlooks: [Outlook], request: Request) -> List<Advice> {
   // **Nobody's booking is intruded on,** whether or not it's among the periods that are listed.
@@ -116,6 +132,23 @@ pub fn advise(room: Room, outlooks: [Outlook], request: Request) -> List<Advice>
     every period in room.board.periods {
       if is_newly_booked(room, period, request.now) and period.booked_by != request.apartment {
         if advice.suggestion is some(suggestion) { avoids(suggestion, period.span) }
+      }
+    }
+  }
+
+  // The resident is told in time of every booking that they'd lose, and of no other.
+  claim every advice in result {
+    every period in room.board.periods {
+      if advice.suggestion is some(suggestion) and lets_go(suggestion, room, period, request) {
+        advice.missed_start is some(release) and release <= grace_of(room, period).end
+      }
+    }
+  }
+
+  claim every advice in result {
+    if advice.missed_start is some(release) {
+      advice.suggestion is some(suggestion) and any period in room.board.periods {
+        lets_go(suggestion, room, period, request) and release == grace_of(room, period).end
       }
     }
   }

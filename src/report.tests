@@ -129,6 +129,23 @@ test "it warns just when a suggestion counts on a booking that it would let go" 
   }
 }
 
+// The wash keeps the booking that it begins in, if it's in time, and then no dryer is free for
+// hours.
+test "the warning names the first of the bookings in a row that would be let go" {
+  (washer_ready, release) = each((0, "02:00"), (15, "02:00"), (16, "01:15"), (40, "01:15"))
+  starts = each([0, 45, 90, 135], [135, 90, 45, 0], [90, 0, 135, 45])
+  periods = starts.map(start => Period { span: minutes(start, start + 45), booked_by: "1203" })
+  outlooks = [(washer(), washer_ready), (dryer(), 150)].map(((machine, ready)) => {
+    Outlook { machine, status: :free, ready: minute(ready), usual_length: 30m }
+  })
+
+  request = request_at("03-01T00:00")
+  first = advise(room_of(periods, []), outlooks, request)[..1]
+  expect report(outlooks, first, request).ends_with(
+    "But your booking will be released at {release} unless something is started by then.\n"
+  )
+}
+
 fn heading_at(now: Str) -> Text {
   report_at(now, []).lines()[0].trim_prefix("The laundry room on ")
 }
