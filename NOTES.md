@@ -1,24 +1,7 @@
 # Notes
 
 ## Open questions about the spec
-- **What do the services look like?** The spec names no API, so README.md gives one. Only
-  src/board.stet and src/meters.stet know it.
-- **Is a booking for the room or for one machine?** Taken as the whole room, so a start on any
-  washer or dryer keeps it.
-- **Does the last resident's wash, still running in a grace period, count as a start?** A meter
-  can't tell whose laundry it is. Any power above standby keeps the booking, which is the safer
-  mistake.
-- **How long are the grace period and the allowed pause?** The board says, and there's no default.
-- **When are readings broken?** Taken as more than 90 seconds between two of them, so that a meter
-  that reports each minute can't miss one. A faster meter's failed readings don't count as a break
-  unless they leave such a gap. The alternative is that any failed reading keeps a booking.
-- **Does any program spin, go quiet and then carry on,** as a prewash might? If both parts look like
-  whole earlier cycles, the estimates take it for two loads and allow too little time. The
-  alternative is never to split a cycle, which widens the ranges wherever machines are reloaded.
-- **How sure should "it fits" be?** One load in five takes longer than the time that's allowed, and
-  could run into the next booking. The alternative is the longest load seen, so that fewer fit.
-- **Do the meters' clocks agree with the resident's?** Taken as yes. A meter that's two minutes fast
-  shows a start two minutes late, which could release a booking that was kept.
+None.
 
 ## Rules that must always hold
 1. A quiet soak shorter than the allowed pause never counts as a finished wash.

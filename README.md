@@ -54,14 +54,16 @@ period. The numbers are whole ones, and minutes are at least 1.
      "periods": [{"start": "2027-01-07T07:00:00+01:00", "end": "2027-01-07T10:00:00+01:00",
                   "booked_by": "1101", "booked_at": "2027-01-07T07:55:00+01:00"}]}
 
-A booking's grace period begins at its period's start or at `booked_at`, whichever is later, and may
-run past the period's end. `booked_at` may be missing or null, and has no effect on a free period.
-If it's anything else that isn't a time, the board is refused.
+A booking is for the whole room, so a start on any machine during its grace period keeps it. That
+begins at the period's start or at `booked_at`, whichever is later, and may run past the period's
+end. `booked_at` may be missing or null, and has no effect on a free period. If it's anything else
+that isn't a time, the board is refused.
 
 `GET $METERS_URL/readings?machine=ID&from=TIME&to=TIME` lists a machine's readings, in any order. A
 meter has to report at least once a minute. `watts` is from 0 to 100,000, or null for a failed
-reading. From -5 up to 0 counts as 0, and any other number is a failed reading too. The last seven
-days are asked for, a day at a time.
+reading. From -5 up to 0 counts as 0, and any other number is a failed reading too. Only a gap of
+over 90 seconds is a break in the readings, however many failed. The last seven days are asked for,
+a day at a time.
 
     {"readings": [{"at": "2027-01-07T06:00:10Z", "watts": 2043.5}]}
 
@@ -71,6 +73,15 @@ It then lines the current cycle up against each of them, by dynamic time warping
 the phase, and all that are nearly as close give the range for the finish. So the range is wide
 while several programs look alike, and narrows once they differ. There's no estimate for a cycle
 that's unlike all the earlier ones, or whose start may have been lost in a break in the readings.
+
+## Limits
+- The last resident's laundry, if it's still running in a grace period, keeps that booking.
+- A program that spins, goes quiet and carries on may be estimated as two loads. Its machine is
+  still free only after the allowed pause.
+- About one load in five takes longer than the time allowed, and `--wash` and `--dry` are the
+  remedy.
+- The meters' clocks have to agree with the resident's.
+- Without `booked_at`, a booking made after its period began may be called released.
 
 ## What's proved
 These hold for any board and any readings, once they've been parsed. A time is *shown quiet* if a
@@ -108,9 +119,10 @@ start to the first at or after its end.
 - **Nothing on the board is overlooked.** The advice that's handed to the report is worked out from
   every machine and booking in the board's reply, with each machine's own limits, and for the
   apartment and lengths in the options. (src/board.stet, src/main.stet)
-- Watts are never rounded down. In collecting a meter's replies, no reading is made up or kept from
-  the future, and no sign of activity is lost from a day that was read. (src/meters.stet,
-  src/power.stet)
+- **A reading is used just when it's from -5 to 100,000 W.** It counts as 0 just when it's 0 or
+  less, and is never rounded down. In collecting a meter's replies, no reading is made up or kept
+  from the future, and no such reading above standby is lost from a day that was read.
+  (src/meters.stet, src/power.stet)
 
 The proofs stop at the report's wording, and don't rule out a panic. That a usual length is at least
 a minute is checked at run time.
@@ -127,6 +139,7 @@ a minute is checked at run time.
   and how a booking that isn't released is described.
 - Fetching and parsing the replies, asking the right meter for the whole week, and judging each
   machine by the readings that were collected for it.
+- That no number, however far out of range, keeps the rest of its day from being read.
 - That the clock is read again once the meters have answered, so that a slow service can't put a
   suggested start in the past.
 - The report's wording and its Swedish times, including summer time and both changes of the clocks.
