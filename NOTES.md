@@ -15,6 +15,9 @@ None.
    period since I made it.
 8. A reading that's out of range never counts as quiet, unless it's from -5 to 0 W, and never costs
    the meter its other readings.
+9. A plan never has two of my loads in one machine at once, or less than five minutes apart.
+10. Every load that I ask for is either planned whole or reported as not fitting.
+11. All that holds for a suggested time holds for every time in a plan.
 
 ## Other rules
 - A booking that the readings can't settle still stands, as does every booking in a room with no
@@ -48,3 +51,27 @@ None.
 - Of two readings with the same time, the higher counts. One that's dated in the future is ignored.
 - If a day's readings can't be fetched or are malformed, that day and all before it are left out.
 - A call that fails is tried once more, where that could help.
+
+## Other rules, for `--load`
+- Each usable period gets a plan of its own, in place of its suggestion. Loads may use any washers
+  and dryers, in any order.
+- A dry begins at least five minutes after its wash ends. A machine needs five minutes between two
+  of my loads, whatever its allowed pause.
+- For those five minutes, an `@` load counts as a wash that ends when its washer is expected to be
+  free, even if it's left out. Only its dry is part of the plan, so only that can keep a booking.
+- Each wash and dry begins on the first whole minute that its period, its load and its turn on its
+  machine allow.
+- A plan's first start is within its period. It may run on as a suggestion may, but never skips over
+  a time that I can't use. If another's booking lies inside the period, it's all before or all after.
+- The best plan that has any load is given, by these tests in order. Any other tie goes either way.
+  1. If the period is my booking and is waiting for a start, a wash or dry runs in its grace period.
+  2. It has load 1. Then it has load 2, and so on.
+  3. It's over first.
+  4. Load 1 is done first. Then load 2 is, and so on.
+- For a `booked_at` in the future, the first test may choose a slower order, but adds no wait.
+- The lines are in order of start and then of load number. They're followed by the loads that have
+  no room, or by "Everything fits", and then by any warning of a release. With no plan, the only
+  line is "No load fits."
+- A washer or a dryer that the board lists twice, under one id, is one machine to a plan.
+- An `@` name is checked against the board, so if that can't be read, the exit code is 1.
+- Five loads on four washers and three dryers, over a week of periods, take a few seconds at most.
