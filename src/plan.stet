@@ -3,8 +3,8 @@ import ./bookings { Room, Standing, grace_of, is_awaited, is_forfeited, is_newly
 import ./outlooks { Outlook }
 import ./room { Kind, Length, Period, Span }
 
-// For carrying the laundry from the washer to the dryer.
-const moving_time: Duration = 5m
+// For carrying the laundry from the washer to the dryer, or for changing a machine's load.
+pub const moving_time: Duration = 5m
 
 pub data Request {
   apartment: Text?,     // Without one, every booking is someone else's.
@@ -343,7 +343,7 @@ fn first_dry(wash: Load, deadline: Deadline, outlooks: [Outlook], length: Length
 
 // Returns none if it wouldn't be over by the deadline. Loads begin on whole minutes, since that's
 // how they're printed.
-fn first_load(on: Outlook, from: Moment, deadline: Deadline, asked: Length?) -> Load? {
+pub fn first_load(on: Outlook, from: Moment, deadline: Deadline, asked: Length?) -> Load? {
   claim if result is some(load) { from <= load.span.start and load.span.end <= deadline.time() }
 
   start = max(from, on.ready).round_up(1m)

@@ -24,6 +24,9 @@ pub data Machine {
   longest_program: Length,
 }
 
+// A board may list one machine twice.
+pub fn Machine.is_same_as(self, other: Machine) -> Bool { @id == other.id and @kind == other.kind }
+
 // A period in which the whole room can be booked. Outside all periods, the room is closed.
 pub data Period {
   span: Span,
