@@ -228,16 +228,12 @@ fn missed_start(suggestion: Suggestion, room: Room, request: Request) -> Moment?
     }
 
     grace = try awaited_grace(room, period, request)
-    is_kept =
-      suggestion.wash.runs_during(grace) or (suggestion.dry is some(dry) and dry.runs_during(grace))
+    is_kept = suggestion.wash.span.runs_during(grace)
+      or (suggestion.dry is some(dry) and dry.span.runs_during(grace))
     if is_kept { none } else { some(grace.end) }
   })
 
   missed.min()
-}
-
-fn Load.runs_during(self, grace: Span) -> Bool {
-  @span.start <= grace.end and grace.start < @span.end
 }
 
 // All that `advise` claims of a suggestion, for a wash that begins during `span`.
@@ -297,7 +293,7 @@ fn suggest(
   }
 
   suggestions.min_by(suggestion => {
-    misses_grace = grace is some(awaited) and not suggestion.wash.runs_during(awaited)
+    misses_grace = grace is some(awaited) and not suggestion.wash.span.runs_during(awaited)
     (misses_grace, suggestion.dry is none, suggestion.end())
   })
 }
