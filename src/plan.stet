@@ -1,7 +1,11 @@
-// Finds the periods that a resident can use, and the first wash and dry that fit in each.
+// Finds the periods that a resident can use, and the first wash and dry that fit in each, or the
+// best plan for the loads that they've asked for.
+import ./asked { AskedLoads }
 import ./bookings { Room, Standing, grace_of, is_awaited, is_forfeited, is_newly_booked }
 import ./outlooks { Outlook }
 import ./room { Kind, Length, Period, Span }
+import ./schedule { Plan, lay_out }
+import ./search { Rank, Window, best_order }
 
 // For carrying the laundry from the washer to the dryer, or for changing a machine's load.
 pub const moving_time: Duration = 5m
@@ -14,6 +18,7 @@ pub data Request {
   // Without these, each machine's usual length is allowed.
   wash_length: Length? = none,
   dry_length: Length? = none,
+  loads: AskedLoads = [],  // With any of these, a period gets a plan in place of a suggestion.
 }
 
 pub type Load { pub readonly on: Outlook, pub readonly span: Span }
@@ -37,7 +42,8 @@ pub data Advice {
   standing: Standing,
   is_usable: Bool,
   suggestion: Suggestion?,  // None if the period isn't usable, or no wash fits.
-  // When a booking of the resident's that the suggestion counts on would be released.
+  plan: Plan?,              // Likewise, if no load fits.
+  // When a booking of the resident's that the laundry counts on would be released.
   missed_start: Moment?,
 }
 
@@ -184,10 +190,14 @@ pub fn advise(room: Room, outlooks: [Outlook], request: Request) -> List<Advice>
     if period.span.end <= request.now or period.span.start >= request.until { continue }
 
     usable = is_usable(room, period, request)
-    suggestion = if usable {
-      suggest(period.span, awaited_grace(room, period, request), periods, taken, outlooks, request)
-    } else {
-      none
+    grace = awaited_grace(room, period, request)
+    var suggestion: Suggestion? = none, plan: Plan? = none, missed: Moment? = none
+    if usable and request.loads.is_empty() {
+      suggestion = suggest(period.span, grace, periods, taken, outlooks, request)
+      if suggestion is some(found) { missed = missed_start(found.spans(), room, request) }
+    } else if usable {
+      plan = plan_loads(period.span, grace, periods, taken, outlooks, request)
+      if plan is some(found) { missed = missed_start(found.spans(), room, request) }
     }
 
     advice.push(Advice {
@@ -195,11 +205,8 @@ pub fn advise(room: Room, outlooks: [Outlook], request: Request) -> List<Advice>
       standing: room.standing(period, request.now),
       is_usable: usable,
       suggestion,
-      missed_start: if suggestion is some(found) {
-        missed_start(found, room, request)
-      } else {
-        none
-      },
+      plan,
+      missed_start: missed,
     })
   }
 
@@ -221,16 +228,13 @@ fn awaited_grace(room: Room, period: Period, request: Request) -> Span? {
 }
 
 // Looks for a booking of the resident's that the laundry runs into, with no load running in time.
-fn missed_start(suggestion: Suggestion, room: Room, request: Request) -> Moment? {
+fn missed_start(loads: [Span], room: Room, request: Request) -> Moment? {
   missed = room.board.periods.filter_map(period => {
-    if period.span.end <= suggestion.wash.span.start or suggestion.end() <= period.span.start {
-      return none
-    }
+    if loads.all(load => period.span.end <= load.start) { return none }
+    if loads.all(load => load.end <= period.span.start) { return none }
 
     grace = try awaited_grace(room, period, request)
-    is_kept = suggestion.wash.span.runs_during(grace)
-      or (suggestion.dry is some(dry) and dry.span.runs_during(grace))
-    if is_kept { none } else { some(grace.end) }
+    if loads.any(load => load.runs_during(grace)) { none } else { some(grace.end) }
   })
 
   missed.min()
@@ -266,21 +270,13 @@ fn suggest(
     is_sound(suggestion, span, periods, taken, outlooks, request)
   }
 
-  // If the board lists a booking that overlaps this period, there's another chance when it ends.
-  var openings: List<Moment> = [span.start]
-  for booking in taken {
-    invariant every opening in openings { span.start <= opening }
-
-    if span.start < booking.end < span.end { openings.push(booking.end) }
-  }
-
   var suggestions = List<Suggestion>()
-  for opening in openings {
+  for opening in openings(span, taken) {
     invariant every found in suggestions {
       is_sound(found, span, periods, taken, outlooks, request)
     }
 
-    from = max(opening, max(request.now, request.answered_at)).round_up(1m)
+    from = request.first_start(opening)
     deadline = deadline_after(from, periods, taken)
     for washer in outlooks {
       if washer.machine.kind is not :washer { continue }
@@ -299,6 +295,61 @@ fn suggest(
 }
 
 fn Suggestion.end(self) -> Moment { @dry?.span.end else @wash.span.end }
+
+fn Suggestion.spans(self) -> List<Span> {
+  if @dry is some(dry) { [@wash.span, dry.span] } else { [@wash.span] }
+}
+
+// Returns the best plan that begins during `span`. It may run on into later periods.
+fn plan_loads(
+  span: Span,
+  grace: Span?,
+  periods: [Period],
+  taken: [Span],
+  outlooks: [Outlook],
+  request: Request,
+) -> Plan? {
+  var best: Plan? = none, best_rank: Rank? = none
+  for opening in openings(span, taken) {
+    from = request.first_start(opening)
+    deadline = deadline_after(from, periods, taken)
+    window = Window {
+      span: Span { start: from, end: deadline.time() },
+      period_end: span.end,
+      grace,
+    }
+
+    choice = best_order(request.loads, outlooks, window) else continue
+    if best_rank is some(rank) and rank <= choice.rank { continue }
+
+    plan = lay_out(choice.order, request.loads, outlooks, from, deadline)
+      else panic("the search chooses whole loads that fit")
+    if not plan.turns.any(turn => turn.load.span.start < span.end) {
+      panic("the search chooses a plan that begins within its period")
+    }
+
+    best = plan
+    best_rank = choice.rank
+  }
+
+  best
+}
+
+// If the board lists a booking that overlaps the period, there's another chance when it ends.
+fn openings(period: Span, taken: [Span]) -> List<Moment> {
+  claim every opening in result { period.start <= opening }
+
+  var times: List<Moment> = [period.start]
+  for booking in taken {
+    if period.start < booking.end < period.end { times.push(booking.end) }
+  }
+
+  times
+}
+
+fn Request.first_start(self, opening: Moment) -> Moment {
+  max(opening, max(@now, @answered_at)).round_up(1m)
+}
 
 // `periods` are in order of their starts.
 fn deadline_after(from: Moment, periods: [Period], taken: [Span]) -> Deadline {

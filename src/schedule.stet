@@ -2,7 +2,7 @@
 import ./asked { AskedLoad }
 import ./outlooks { Outlook }
 import ./plan { Deadline, Load, first_load, moving_time }
-import ./room { Kind }
+import ./room { Kind, Span }
 
 // A wash or a dry, as the positions of its load among those asked for and of its machine's outlook.
 pub data Step { load: Size, machine: Size }
@@ -15,6 +15,8 @@ pub data Plan {
   left_out: List<Size>,
   deadline: Deadline,
 }
+
+pub fn Plan.spans(self) -> List<Span> { @turns.map(turn => turn.load.span) }
 
 // Begins each step as soon as `from`, its machine and the steps before it allow. Returns none
 // unless the order holds whole loads, with each wash before its dry, and fits before the deadline.

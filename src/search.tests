@@ -71,3 +71,10 @@ test "a slow washer is used if only the dry after it would run in a grace period
   expect done_at(["usual+30"], Window { ..until(300), grace: minutes(60, 75) }, outlooks) == [75]
   expect done_at(["usual+30"], Window { ..until(300), grace: minutes(75, 90) }, outlooks) == [55]
 }
+
+test "a dry that begins at the very end of the grace period comes before load 1" {
+  (ready, done) = each<(Int, List<Int?>)>((10, [none, 115]), (11, [125, none]))
+  outlooks = [machine("w1", 20), machine("w2", ready), machine("d1")]
+  window = Window { ..until(130), grace: minutes(0, 15) }
+  expect done_at(["@w1+100", "@w2+100"], window, outlooks) == done
+}
