@@ -6,6 +6,7 @@ import io
 import settings
 import tasks
 import web
+import ./asked { LoadError, check_washers, parse_loads }
 import ./board { Minutes }
 import ./bookings { Room, are_logs_of }
 import ./meters
@@ -22,10 +23,16 @@ data Options {
   hours: Hours = 24,  // list the periods that begin within this many hours
   wash: Minutes?,     // how long your wash takes (by default, judged from earlier cycles)
   dry: Minutes?,      // how long your dry takes (likewise)
-}
+  // a load to plan, up to five, with the most important first. WASH is minutes, usual, or @ and the
+  // name of the washer that it's in. DRY is minutes, usual or none
+  load: List<Text>,
+} where load.is_empty() or (wash is none and dry is none), "--load can't go with --wash or --dry"
 
 Options is cli.Cli {
-  apartment as "-a --apartment NAME", wash as "--wash MINUTES", dry as "--dry MINUTES"
+  apartment as "-a --apartment NAME",
+  wash as "--wash MINUTES",
+  dry as "--dry MINUTES",
+  load as "--load WASH+DRY"
 }
 
 type Apartment = Text where not it.is_blank(), "can't be blank"
@@ -41,6 +48,8 @@ fn connect() -> (web.Client, web.Client) {
   meters_url = settings.url("METERS_URL") else fail error.bad_request("METERS_URL isn't set")
   (client(board_url), client(meters_url))
 }
+
+fn refuse(problem: LoadError) -> u8 { cli.report(cli.invalid("washer-free", problem.message)) }
 
 // A meter that can't be read gets a warning, and its machine is judged by the readings that came.
 fn read_meters(api: web.Client, machines: [Machine], now: Moment) -> List<PowerLog> {
@@ -103,10 +112,13 @@ claim before report(outlooks, advice, request) {
 
 fn main() -> u8 {
   options = cli.read<Options>("washer-free") catch e { return cli.report(e) }
+  loads = parse_loads(options.load) catch e { return refuse(e) }
   (board_api, meters_api) = connect() catch e { return io.report(2, "washer-free: {e}") }
   listed = board.fetch(board_api) catch e {
     return io.report(1, "washer-free: can't read the booking board: {e}")
   }
+
+  check_washers(loads, listed.machines) catch e { return refuse(e) }
 
   now = Clock.now()
   logs = read_meters(meters_api, listed.machines, now)
@@ -118,6 +130,7 @@ fn main() -> u8 {
     until: now + 1h * options.hours,
     wash_length: options.wash.map(minutes => 1m * minutes),
     dry_length: options.dry.map(minutes => 1m * minutes),
+    loads,
   }
 
   outlooks = room.logs.map(log => outlook(log, now))

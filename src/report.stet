@@ -4,9 +4,10 @@ import tzdata
 import unicode
 import zone
 import ./outlooks { Outlook }
-import ./plan { Advice, Load, Request, Suggestion }
+import ./plan { Advice, Deadline, Load, Request, Suggestion }
 import ./recognition { Estimate }
 import ./room { Span }
+import ./schedule { Plan }
 
 // Shows times as the clock in the laundry room does, wherever the resident is.
 data WallClock { zone: zone.Zone, now: Moment }
@@ -54,8 +55,14 @@ fn period_lines(advice: Advice, request: Request, clock: WallClock) -> Text {
   heading = "{when}  {describe_standing(advice, request, clock)}\n"
   if not advice.is_usable { return heading }
 
-  suggestion = advice.suggestion else return heading + "  A wash doesn't fit.\n"
-  lines = heading + suggestion_lines(suggestion, span.start, clock)
+  lines = if request.loads.is_empty() {
+    suggestion = advice.suggestion else return heading + "  A wash doesn't fit.\n"
+    heading + suggestion_lines(suggestion, span.start, clock)
+  } else {
+    plan = advice.plan else return heading + "  No load fits.\n"
+    heading + plan_lines(plan, span.start, clock)
+  }
+
   release = advice.missed_start else return lines
   lines
     + "  But your booking will be released at {clock.time_after(span.start, release)} "
@@ -86,15 +93,32 @@ fn describe_standing(advice: Advice, request: Request, clock: WallClock) -> Text
 
 // `heading_time` is the time whose date is in the line above.
 fn suggestion_lines(suggestion: Suggestion, heading_time: Moment, clock: WallClock) -> Text {
-  time = clock.time_after(heading_time, suggestion.deadline.time())
-  deadline = match suggestion.deadline {
-    :next_booking(_) => "the next booking, at {time}"
-    :closing(_) => "closing time, at {time}"
-  }
-
+  deadline = describe_deadline(suggestion.deadline, heading_time, clock)
   wash = "  Wash {describe_load(suggestion.wash, heading_time, clock)}\n"
   dry = suggestion.dry else return wash + "  A wash fits before {deadline}, but a dry doesn't.\n"
   wash + "  Dry  {describe_load(dry, heading_time, clock)}\n  Both fit before {deadline}.\n"
+}
+
+fn plan_lines(plan: Plan, heading_time: Moment, clock: WallClock) -> Text {
+  var lines = ""
+  for turn in plan.turns {
+    step = if turn.load.on.machine.kind is :washer { "Wash" } else { "Dry " }
+    lines += "  Load {turn.index + 1}  {step} {describe_load(turn.load, heading_time, clock)}\n"
+  }
+
+  deadline = describe_deadline(plan.deadline, heading_time, clock)
+  if plan.left_out.is_empty() { return lines + "  Everything fits before {deadline}.\n" }
+
+  left_out = plan.left_out.map(index => "load {index + 1}").join(", ")
+  lines + "  No room for {left_out} before {deadline}.\n"
+}
+
+fn describe_deadline(deadline: Deadline, heading_time: Moment, clock: WallClock) -> Text {
+  time = clock.time_after(heading_time, deadline.time())
+  match deadline {
+    :next_booking(_) => "the next booking, at {time}"
+    :closing(_) => "closing time, at {time}"
+  }
 }
 
 fn describe_load(load: Load, heading_time: Moment, clock: WallClock) -> Text {
