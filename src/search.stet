@@ -54,16 +54,23 @@ data Search { loads: AskedLoads, window: Window }
 
 // Returns none if no load fits.
 pub fn best_order(loads: AskedLoads, outlooks: [Outlook], window: Window) -> Choice? {
-  search = Search { loads, window }
+  var search = Search { loads, window }
+  (washers, dryers) = (search.stations(:washer, outlooks), search.stations(:dryer, outlooks))
   var drafts = search.first_drafts(outlooks)
-  for washer in search.stations(:washer, outlooks) {
+
+  // A grace period that's still to come slows the search, so it's dropped if it's out of reach.
+  if window.grace is some(grace) {
+    is_in_reach = drafts.any(draft => search.latest_end(draft, washers, dryers) > grace.start)
+    if not is_in_reach { search.window.grace = none }
+  }
+
+  for washer in washers {
     var kept = Map<[Bool; max_loads], List<Draft>>()
     for draft in drafts { search.add_washes(draft, washer, edit kept) }
     drafts = kept.values().flat_map(group => group)
   }
 
   // The sooner a good plan is found, the less of the rest has to be tried.
-  dryers = search.stations(:dryer, outlooks)
   drafts.sort_by(draft => draft.left_out())
 
   var best: Choice? = none
@@ -184,12 +191,43 @@ fn Search.best_hope(self, draft: Draft, dryers: [Station]) -> Rank? {
   }
 
   if not may_begin_in_period { return none }
+  if may_keep_booking and not draft.keeps_booking and @window.grace is some(grace) {
+    may_keep_booking = @latest_end(draft, [], dryers) > grace.start
+  }
+
   Rank {
     misses_grace: not may_keep_booking,
     is_left_out: draft.left_out(),
     end: try done.max(),
     done,
   }
+}
+
+// No step that's added to the draft on these machines can end after this. It's as if each waited
+// for all of the others, and then took the slowest machine.
+fn Search.latest_end(self, draft: Draft, washers: [Station], dryers: [Station]) -> Moment {
+  var start = @window.span.start, length = 0m
+  for station in washers { start = max(start, station.free) }
+  for station in dryers { start = max(start, station.free) }
+  for index, load in @loads {
+    stage = draft.stages[index]
+    if stage is :wet(washed) {
+      start = max(start, washed)
+      length += longest_turn(load.program(:dryer), dryers)
+    } else if stage is :left_out and not washers.is_empty() {
+      length += longest_turn(load.program(:washer), washers)
+      length += longest_turn(load.program(:dryer), dryers)
+    }
+  }
+
+  min(start + length, @window.span.end)
+}
+
+// It includes the time to move the load, and the wait for a whole minute.
+fn longest_turn(program: Program?, stations: [Station]) -> Duration {
+  asked = program else return 0m
+  slowest = stations.max_by(station => station.usual_length) else return 0m
+  moving_time + 1m + (asked.length else slowest.usual_length)
 }
 
 fn Search.first_dry(self, index: Size, washed: Moment, dryer: Station) -> Span? {

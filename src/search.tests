@@ -78,3 +78,10 @@ test "a dry that begins at the very end of the grace period comes before load 1"
   window = Window { ..until(130), grace: minutes(0, 15) }
   expect done_at(["@w1+100", "@w2+100"], window, outlooks) == done
 }
+
+test "a grace period that only the slowest plan reaches is still kept" {
+  outlooks = [machine("w1", 0, 20m), machine("w2", 30), machine("d1", 0, 20m), machine("d2")]
+  (start, done) = each((154, 155), (155, 45), (1000, 45))
+  window = Window { ..until(2000), grace: minutes(start, start + 15) }
+  expect done_at(["usual+usual"], window, outlooks) == [done]
+}
