@@ -103,6 +103,18 @@ claim before advise(_, _, request) {
   }
 }
 
+// The loads are the ones in the options, and each washer that they name is on the board.
+claim before advise(room, _, request) {
+  (any cli.read<Options>(_, _, _, _, _) returned options {
+    any parse_loads(values) returned loads { values == options.load and request.loads == loads }
+  })
+    and every load in request.loads {
+      if load is :in_washer(name, _) {
+        room.board.machines.count(machine => machine.kind is :washer and machine.name == name) == 1
+      }
+    }
+}
+
 // What's reported is that advice and those outlooks, unchanged.
 claim before report(outlooks, advice, request) {
   any advise(_, planned_on, planned_for) returned planned {

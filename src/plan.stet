@@ -4,7 +4,7 @@ import ./asked { AskedLoads }
 import ./bookings { Room, Standing, grace_of, is_awaited, is_forfeited, is_newly_booked }
 import ./outlooks { Outlook }
 import ./room { Kind, Length, Period, Span }
-import ./schedule { Plan, lay_out }
+import ./schedule { Plan, accounts_for, are_kept_apart, is_as_asked, lay_out, waits_for_washers }
 import ./search { Rank, Window, best_order }
 
 // For carrying the laundry from the washer to the dryer, or for changing a machine's load.
@@ -71,7 +71,7 @@ spec fn is_washed_first(suggestion: Suggestion) -> Bool {
 }
 
 // It's on one of these machines, of the right kind, and has all the time that it needs.
-spec fn is_whole_load(load: Load, kind: Kind, asked: Length?, outlooks: [Outlook]) -> Bool {
+pub spec fn is_whole_load(load: Load, kind: Kind, asked: Length?, outlooks: [Outlook]) -> Bool {
   outlooks.has(load.on)
     and load.on.machine.kind == kind
     and load.span.end - load.span.start == (asked else load.on.usual_length)
@@ -113,6 +113,43 @@ spec fn misses(load: Load, grace: Span) -> Bool {
   load.span.end <= grace.start or grace.end < load.span.start
 }
 
+// No time from the plan's first start to its last end is in the span.
+spec fn plan_avoids(plan: Plan, span: Span) -> Bool {
+  plan.turns.all(turn => span.end <= turn.load.span.start)
+    or plan.turns.all(turn => turn.load.span.end <= span.start)
+}
+
+// The plan is still to come and begins during `span`, and the room stays open until it's over.
+spec fn plan_keeps_to_hours(plan: Plan, span: Span, periods: [Period], request: Request) -> Bool {
+  plan.turns.any(turn => turn.load.span.start < span.end) and every turn in plan.turns {
+    start = turn.load.span.start
+    span.start <= start
+      and request.now <= start
+      and request.answered_at <= start
+      and turn.load.span.end <= plan.deadline.time()
+      and is_open_throughout(periods, start, plan.deadline.time())
+  }
+}
+
+spec fn is_workable(plan: Plan, outlooks: [Outlook], request: Request) -> Bool {
+  are_kept_apart(plan.turns) and accounts_for(plan, request.loads) and every turn in plan.turns {
+    is_as_asked(turn, request.loads, outlooks) and waits_for_washers(turn, request.loads, outlooks)
+  }
+}
+
+spec fn plan_lets_go(plan: Plan, room: Room, period: Period, request: Request) -> Bool {
+  period.booked_by == request.apartment
+    and is_awaited(room, period, request.now)
+    and plan.turns.any(turn => turn.load.span.start < period.span.end)
+    and plan.turns.any(turn => period.span.start < turn.load.span.end)
+    and plan.turns.all(turn => misses(turn.load, grace_of(room, period)))
+}
+
+spec fn advice_lets_go(advice: Advice, room: Room, period: Period, request: Request) -> Bool {
+  (advice.suggestion is some(suggestion) and lets_go(suggestion, room, period, request))
+    or (advice.plan is some(plan) and plan_lets_go(plan, room, period, request))
+}
+
 // Returns advice on each period that's under way or begins before `request.until`, in order.
 pub fn advise(room: Room, outlooks: [Outlook], request: Request) -> List<Advice> {
   // **Nobody's booking is intruded on,** whether or not it's among the periods that are listed.
@@ -145,7 +182,7 @@ pub fn advise(room: Room, outlooks: [Outlook], request: Request) -> List<Advice>
   // The resident is told in time of every booking that they'd lose, and of no other.
   claim every advice in result {
     every period in room.board.periods {
-      if advice.suggestion is some(suggestion) and lets_go(suggestion, room, period, request) {
+      if advice_lets_go(advice, room, period, request) {
         advice.missed_start is some(release) and release <= grace_of(room, period).end
       }
     }
@@ -153,8 +190,8 @@ pub fn advise(room: Room, outlooks: [Outlook], request: Request) -> List<Advice>
 
   claim every advice in result {
     if advice.missed_start is some(release) {
-      advice.suggestion is some(suggestion) and any period in room.board.periods {
-        lets_go(suggestion, room, period, request) and release == grace_of(room, period).end
+      any period in room.board.periods {
+        advice_lets_go(advice, room, period, request) and release == grace_of(room, period).end
       }
     }
   }
@@ -178,6 +215,30 @@ pub fn advise(room: Room, outlooks: [Outlook], request: Request) -> List<Advice>
 
   claim every advice in result {
     advice.is_usable == not is_valid_for_another(room, advice.period, request)
+  }
+
+  claim every advice in result {
+    if request.loads.is_empty() { advice.plan is none } else { advice.suggestion is none }
+  }
+
+  // **No two loads are in one machine, and none is left half done or unmentioned.**
+  claim every advice in result {
+    if advice.plan is some(plan) { is_workable(plan, outlooks, request) }
+  }
+
+  // A plan keeps to the same times as a suggestion.
+  claim every advice in result {
+    if advice.plan is some(plan) {
+      plan_keeps_to_hours(plan, advice.period.span, room.board.periods, request)
+    }
+  }
+
+  claim every advice in result {
+    every period in room.board.periods {
+      is_anothers = is_valid_for_another(room, period, request)
+        or (is_newly_booked(room, period, request.now) and period.booked_by != request.apartment)
+      if is_anothers and advice.plan is some(plan) { plan_avoids(plan, period.span) }
+    }
   }
 
   periods = room.board.periods.sorted_by(period => period.span.start)
@@ -227,8 +288,29 @@ fn awaited_grace(room: Room, period: Period, request: Request) -> Span? {
   room.board.grace_period(period)
 }
 
+spec fn spans_let_go(loads: [Span], room: Room, period: Period, request: Request) -> Bool {
+  grace = grace_of(room, period)
+  period.booked_by == request.apartment
+    and is_awaited(room, period, request.now)
+    and loads.any(load => load.start < period.span.end)
+    and loads.any(load => period.span.start < load.end)
+    and loads.all(load => load.end <= grace.start or grace.end < load.start)
+}
+
 // Looks for a booking of the resident's that the laundry runs into, with no load running in time.
 fn missed_start(loads: [Span], room: Room, request: Request) -> Moment? {
+  claim every period in room.board.periods {
+    if spans_let_go(loads, room, period, request) {
+      result is some(release) and release <= grace_of(room, period).end
+    }
+  }
+
+  claim if result is some(release) {
+    any period in room.board.periods {
+      spans_let_go(loads, room, period, request) and release == grace_of(room, period).end
+    }
+  }
+
   missed = room.board.periods.filter_map(period => {
     if loads.all(load => period.span.end <= load.start) { return none }
     if loads.all(load => load.end <= period.span.start) { return none }
@@ -300,6 +382,20 @@ fn Suggestion.spans(self) -> List<Span> {
   if @dry is some(dry) { [@wash.span, dry.span] } else { [@wash.span] }
 }
 
+// All that `advise` claims of a plan that begins during `span`.
+spec fn is_sound_plan(
+  plan: Plan,
+  span: Span,
+  periods: [Period],
+  taken: [Span],
+  outlooks: [Outlook],
+  request: Request,
+) -> Bool {
+  is_workable(plan, outlooks, request)
+    and plan_keeps_to_hours(plan, span, periods, request)
+    and every booking in taken { plan_avoids(plan, booking) }
+}
+
 // Returns the best plan that begins during `span`. It may run on into later periods.
 fn plan_loads(
   span: Span,
@@ -309,6 +405,8 @@ fn plan_loads(
   outlooks: [Outlook],
   request: Request,
 ) -> Plan? {
+  claim if result is some(plan) { is_sound_plan(plan, span, periods, taken, outlooks, request) }
+
   var best: Plan? = none, best_rank: Rank? = none
   for opening in openings(span, taken) {
     from = request.first_start(opening)
