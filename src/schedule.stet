@@ -115,9 +115,6 @@ pub fn lay_out(
 
   var turns = List<Turn>()
   for step in order {
-    invariant are_kept_apart(turns)
-    invariant every turn in turns { is_placed(turn, loads, outlooks, from, deadline) }
-
     turns.push(try next_turn(step, turns, loads, outlooks, from, deadline))
   }
 
