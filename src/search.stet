@@ -3,7 +3,6 @@
 // Five loads can be put on four washers and three dryers in 17 million ways. So it first lists the
 // ways to do the washes, less those that another is sure to match. It then tries the dries after
 // each, but only for as long as they could still beat the best plan so far.
-import arrays
 import ./asked { AskedLoads, Program, max_loads }
 import ./outlooks { Outlook }
 import ./plan { moving_time }
@@ -260,4 +259,8 @@ fn Search.with_step(
 
 fn Station.after(self, span: Span) -> Station { Station { ..self, free: span.end + moving_time } }
 
-fn Draft.left_out(self) -> [Bool; max_loads] { arrays.map(@stages, stage => stage is :left_out) }
+fn Draft.left_out(self) -> [Bool; max_loads] {
+  var is_left_out = [false; max_loads]
+  for index, stage in @stages { is_left_out[index] = stage is :left_out }
+  is_left_out
+}
