@@ -62,7 +62,7 @@ None.
 - Each wash and dry begins on the first whole minute that its period, its load and its turn on its
   machine allow.
 - A plan's first start is within its period. It may run on as a suggestion may, but never skips over
-  a time that I can't use. If another's booking lies inside the period, it's all before or all after.
+  a time that I can't use. So it's all before or all after another's booking inside the period.
 - The best plan that has any load is given, by these tests in order. Any other tie goes either way.
   1. If the period is my booking and is waiting for a start, a wash or dry runs in its grace period.
   2. It has load 1. Then it has load 2, and so on.

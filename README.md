@@ -2,7 +2,8 @@
 
 `washer-free` reads a laundry room's booking board and its machines' power meters. It says what each
 machine is doing and when it should finish, which periods you can use, and whether a wash and a dry
-fit before the next booking. It changes nothing and saves nothing.
+fit before the next booking. It can also plan up to five loads. It changes nothing and saves
+nothing.
 
 ## Running it
 Build it, start the made-up room in demo/ (it stops after ten minutes), and ask:
@@ -36,10 +37,33 @@ It prints something like this, in Swedish time:
 | `-a`, `--apartment NAME` | Your apartment, exactly as the board writes it, so that your own bookings are usable |
 | `--hours N` | List the periods that begin within N hours (24 by default) |
 | `--wash MINUTES`, `--dry MINUTES` | How long your programs take. By default it's judged from earlier cycles |
+| `--load WASH+DRY` | A load to plan, in place of `--wash` and `--dry`. Give up to five, the most important first |
 
 It exits with 0 after a report, 1 if the board can't be read, and 2 for a wrong option or setting.
 If a meter can't be read, it warns on standard error and reports what it does know. If the report
 can't be written it exits with 101, and a closed pipe ends it quietly.
+
+## Planning several loads
+In `--load`, WASH is minutes, or `usual` for the time that each machine is allowed by default. For
+laundry that's in a washer now, it's `@` and that washer's name, which has to be exactly one
+washer's and can be given once. DRY follows the last `+`. It's minutes, `usual`, or `none` for
+laundry that you hang up, though not after `@`. Each usable period then gets a plan. With
+`--load "@Washer 1+usual" --load 60+45 --load 30+none`, they look like this:
+
+    Thu 7 Jan 14:00–19:00  free: the booking was released, since nothing was started in time
+      Load 3  Wash 15:38–16:08  Washer 2
+      Load 2  Wash 16:13–17:13  Washer 2
+      Load 1  Dry  16:34–17:23  Dryer
+      Load 2  Dry  17:28–18:13  Dryer
+      Everything fits before the next booking, at 19:00.
+
+    Thu 7 Jan 22:00–23:30  yours: start by 22:15 to keep it
+      Load 1  Dry  22:00–22:49  Dryer
+      Load 3  Wash 22:00–22:30  Washer 2
+      No room for load 2 before closing time, at 23:30.
+
+Keeping your booking comes first, then having the most important loads, and then being done soonest.
+NOTES.md has the exact rules.
 
 ## The services
 Times are RFC 3339, and each reply may be up to 16 MiB.
@@ -78,10 +102,12 @@ that's unlike all the earlier ones, or whose start may have been lost in a break
 - The last resident's laundry, if it's still running in a grace period, keeps that booking.
 - A program that spins, goes quiet and carries on may be estimated as two loads. Its machine is
   still free only after the allowed pause.
-- About one load in five takes longer than the time allowed, and `--wash` and `--dry` are the
-  remedy.
+- About one load in five takes longer than the time allowed, and giving its minutes is the remedy.
 - The meters' clocks have to agree with the resident's.
 - Without `booked_at`, a booking made after its period began may be called released.
+- A plan counts on you to empty a washer within five minutes, even if the load's dry comes later.
+- If a booking of yours has a `booked_at` some hours after both now and its period's start, a plan
+  of five loads for that period can take a second or two.
 
 ## What's proved
 These hold for any board and any readings, once they've been parsed. A time is *shown quiet* if a
@@ -107,6 +133,14 @@ start to the first at or after its end.
 - **A suggestion keeps to the opening hours.** The wash begins within its period, on a whole minute,
   and the dry at least five minutes after it ends. The board's periods cover all the time until both
   are over. (src/plan.stet)
+- **A plan never has two of your loads in one machine,** or less than five minutes apart, and a dry
+  begins at least five minutes after its wash. Laundry that's in a washer counts as a wash that ends
+  when that's expected to be free, even if it's left out. (src/schedule.stet, src/plan.stet)
+- **A plan keeps to the same times as a suggestion.** From its first start to its last end, it's
+  clear of other residents' valid or new bookings and covered by the board's periods, and you're
+  warned in the same way of a booking that you'd lose. Each wash and dry is on the right kind of
+  machine, for exactly its length. It begins on a whole minute, and not before its period, the time
+  of the report or its machine's being expected to be free. (src/schedule.stet, src/plan.stet)
 - **A machine that isn't free is given its time.** One that's silent or unconfirmed is expected to
   be free after its longest program and the allowed pause, counted from now. For a cycle with no
   estimate they're counted from no earlier than the last time that it began to work after more than
@@ -118,19 +152,25 @@ start to the first at or after its end.
   (src/cycles.stet, src/outlooks.stet)
 - **Nothing on the board is overlooked.** The advice that's handed to the report is worked out from
   every machine and booking in the board's reply, with each machine's own limits, and for the
-  apartment and lengths in the options. (src/board.stet, src/main.stet)
+  apartment, lengths and loads in the options. Each `@` name is exactly one washer's.
+  (src/board.stet, src/main.stet)
 - **A reading is used just when it's from -5 to 100,000 W.** It counts as 0 just when it's 0 or
   less, and is never rounded down. In collecting a meter's replies, no reading is made up or kept
   from the future, and no such reading above standby is lost from a day that was read.
   (src/meters.stet, src/power.stet)
 
 The proofs stop at the report's wording, and don't rule out a panic. That a usual length is at least
-a minute is checked at run time.
+a minute is checked at run time. Two rules of a plan are checked on every call, and the program
+would stop rather than print one that broke them: each load is either planned whole or listed as
+left out, and the first start is within the period.
 
 ## What's only tested
 - That a time *is* suggested when one fits, and that it's the best one. It's compared with a search
   of every start on every machine.
 - That a wash which keeps your own booking is preferred.
+- That a plan *is* given when a load fits, that it's the best one, and that each step begins as soon
+  as it can. It's compared with a search of every plan.
+- Reading what `--load` says, and refusing the other wrong ones.
 - That the estimates don't take a soak for the end of a load. They do take a short quiet for one if
   it follows a spin, though that never makes a machine free.
 - The phases, the range for the finish and the usual lengths. They're estimates, and have been
@@ -145,4 +185,5 @@ a minute is checked at run time.
 - The report's wording and its Swedish times, including summer time and both changes of the clocks.
 
 A week of readings taken every second from two machines, with a year of periods, takes under a
-second of processor time and about 60 MB.
+second of processor time and about 60 MB. Five loads on four washers and three dryers, over a
+week of hourly periods, take under two seconds.
