@@ -1,7 +1,11 @@
 # Notes
 
 ## Open questions about the spec
-None.
+Should a touch count towards the allowed pause that ends a wash? The ticket on touches says to take
+one for standby, and that it delays nothing. But a wash that soaks for six minutes, turns its drum
+at 25 W and soaks for six more reads just like a finished one whose door was opened. Calling it free
+would break rule 1, so that rule is kept: a machine that isn't yet free needs a whole allowed pause
+with no touch in it. The cost is that opening the door soon after a wash starts that pause again.
 
 ## Rules that must always hold
 1. A quiet soak shorter than the allowed pause never counts as a finished wash.
@@ -18,8 +22,16 @@ None.
 9. A plan never has two of my loads in one machine at once, or less than five minutes apart.
 10. Every load that I ask for is either planned whole or reported as not fitting.
 11. All that holds for a suggested time holds for every time in a plan.
+12. Once it's over, a touch alone never puts a machine in use or keeps a booking.
+13. Nothing higher or longer than a touch is ever taken for standby.
 
 ## Other rules
+- A *touch* is one or more readings in a row that are above standby by at most 20 W, between two
+  quiet readings that are at most three minutes apart with no break. Until the second has come, it
+  counts as work.
+- A touch is taken to have read what the quiet reading before it did. So it's never a start, a new
+  load or a part of a cycle's length, even on a machine that isn't free. The one exception is the
+  allowed pause that makes a machine free, after work or a break in the readings (see above).
 - A booking that the readings can't settle still stands, as does every booking in a room with no
   machines. A start after the grace period doesn't bring a released booking back.
 - If a grace period begins or ends between two readings, both have to be quiet for a release.
