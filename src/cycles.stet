@@ -1,9 +1,10 @@
 // Splits a machine's readings into cycles. Only a rest ends a cycle, and a rest is a quiet spell
-// that lasts for the whole of the allowed pause.
+// that has a whole allowed pause with no touch in it. A soaking wash may turn its drum as faintly
+// as a touch, so the quiets on either side of one can't be added up.
 import ./power { PowerLog, Reading, max_gap, show_quiet }
 import ./room { Span }
 
-// Anything shorter is someone pressing buttons or opening the door.
+// Anything shorter isn't a load, even if it's more than a touch.
 const shortest_cycle: Duration = 5m
 
 pub type State =
@@ -12,19 +13,27 @@ pub type State =
   | unconfirmed     // It's been quiet since a break in the readings, but that may be a soak.
   | silent          // The meter has sent nothing lately.
 
-spec fn rests_from(log: PowerLog, start: Moment) -> Bool {
-  pause = Span { start, end: start + log.machine.allowed_pause }
-  show_quiet(log.readings, log.machine.standby_watts, pause)
+// The meter showed nothing above standby, not even a touch, for at least the allowed pause.
+pub spec fn is_whole_pause(log: PowerLog, pause: Span) -> Bool {
+  pause.end - pause.start >= log.machine.allowed_pause
+    and show_quiet(log.metered, log.machine.standby_watts, pause)
 }
 
-// The latest readings are recent, and are quiet for the whole of the allowed pause.
+// The span has a whole pause in it, and apart from that only quiet and touches.
+spec fn is_rest(log: PowerLog, span: Span) -> Bool {
+  show_quiet(log.readings, log.machine.standby_watts, span)
+    and any pause: Span { span.covers(pause) and is_whole_pause(log, pause) }
+}
+
+spec fn rests_from(log: PowerLog, start: Moment) -> Bool {
+  any rest: Span { rest.start == start and is_rest(log, rest) }
+}
+
+// The latest reading is recent, and is the end of a rest.
 pub spec fn is_at_rest(log: PowerLog, now: Moment) -> Bool {
   log.readings.last() is some(latest)
     and now - latest.at <= 90s
-    and show_quiet(log.readings, log.machine.standby_watts, Span {
-      start: latest.at - log.machine.allowed_pause,
-      end: latest.at,
-    })
+    and any rest: Span { rest.end == latest.at and is_rest(log, rest) }
 }
 
 // No break in the readings after this time is long enough to hide a rest.
@@ -36,9 +45,7 @@ spec fn is_watched_after(log: PowerLog, time: Moment) -> Bool {
 }
 
 pub spec fn is_watched_since_a_rest(log: PowerLog) -> Bool {
-  any spell in log.quiet_spells {
-    spell.end - spell.start >= log.machine.allowed_pause and is_watched_after(log, spell.end)
-  }
+  any spell in log.quiet_spells { is_rest(log, spell) and is_watched_after(log, spell.end) }
 }
 
 // The machine is working, and no reading in the 90 seconds before says that it already was. That's
@@ -52,7 +59,10 @@ pub spec fn may_begin_load(log: PowerLog, reading: Reading) -> Bool {
 }
 
 fn rests(log: PowerLog) -> List<Span> {
-  log.quiet_spells.filter(spell => spell.length() >= log.machine.allowed_pause)
+  pauses = log.untouched_spells.filter(spell => spell.length() >= log.machine.allowed_pause)
+  log.quiet_spells.filter(spell => {
+    spell.length() >= log.machine.allowed_pause and pauses.any(pause => spell.covers(pause))
+  })
 }
 
 // Returns the time of the first reading since the last outage, which is a break that's long enough
@@ -93,7 +103,7 @@ pub fn state(log: PowerLog, now: Moment) -> State {
   // A cycle never reaches back past a rest, or its longest program would be over too soon.
   claim if result is :in_cycle(cycle) {
     log.readings.last() is some(latest) and cycle.end == latest.at and every quiet: Span {
-      if cycle.start <= quiet.start and show_quiet(log.readings, log.machine.standby_watts, quiet) {
+      if cycle.start <= quiet.start and show_quiet(log.metered, log.machine.standby_watts, quiet) {
         quiet.end - quiet.start < log.machine.allowed_pause
       }
     }
@@ -105,23 +115,10 @@ pub fn state(log: PowerLog, now: Moment) -> State {
   latest = log.readings.last() else return :silent
   if now - latest.at > max_gap { return :silent }
 
-  pause = Span { start: latest.at - log.machine.allowed_pause, end: latest.at }
-  if log.is_quiet_throughout(pause) { return :free }
+  last_rest = rests(log).last()
+  if last_rest is some(rest) and rest.end == latest.at { return :free }
 
-  rested_until = rests(log).last()?.end else log.readings[0].at
-
-  // No rest ends later, so none comes after the cycle's start.
-  prove every spell in log.quiet_spells {
-    if spell.length() >= log.machine.allowed_pause { spell.end <= rested_until }
-  }
-
-  prove every quiet: Span {
-    if quiet.length() >= log.machine.allowed_pause
-        and show_quiet(log.readings, log.machine.standby_watts, quiet) {
-      log.is_quiet_throughout(quiet) and quiet.end <= rested_until
-    }
-  }
-
+  rested_until = last_rest?.end else log.readings[0].at
   recent = log.readings_in(Span { start: max(rested_until, watched_since(log)), end: latest.at })
   first_active = recent.first_where(reading => reading.watts > log.machine.standby_watts)
     else return :unconfirmed

@@ -96,3 +96,22 @@ test "a break as long as the allowed pause starts the cycle afresh, with its sta
   expect is_start_seen(log_of(long + [quiet(11), :draws(150, 5)]))
   expect not is_start_seen(log_of([quiet(10), :draws(150, 5)]))
 }
+
+fn touch() -> Stretch { :draws(14, 1) }
+
+test "a free machine stays free, however often it's touched" {
+  expect state_after([quiet(11)] + List.filled(30, [touch(), quiet(1)][..]).join([])) == :free
+}
+
+test "the quiets on either side of a touch don't add up to the allowed pause" {
+  soaking: [Stretch] = [quiet(20), :draws(2000, 15), quiet(10), touch(), quiet(10)]
+  expect state_after(soaking) == :in_cycle(minutes(20, 55))
+  expect state_after(soaking + [quiet(1)]) == :free
+  expect earlier_cycles(log_of(soaking + [:draws(150, 5), quiet(11)])) == [minutes(20, 61)]
+}
+
+test "a touch after a break in the readings doesn't begin a cycle, or rule out a soak" {
+  touched: [Stretch] = [quiet(20), :silent(30), quiet(10), touch(), quiet(10)]
+  expect state_after(touched) == :unconfirmed
+  expect state_after(touched + [quiet(1)]) == :free
+}

@@ -154,7 +154,11 @@ test "the resident's own booking says how it stands" {
     Peers.list(-20, 160, "1203")
     (dryer, standing) = each<(List<Stretch>, Str)>(
       ([quiet(60)], "free: your booking was released, since nothing was started in time"),
-      ([quiet(45), :draws(11, 1), quiet(14)], "yours"),
+      ([quiet(44), :draws(11, 3), quiet(13)], "yours"),
+      (
+        [quiet(45), :draws(11, 1), quiet(14)],
+        "free: your booking was released, since nothing was started in time",
+      ),
       (
         [quiet(45), :silent(1), quiet(14)],
         "yours: no start was seen, but the readings can't rule one out",
@@ -752,5 +756,144 @@ test "the longest loads are handled" {
       Load 3  Wash 13:00–13:01  Washer 1
       No room for load 1, load 2 before the next booking, at 16:00.
       """
+  })
+}
+
+// It's 12:50:10. Washer 1 and Dryer are idle, and the first period ends at 1305's booking.
+fn with_room_to_touch(start: Int = 120, booked_by: Str? = none, scene: fn()) {
+  with_afternoon_to_plan(none, () => {
+    Peers.periods = []
+    Peers.list(start, 360, booked_by)
+    Peers.list(360, 540, "1305")
+    scene()
+  })
+}
+
+fn reads_once(id: Str, time: Moment, watts: Str) { Peers.reads(id, time, time, watts) }
+
+// The first period's standing and its lines follow `heading`, and nothing else does.
+fn expect_report(washer: Str, lines: Str, heading: Str = "12:00–16:00  free") {
+  expect ask_as("1203") == CommandResult {
+    stdout: "The laundry room on Mon 1 Mar 12:50\n\nWasher 1  {washer}\nDryer     free\n\n"
+      + "Mon 1 Mar {heading}\n{lines}\nMon 1 Mar 16:00–19:00  booked\n",
+  }
+}
+
+fn unfamiliar_since(time: Str) -> Text {
+  "in use since {time}; no earlier cycle is like this one, so there's no estimate"
+}
+
+fn only_a_wash(times: Str) -> Text {
+  "  Wash {times}  Washer 1\n  A wash fits before the next booking, at 16:00, but a dry doesn't.\n"
+}
+
+const both_at_once = "  Wash 12:51–13:51  Washer 1\n  Dry  13:56–14:41  Dryer\n"
+  + "  Both fit before the next booking, at 16:00.\n"
+
+test "a touch doesn't put a machine in use, or delay a suggestion or a plan" {
+  with_room_to_touch(scene: () => {
+    Peers.reads(each("Washer 1", "Dryer"), clock(12, 46), clock(12, 46) + 30s, "14")
+    expect_report("free", both_at_once)
+    expect plan_for("--load 60+45") == """
+      Load 1  Wash 12:51–13:51  Washer 1
+      Load 1  Dry  13:56–14:41  Dryer
+      Everything fits before the next booking, at 16:00.
+      """
+  })
+}
+
+test "the highest and longest touch is standby, and so are two in a row" {
+  with_room_to_touch(scene: () => {
+    if each(true, false) {
+      Peers.reads("Washer 1", clock(12, 44), clock(12, 46), "30")
+    } else {
+      for minutes in [44, 45] { reads_once("Washer 1", clock(12, minutes), "14") }
+    }
+
+    expect_report("free", both_at_once)
+  })
+}
+
+test "anything higher or longer than a touch, or with a break in it, is work" {
+  with_room_to_touch(scene: () => {
+    match each(0..3) {
+      0 => reads_once("Washer 1", clock(12, 44), "30.1")
+      1 => Peers.reads("Washer 1", clock(12, 44), clock(12, 46) + 30s, "14")
+      else => {
+        reads_once("Washer 1", clock(12, 44), "14")
+        Peers.reads("Washer 1", clock(12, 44) + 30s, clock(12, 45) + 30s, none)
+      }
+    }
+
+    expect_report(unfamiliar_since("12:44"), only_a_wash("14:54–15:54"))
+  })
+}
+
+test "a touch counts as work until it's over" {
+  with_room_to_touch(scene: () => {
+    reads_once("Washer 1", clock(12, 49), each("3", "14"))
+    reads_once("Washer 1", clock(12, 50), "14")
+    expect_report(unfamiliar_since("12:50"), only_a_wash("15:00–16:00"))
+  })
+}
+
+test "a touch doesn't keep another's booking" {
+  with_room_to_touch(booked_by: "1101", scene: () => {
+    reads_once("Dryer", clock(12, 5), "14")
+    expect_report("free", both_at_once, "12:00–16:00  {released.trim_end()}")
+    reads_once("Dryer", clock(12, 5), "31")
+    expect_report("free", "", "12:00–16:00  booked, and in use")
+  })
+}
+
+test "a touch doesn't keep the resident's own booking" {
+  with_room_to_touch(start: 160, booked_by: "1203", scene: () => {
+    reads_once("Washer 1", clock(12, 46), "14")
+    expect_report("free", both_at_once, "12:40–16:00  yours: start by 12:55 to keep it")
+  })
+}
+
+test "a cycle doesn't begin with a touch" {
+  with_room_to_touch(scene: () => {
+    reads_once("Washer 1", clock(12, 30), "14")
+    Peers.reads("Washer 1", clock(12, 35), clock(12, 50), "2000")
+    expect_report(unfamiliar_since("12:35"), only_a_wash("14:45–15:45"))
+  })
+}
+
+test "a touch before or after an earlier cycle doesn't make it longer" {
+  with_room_to_touch(scene: () => {
+    reads_once("Washer 1", each(clock(5, 55), clock(6, 45)), each("14", "3"))
+    Peers.reads("Washer 1", clock(6, 0), clock(6, 39) + 30s, "2000")
+    expect plan_for("--dry 45") == """
+      Wash 12:51–13:32  Washer 1
+      Dry  13:37–14:22  Dryer
+      Both fit before the next booking, at 16:00.
+      """
+  })
+}
+
+test "taking out the last resident's laundry doesn't keep a booking" {
+  with_room_to_touch(booked_by: "1101", scene: () => {
+    Peers.reads("Dryer", clock(11, 10), clock(11, 58), "2000")
+    reads_once("Dryer", clock(12, 3), "14")
+    expect_report("free", both_at_once, "12:00–16:00  {released.trim_end()}")
+  })
+}
+
+test "a touch between two short soaks neither finishes the wash nor begins a new load" {
+  with_room_to_touch(scene: () => {
+    Peers.reads("Washer 1", clock(12, 20), clock(12, 37), "2000")
+    reads_once("Washer 1", clock(12, 44), "25")
+    expect_report(unfamiliar_since("12:20"), only_a_wash("14:30–15:30"))
+  })
+}
+
+test "if the door is opened soon after a wash, the machine is free one allowed pause later" {
+  with_laundry(() => {
+    opened = after_one_wash(cotton_wash() + [quiet(4), :draws(14, 1)])
+    expect washer_line(opened + [quiet(9)])
+      == "Washer  quiet since 09:52, which may be a soak; free at 10:02 if it stays quiet"
+    expect washer_line(opened + [quiet(11)]) == "Washer  free"
   })
 }

@@ -25,11 +25,11 @@ pub fn fetch(api: web.Client, machine: Machine, now: Moment) -> Fetched {
   // A reading that was dropped could hide a start, and one that was made up could hide a break.
   claim every fetch_between(_, _, _, _) returned day {
     every sent in day {
-      if sent.at <= now { is_kept(sent, result.log.readings) }
+      if sent.at <= now { is_kept(sent, result.log.metered) }
     }
   }
 
-  claim every kept in result.log.readings {
+  claim every kept in result.log.metered {
     any fetch_between(_, _, _, _) returned day { day.has(kept) }
   }
 

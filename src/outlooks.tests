@@ -68,6 +68,8 @@ table Power | watts: Int {
   off       | 0
   standby   | 10
   barely_on | 11
+  display   | 30
+  rocking   | 31
   motor     | 150
   heater    | 2000
   most      | 100_000
@@ -81,30 +83,66 @@ table Pace | gap: Duration {
   broken   | 91s
 }
 
+// Follows the readings one at a time, for a standby of 10 W and an allowed pause of three minutes.
+data Watch {
+  has_rested: Bool = false,
+  quiet_since: Moment? = none,  // None if the latest reading is above standby.
+  touch_from: Moment? = none,   // The last quiet reading, if all since then could be a touch.
+  last_active: Moment? = none,
+  last_work: Moment? = none,  // The last activity that's over and wasn't a touch.
+}
+
+fn watch(readings: [Reading]) -> Watch {
+  var seen = Watch {}, previous: Moment? = none
+  for same_time in readings.chunks_by(reading => reading.at) {
+    at = same_time[0].at
+    was_active = previous is not none and seen.last_active == previous
+    if previous is some(time) and at - time > 90s {
+      seen = Watch { last_active: seen.last_active, last_work: seen.last_work }
+    }
+
+    previous = at
+    if same_time.any(reading => reading.watts > 30) { seen.touch_from = none }
+    if same_time.any(reading => reading.watts > 10) {
+      seen.quiet_since = none
+      seen.last_active = at
+      continue
+    }
+
+    if was_active and not (seen.touch_from is some(from) and at - from <= 3m) {
+      seen.has_rested = false
+      seen.last_work = seen.last_active
+    }
+
+    since = seen.quiet_since else at
+    if at - since >= 3m { seen.has_rested = true }
+    seen.quiet_since = since
+    seen.touch_from = at
+  }
+
+  seen
+}
+
 // The claims are about calls that return, so this also looks for a panic in the estimates.
-test "however uneven the readings, a machine is free just after an unbroken pause" (
+test "however uneven the readings, a machine is free just after an unbroken pause and any touches" (
   bursts: Bursts,
   is_dryer: Bool,
 ) {
   machine = Machine { ..if is_dryer { dryer() } else { washer() }, allowed_pause: 3m }
   var readings = List<Reading>(), now = minute(0)
-  var quiet_since: Moment? = none, last_active: Moment? = none
 
   // It goes through them twice, so that later cycles have earlier ones to be compared with.
   for burst in bursts + bursts {
     for _ in 0..burst.count {
       now += burst.pace.gap
       readings.push(Reading { at: now, watts: burst.power.watts })
-      if burst.power.watts > 10 { last_active = now }
-      if last_active == now {
-        quiet_since = none
-      } else if quiet_since is none or burst.pace is :broken {
-        quiet_since = now
-      }
     }
 
     found = outlook(PowerLog(machine, readings, now), now)
-    expect (found.status is :free) == (quiet_since is some(since) and now - since >= 3m)
-    if last_active is some(active) { expect found.ready >= active + 3m }
+    seen = watch(readings)
+    is_free = seen.has_rested and seen.quiet_since is not none
+    expect (found.status is :free) == is_free
+    if seen.last_work is some(work) { expect found.ready >= work + 3m }
+    if not is_free and seen.last_active is some(active) { expect found.ready >= active + 3m }
   }
 }

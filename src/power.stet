@@ -1,5 +1,6 @@
 // One machine's power readings, and the spells in which they show that it did nothing.
 import ./room { Machine, Span, Watts }
+import ./touches { without_touches }
 
 // Meters report at least once a minute, so readings further apart than this have a break between.
 pub const max_gap: Duration = 90s
@@ -61,28 +62,35 @@ spec fn end_in_order(spells: [Span]) -> Bool {
 
 pub type PowerLog {
   pub readonly machine: Machine,
-  pub readonly readings: List<Reading>,
+  pub readonly metered: ProofOnly<List<Reading>>,  // What the meter sent.
+  pub readonly readings: List<Reading>,            // The same, with each touch taken for standby.
   // Each longest run of unbroken readings at standby, from its first reading to its last.
   pub readonly quiet_spells: List<Span>,
+  pub readonly untouched_spells: List<Span>,  // The same, but a touch ends one too.
 }
   claim is_in_order(@readings)
   claim every spell in @quiet_spells { show_quiet(@readings, @machine.standby_watts, spell) }
   claim misses_no_quiet(@quiet_spells, @readings, @machine.standby_watts)
   claim end_in_order(@quiet_spells)
+  claim every spell in @untouched_spells { show_quiet(@metered, @machine.standby_watts, spell) }
+  claim misses_no_quiet(@untouched_spells, @metered, @machine.standby_watts)
+  claim end_in_order(@untouched_spells)
 
 // Takes readings in any order. Those dated after `now` are left out, since they can't be true yet.
 pub fn PowerLog.new(take machine: Machine, received: [Reading], now: Moment) -> PowerLog {
   claim result.machine == old machine
 
   // No reading is made up, and no sign of activity is lost.
-  claim every kept in result.readings { kept.at <= now and received.has(kept) }
+  claim every kept in result.metered { kept.at <= now and received.has(kept) }
   claim every sent in received {
-    if sent.at <= now { is_kept(sent, result.readings) }
+    if sent.at <= now { is_kept(sent, result.metered) }
   }
 
-  readings = in_order(received.filter(reading => reading.at <= now))
+  metered = in_order(received.filter(reading => reading.at <= now))
+  readings = without_touches(metered, machine.standby_watts)
   quiet_spells = find_quiet_spells(readings, machine.standby_watts)
-  PowerLog { machine, readings, quiet_spells }
+  untouched_spells = find_quiet_spells(metered, machine.standby_watts)
+  PowerLog { machine, metered: proof_only(metered), readings, quiet_spells, untouched_spells }
 }
 
 // Sorts the readings. Where several have the same time, the highest is kept.

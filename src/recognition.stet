@@ -29,7 +29,7 @@ pub fn forecast(log: PowerLog, cycle: Span, examples: [Example]) -> Forecast {
   }
 
   claim if result is :quiet_at_end(since) {
-    show_quiet(log.readings, log.machine.standby_watts, Span { start: since, end: cycle.end })
+    show_quiet(log.metered, log.machine.standby_watts, Span { start: since, end: cycle.end })
   }
 
   if not cycles.is_start_seen(log) { return :start_unseen }
@@ -41,7 +41,7 @@ pub fn forecast(log: PowerLog, cycle: Span, examples: [Example]) -> Forecast {
   if matches.is_empty() { return :unfamiliar }
 
   if matches.all(each => each.has_ended())
-      and log.quiet_spells.last() is some(spell)
+      and log.untouched_spells.last() is some(spell)
       and spell.end == cycle.end {
     return :quiet_at_end(spell.start)
   }
