@@ -1,6 +1,7 @@
 // Decides whether a booking still stands.
 import ./power { PowerLog, show_quiet }
 import ./room { Board, Machine, Period, Span }
+import ./touches { is_work }
 
 // Every machine on the board has its log, even if its meter couldn't be read.
 pub spec fn are_logs_of(logs: [PowerLog], machines: [Machine]) -> Bool {
@@ -63,6 +64,15 @@ pub fn Room.standing(self, period: Period, now: Moment) -> Standing {
   claim (result is :unbooked) == (period.booked_by is none)
   claim (result is :awaited(_)) == is_awaited(self, period, now)
   claim if result is :awaited(deadline) { deadline == grace_of(self, period).end }
+
+  // **A touch isn't a start,** and anything else that the meter showed above standby is.
+  claim (result is :started)
+    == (period.booked_by is not none and any log in @logs {
+      any i, reading in log.metered {
+        grace_of(self, period).start <= reading.at <= grace_of(self, period).end
+          and is_work(log.metered, i, log.machine.standby_watts)
+      }
+    })
 
   // Nobody loses a booking before they've had the time to start.
   claim if is_newly_booked(self, period, now) { result is not :released }

@@ -3,6 +3,7 @@
 // as a touch, so the quiets on either side of one can't be added up.
 import ./power { PowerLog, Reading, max_gap, show_quiet }
 import ./room { Span }
+import ./touches { is_work }
 
 // Anything shorter isn't a load, even if it's more than a touch.
 const shortest_cycle: Duration = 5m
@@ -36,6 +37,12 @@ pub spec fn is_at_rest(log: PowerLog, now: Moment) -> Bool {
     and any rest: Span { rest.end == latest.at and is_rest(log, rest) }
 }
 
+spec fn begins_with_work(log: PowerLog, cycle: Span) -> Bool {
+  any i, reading in log.metered {
+    reading.at == cycle.start and is_work(log.metered, i, log.machine.standby_watts)
+  }
+}
+
 // No break in the readings after this time is long enough to hide a rest.
 spec fn is_watched_after(log: PowerLog, time: Moment) -> Bool {
   every i in 1..log.readings.size {
@@ -59,10 +66,35 @@ pub spec fn may_begin_load(log: PowerLog, reading: Reading) -> Bool {
 }
 
 fn rests(log: PowerLog) -> List<Span> {
+  claim every rest in result { log.quiet_spells.has(rest) and is_rest(log, rest) }
+  claim every span: Span {
+    if is_rest(log, span) { result.last() is some(last) and span.end <= last.end }
+  }
+
   pauses = log.untouched_spells.filter(spell => spell.length() >= log.machine.allowed_pause)
-  log.quiet_spells.filter(spell => {
+  found = log.quiet_spells.filter(spell => {
     spell.length() >= log.machine.allowed_pause and pauses.any(pause => spell.covers(pause))
   })
+
+  prove every pause: Span {
+    if is_whole_pause(log, pause) {
+      any whole in pauses { whole.covers(pause) }
+    }
+  }
+
+  prove every whole in pauses {
+    show_quiet(log.readings, log.machine.standby_watts, whole) and log.is_quiet_throughout(whole)
+  }
+
+  prove every span: Span {
+    if is_rest(log, span) {
+      log.is_quiet_throughout(span) and any rest in found { span.end <= rest.end }
+    }
+  }
+
+  prove every rest in found { found.last() is some(last) and rest.end <= last.end }
+
+  found
 }
 
 // Returns the time of the first reading since the last outage, which is a break that's long enough
@@ -97,6 +129,18 @@ pub fn state(log: PowerLog, now: Moment) -> State {
       if reading.watts > log.machine.standby_watts { now - reading.at > log.machine.allowed_pause }
     }
   }
+
+  // However faintly a wash stirs between its soaks, they never add up to a finish.
+  claim if result is :free {
+    any pause: Span {
+      is_whole_pause(log, pause) and every i, reading in log.metered {
+        if is_work(log.metered, i, log.machine.standby_watts) { reading.at < pause.start }
+      }
+    }
+  }
+
+  // **A touch alone never puts a machine in use.**
+  claim if result is :in_cycle(cycle) { begins_with_work(log, cycle) }
 
   claim (result is :silent) == not log.readings.any(reading => now - reading.at <= 90s)
 
@@ -164,14 +208,24 @@ pub fn latest_possible_start(log: PowerLog, cycle_start: Moment) -> Moment {
 pub fn earlier_cycles(log: PowerLog) -> List<Span> {
   // **A soak isn't a finish** in the past either.
   claim every cycle in result { rests_from(log, cycle.end) }
+  claim every cycle in result { begins_with_work(log, cycle) }
 
   all_rests = rests(log)
   var cycles = List<Span>()
   for i in 1..all_rests.size {
+    invariant every cycle in cycles { begins_with_work(log, cycle) }
+
     between = log.readings_in(Span { start: all_rests[i - 1].end, end: all_rests[i].start })
     if has_break(between) { continue }
 
     cycle = Span { start: between[1].at, end: all_rests[i].start }
+
+    // A rest ends only at work or at a break, and there's no break here.
+    prove between[0].at == all_rests[i - 1].end
+    prove between[1].at - between[0].at <= max_gap
+    prove between[1].watts > log.machine.standby_watts
+    prove begins_with_work(log, cycle)
+
     if shortest_cycle <= cycle.length() <= log.machine.longest_program { cycles.push(cycle) }
   }
 

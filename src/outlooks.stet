@@ -65,6 +65,13 @@ pub fn outlook(log: PowerLog, now: Moment) -> Outlook {
     }
   }
 
+  // That goes for a soak that follows a touch too.
+  claim if result.status is not :free and log.readings.all(reading => reading.at <= now) {
+    every reading in log.metered {
+      if reading.watts > log.machine.standby_watts { result.ready >= reading.at + pause }
+    }
+  }
+
   examples = single_loads(log)
   status: Status = match cycles.state(log, now) {
     :free => :free

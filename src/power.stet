@@ -1,6 +1,6 @@
 // One machine's power readings, and the spells in which they show that it did nothing.
 import ./room { Machine, Span, Watts }
-import ./touches { without_touches }
+import ./touches { differ_by_touches, without_touches }
 
 // Meters report at least once a minute, so readings further apart than this have a break between.
 pub const max_gap: Duration = 90s
@@ -68,7 +68,9 @@ pub type PowerLog {
   pub readonly quiet_spells: List<Span>,
   pub readonly untouched_spells: List<Span>,  // The same, but a touch ends one too.
 }
+  claim is_in_order(@metered)
   claim is_in_order(@readings)
+  claim differ_by_touches(@readings, @metered, @machine.standby_watts)
   claim every spell in @quiet_spells { show_quiet(@readings, @machine.standby_watts, spell) }
   claim misses_no_quiet(@quiet_spells, @readings, @machine.standby_watts)
   claim end_in_order(@quiet_spells)
