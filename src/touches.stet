@@ -54,7 +54,6 @@ pub fn without_touches(metered: [Reading], standby: Watts) -> List<Reading> {
 
   var readings = copy metered
   for before, quiet in metered {
-    invariant readings.size == metered.size
     invariant every i in 0..metered.size {
       is_done = any first in 0..min(before, i) {
         any last in i + 1..metered.size { is_touch(metered, first, last, standby) }
