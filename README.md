@@ -98,7 +98,17 @@ the phase, and all that are nearly as close give the range for the finish. So th
 while several programs look alike, and narrows once they differ. There's no estimate for a cycle
 that's unlike all the earlier ones, or whose start may have been lost in a break in the readings.
 
+Pressing a button or opening a door lights a machine's display for a moment. A *touch* is one or
+more readings in a row that are above standby by at most 20 W, between two quiet readings that are
+at most three minutes apart with no break. Once it's over, it's taken for standby: it doesn't put a
+machine in use, keep a booking or begin a cycle.
+
 ## Limits
+- A program that begins with no more than a touch, and then waits, can't be told from a pressed
+  button. It starts when it next works, which may be too late to keep a booking.
+- Nor can a faint turn of the drum during a soak be told from an opened door. So after work or a
+  break in the readings, a machine is free only once it's had an allowed pause with no touch in it.
+  Each touch before then starts that pause again.
 - The last resident's laundry, if it's still running in a grace period, keeps that booking.
 - A program that spins, goes quiet and carries on may be estimated as two loads. Its machine is
   still free only after the allowed pause.
@@ -111,11 +121,16 @@ that's unlike all the earlier ones, or whose start may have been lost in a break
 
 ## What's proved
 These hold for any board and any readings, once they've been parsed. A time is *shown quiet* if a
-machine's readings are at standby and at most 90 seconds apart, from the last one at or before its
-start to the first at or after its end.
-- **A soak isn't a finish.** A machine is free just when the allowed pause up to its last reading
-  is shown quiet, and that reading is at most 90 seconds old. An earlier cycle counts as finished
-  only if such a quiet follows it. (src/cycles.stet, src/outlooks.stet)
+machine's readings are at standby or in a touch, and at most 90 seconds apart, from the last one at
+or before its start to the first at or after its end. *Work* is any other reading above standby, and
+a *rest* is a time that's shown quiet and has a whole allowed pause with no touch in it.
+- **A soak isn't a finish.** A machine is free just when a rest runs up to its last reading, and
+  that reading is at most 90 seconds old. An earlier cycle counts as finished only if a rest follows
+  it. (src/cycles.stet, src/outlooks.stet)
+- **A touch isn't laundry, and nothing else is taken for one.** Every reading in a touch is taken
+  for standby, and no other is changed. Each cycle, now or earlier, begins with work. A booking
+  counts as started just when a machine has work in its grace period. (src/touches.stet,
+  src/power.stet, src/cycles.stet, src/bookings.stet)
 - **A booking is released on evidence, and only then.** Its grace period has to be over, and shown
   quiet for every machine on the board, of which there's at least one. A period is usable just when
   it's unbooked, released or your own. (src/bookings.stet, src/plan.stet)
@@ -145,10 +160,10 @@ start to the first at or after its end.
   be free after its longest program and the allowed pause, counted from now. For a cycle with no
   estimate they're counted from no earlier than the last time that it began to work after more than
   90 seconds without a sign of it, or from now once that program would be over. Whatever the
-  estimate, no machine is expected to be free within the allowed pause of its last activity.
-  (src/outlooks.stet)
-- **No finish is guessed across an outage.** One is estimated only if the machine has been shown
-  quiet for the allowed pause, and no break in its readings since then has been as long as that.
+  estimate, no machine is expected to be free within the allowed pause of its last work, or of its
+  last touch unless it's free already. (src/outlooks.stet)
+- **No finish is guessed across an outage.** One is estimated only if the machine has had a rest,
+  and no break in its readings since then has been as long as the allowed pause.
   (src/cycles.stet, src/outlooks.stet)
 - **Nothing on the board is overlooked.** The advice that's handed to the report is worked out from
   every machine and booking in the board's reply, with each machine's own limits, and for the
@@ -175,6 +190,7 @@ left out, and the first start is within the period.
   it follows a spin, though that never makes a machine free.
 - The phases, the range for the finish and the usual lengths. They're estimates, and have been
   tried only on made-up readings. So a load may really take longer than the time suggested for it.
+- That a touch doesn't lengthen an earlier cycle, and so the time that's allowed for a load.
 - Which minute a cycle began in, which earlier cycles are learned from, which periods are listed,
   and how a booking that isn't released is described.
 - Fetching and parsing the replies, asking the right meter for the whole week, and judging each
