@@ -120,64 +120,66 @@ machine in use, keep a booking or begin a cycle.
   of five loads for that period can take a second or two.
 
 ## What's proved
-These hold for any board and any readings, once they've been parsed. A time is *shown quiet* if a
-machine's readings are at standby or in a touch, and at most 90 seconds apart, from the last one at
-or before its start to the first at or after its end. *Work* is any other reading above standby, and
-a *rest* is a time that's shown quiet and has a whole allowed pause with no touch in it.
+These hold for any board and any readings, once they've been parsed. They use three terms:
+- A time is *shown quiet* if a machine's readings cover it from end to end, at most 90 seconds apart,
+  and each is at standby or in a touch.
+- *Work* is a reading above standby that isn't in a touch.
+- A *rest* is a time that's shown quiet and has a whole allowed pause with no touch in it.
+
+What's proved of a suggestion or a plan is about the times that it gives, which rest on estimates. A
+load that runs longer may overlap the next booking. One that ends sooner may miss the grace period
+that it was to keep, with no warning.
+
+Machines and their readings (src/meters.stet, src/power.stet, src/touches.stet, src/cycles.stet,
+src/outlooks.stet):
 - **A soak isn't a finish.** A machine is free just when a rest runs up to its last reading, and
   that reading is at most 90 seconds old. An earlier cycle counts as finished only if a rest follows
-  it. (src/cycles.stet, src/outlooks.stet)
-- **A touch isn't laundry, and nothing else is taken for one.** Every reading in a touch is taken
-  for standby, and no other is changed. Each cycle, now or earlier, begins with work. A booking
-  counts as started just when a machine has work in its grace period. (src/touches.stet,
-  src/power.stet, src/cycles.stet, src/bookings.stet)
-- **A booking is released on evidence, and only then.** Its grace period has to be over, and shown
-  quiet for every machine on the board, of which there's at least one. A period is usable just when
-  it's unbooked, released or your own. (src/bookings.stet, src/plan.stet)
-- **A new booking gets its whole grace period.** Until that long after its `booked_at`, it isn't
-  called released, and no time in it is suggested to anyone else. (src/bookings.stet, src/plan.stet)
-- **A suggested wash or dry never overlaps another resident's booking,** unless that evidence has
-  released it. It doesn't begin before the time of the report, or before its machine is expected to
-  be free. (src/plan.stet)
-- **You're warned in time of a booking that you'd lose.** The advice has a warning just when its
-  laundry runs into a booking of yours that's waiting for a start, with no load running during that
-  grace period. Of several, it gives the earliest release. (src/bookings.stet, src/plan.stet)
-- **A suggested load is a whole one.** The wash is on one of the board's washers and the dry on one
-  of its dryers, and each lasts exactly as long as was asked for, or else its machine's usual
-  length. (src/plan.stet, src/main.stet)
-- **A suggestion keeps to the opening hours.** The wash begins within its period, on a whole minute,
-  and the dry at least five minutes after it ends. The board's periods cover all the time until both
-  are over. (src/plan.stet)
-- **A plan never has two of your loads in one machine,** or less than five minutes apart, and a dry
-  begins at least five minutes after its wash. Laundry that's in a washer counts as a wash that ends
-  when that's expected to be free, even if it's left out. (src/schedule.stet, src/plan.stet)
-- **A plan keeps to the same times as a suggestion.** From its first start to its last end, it's
-  clear of other residents' valid or new bookings and covered by the board's periods, and you're
-  warned in the same way of a booking that you'd lose. Each wash and dry is on the right kind of
-  machine, for exactly its length. It begins on a whole minute, and not before its period, the time
-  of the report or its machine's being expected to be free. (src/schedule.stet, src/plan.stet)
-- **A machine that isn't free is given its time.** One that's silent or unconfirmed is expected to
-  be free after its longest program and the allowed pause, counted from now. For a cycle with no
-  estimate they're counted from no earlier than the last time that it began to work after more than
-  90 seconds without a sign of it, or from now once that program would be over. Whatever the
-  estimate, no machine is expected to be free within the allowed pause of its last work, or of its
-  last touch unless it's free already. (src/outlooks.stet)
+  it.
+- **A touch isn't a start, and nothing else is taken for a touch.** Each cycle, now or earlier,
+  begins with work. A booking counts as started just when a machine has work in its grace period.
+  A touch can still put off a rest, and so change the estimates (see REVIEWS.md).
+- **A machine that isn't free is given its allowed pause.** It's never expected to be free within
+  that long of its last work or touch.
+- **With no estimate, it's given its longest program too.** For a machine whose state is unknown,
+  that counts from now. For one in use, it counts from no earlier than when it last began to work
+  after more than 90 seconds without work, or from now if that program would be over already.
 - **No finish is guessed across an outage.** One is estimated only if the machine has had a rest,
   and no break in its readings since then has been as long as the allowed pause.
-  (src/cycles.stet, src/outlooks.stet)
-- **Nothing on the board is overlooked.** The advice that's handed to the report is worked out from
-  every machine and booking in the board's reply, with each machine's own limits, and for the
-  apartment, lengths and loads in the options. Each `@` name is exactly one washer's.
-  (src/board.stet, src/main.stet)
-- **A reading is used just when it's from -5 to 100,000 W.** It counts as 0 just when it's 0 or
-  less, and is never rounded down. In collecting a meter's replies, no reading is made up or kept
-  from the future, and no such reading above standby is lost from a day that was read.
-  (src/meters.stet, src/power.stet)
+- **A reading is valid just when it's from -5 to 100,000 W.** It counts as 0 just when it's 0 or
+  less, and is never rounded down. No reading is made up or kept from the future, and no valid one
+  above standby is lost from a day that was read.
 
-The proofs stop at the report's wording, and don't rule out a panic. That a usual length is at least
-a minute is checked at run time. Two rules of a plan are checked on every call, and the program
-would stop rather than print one that broke them: each load is either planned whole or listed as
-left out, and the first start is within the period.
+Bookings (src/bookings.stet, src/plan.stet):
+- **A booking is released on evidence, and only then.** Its grace period has to be over, and shown
+  quiet for every machine on the board, of which there's at least one. A period is usable just when
+  it's unbooked, released or your own.
+- **A new booking gets its whole grace period.** Until that long after its `booked_at`, it isn't
+  called released, and no time in it is suggested to anyone else.
+
+Suggestions and plans (src/board.stet, src/main.stet, src/plan.stet, src/schedule.stet):
+- **They never overlap another resident's booking,** unless that evidence has released it. That
+  holds from the first start to the last end.
+- **They keep to the opening hours.** Nothing begins before its period, and the board's periods
+  cover all the time until the laundry is done. A suggested wash begins within its period.
+- **You're never told to start too soon.** Each wash and dry begins on a whole minute, and not before
+  the time of the report or before its machine is expected to be free. A dry begins at least five
+  minutes after its wash ends.
+- **Each wash and dry gets its whole time.** It's on one of the board's machines, of the right kind,
+  for exactly as long as you asked, or else for that machine's usual length.
+- **You're warned if the times would lose you a booking.** There's a warning just when they run into
+  a booking of yours that's waiting for a start, with no wash or dry during its grace period. Of
+  several, it gives the earliest release.
+- **A plan keeps your loads in one machine at least five minutes apart.** Laundry that's in a washer
+  counts as a wash that ends when the washer is expected to be free, even if it's left out of the
+  plan. A machine that the board lists as both a washer and a dryer counts as two.
+- **They're worked out from the whole board.** That's every machine, with its own limits, and every
+  booking. They're for the apartment, lengths and loads in your options, and each `@` name is
+  exactly one washer's.
+
+The proofs stop at the report's wording, and don't rule out a panic. Three rules are checked on
+every call, and the program would stop rather than break one: a usual length is at least a minute,
+each load is either planned whole or listed as left out, and a plan's first start is within its
+period.
 
 ## What's only tested
 - That a time *is* suggested when one fits, and that it's the best one. It's compared with a search
@@ -190,7 +192,8 @@ left out, and the first start is within the period.
   it follows a spin, though that never makes a machine free.
 - The phases, the range for the finish and the usual lengths. They're estimates, and have been
   tried only on made-up readings. So a load may really take longer than the time suggested for it.
-- That a touch doesn't lengthen an earlier cycle, and so the time that's allowed for a load.
+- That a touch just before or after an earlier cycle doesn't lengthen it. But one between two washes
+  can join them, which changes the time allowed for a load and the finish (see REVIEWS.md).
 - Which minute a cycle began in, which earlier cycles are learned from, which periods are listed,
   and how a booking that isn't released is described.
 - Fetching and parsing the replies, asking the right meter for the whole week, and judging each
