@@ -76,3 +76,89 @@ These follow from NOTES.md or README.md, but could hurt a resident.
   nanoseconds, a byte-order mark, odd names and ids, a URL with a path, and an empty board.
 - Services that hang, redirect, answer 500 or 503, or cut a reply short.
 - A machine that doesn't rest for days, and a week of plans on 20 machines (3 s).
+
+## 2027-01-07, a second review, of a18bae7
+Four more bugs were found: one loses a booking, and three are in the estimates. None breaks a claim.
+The code is the same as above, so bugs 1 and 2 are still open, and the numbers go on from theirs.
+
+The room, the clock and a *wash* are as above, but the options are `-a 1203 --wash 60 --dry 45`.
+*The usual week* has a wash at 06:00–06:40 on Washer 1 on each of the last five days. Each case was
+run on the built program.
+
+### Bug 3: a suggested wash that soaks through my grace period loses my booking, with no warning
+**Input:** The grace period is 10 minutes, and Washer 1's allowed pause is 15. 12:00–13:00 is
+unbooked, and I have 13:00–16:00. My program draws 2,000 W for 8 minutes, soaks for 12, and draws
+150 W for 34 and 500 W for 6. It has run on each of the last five days.
+
+**Right answer:** A warning under `Wash 12:51–13:51`, or else a booking that's kept. NOTES.md's rule
+6 says that I'm never given a time that would lose me the booking without being told so. Unlike gap
+2 above, the wash takes exactly the time given, so README.md's caveat doesn't cover it.
+
+**What it did:** `Wash 12:51–13:51`, `Dry 13:56–14:41` and "Both fit", with no warning. I start at
+12:51. At 13:20, with my wash running, it says "free: your booking was released, since nothing was
+started in time", and offers 1305 a wash at 14:12.
+
+It happens with TICKET.md's own 15 and 10 minutes too, if the wash soaks 12:59–13:07, turns its drum
+at 25 W for one reading, and soaks again until 13:16.
+
+### Bug 4: a wash that has run twice as long as any earlier one is "like" them, and about to finish
+**Input:** The usual week, and a wash of 115 minutes that began at 11:25. It really ends at 13:20.
+
+**Right answer:** "no earlier cycle is like this one, so there's no estimate" and
+`Wash 13:35–14:35`, as it says with no earlier cycles. README.md says that there's no estimate for a
+cycle that's unlike all the earlier ones. This one is 85 minutes old and hasn't spun, and none of
+them lasted over 40.
+
+**What it did:** "washing, should finish 12:54–13:00 (like 5 earlier cycles)" and
+`Wash 13:10–14:10`, on a machine that's still running then.
+- It says the same "4 to 10 minutes from now" at 12:00, 12:20, 12:30, 12:50 and 13:05. So a resident
+  who comes when told is put off again and again, for over an hour.
+- If 1305's booking is at 14:15, it says that a wash fits before it, and none can.
+- A dryer whose earlier cycles all took 45 minutes is still "like" them after 100 minutes of heat.
+
+### Bug 5: if the display stays lit after a wash, a new program's soak is taken for its end
+**Input:** The usual week, but each wash is followed straight away by two minutes of 14 W. Another
+program began at 12:12: 2,000 W for 10 minutes, 150 W for 24, and a soak since 12:46. It will soak
+for 8 minutes in all, and end at 13:34.
+
+**Right answer:** "no earlier cycle is like this one" and `Wash 14:22–15:22`, as it says without the
+14 W. README.md says that the estimates take a short quiet for the end of a load only if it follows
+a spin, and this wash hasn't spun.
+
+**What it did:** "quiet since 12:46, which may be a soak; free at 12:56 if it stays quiet", with
+`Wash 12:56–13:56`, `Dry 14:01–14:46` and "Both fit". That start is 38 minutes before the wash ends.
+It's right again once that program is among the earlier cycles.
+
+### Bug 6: if the display stays lit for longer, washing is called spinning
+**Input:** The usual week, but each wash is followed straight away by 15 minutes of 14 W. The same
+wash began at 12:38, so it has just stopped heating and draws 150 W.
+
+**Right answer:** "washing", as it says if the display is lit for 10 minutes or not at all. SPEC.md
+says that it recognizes spinning, and this program spins at 500 W, from 13:12.
+
+**What it did:** "spinning, should finish 13:25–13:41 (like 5 earlier cycles)". With the demo's
+programs and that display, the phase was wrong for 42 of 72 drawn washes. Without it, none was.
+
+### For the owner to decide
+These follow from NOTES.md or README.md, but could hurt a resident.
+
+10. **A few failed readings shorten the time allowed.** A long cycle is likelier to have a break, and
+    so not to be learned from. Take a meter that reports once a minute, and a week in which a third
+    of the washes took 100 minutes and the rest 30. A wash is allowed 100. With one reading in a
+    hundred null, it was allowed 30 in 12 of 20 drawn weeks, and nothing said so.
+11. **A wash may be suggested for the last instant of my grace period.** With "start by 12:51", it
+    gives `Wash 12:51–13:51` and no warning. If I press start at 12:51:05, the booking is released.
+12. **Once a minute may be too seldom for a meter.** If a drum stops for five seconds in every thirty,
+    and the readings fall in those stops, a washer in mid-wash is "free". With the demo's drum and
+    uneven readings, one wash in 72 was "free" over a minute after it began.
+13. **A board whose periods end at :59:59 is closed between them.** With 13:00:00–13:59:59 and
+    14:00:00–14:59:59 both free, a wash of 60 minutes "doesn't fit" in either.
+
+### Tried, with nothing found
+- The range for the finish, against the real end of 1,008 drawn cycles of familiar programs. It held
+  the end in all 1,006 that got one. They had readings every 10, 30 and 60 seconds, uneven and lost
+  ones, spins between rinses, reloads, lit displays, and dryers with thermostats and crease guards.
+- The time taken by five loads on four washers and three dryers, for a day of periods on each of 400
+  drawn boards (0.4 s at most), and by a dryer that's busy all week with a crease guard (0.3 s).
+- `--load` with commas, plus signs and empty values, and an option that's given twice.
+- Services that answer 204, 304, 401, 404, or 429 with a short or long `Retry-After`, or in gzip.
