@@ -14,6 +14,7 @@ fn at(minutes: Int) -> Moment { minute(9 * 60 + minutes) }
 
 // A meter lists its watts at each time, as JSON. The meter of any other machine fails.
 shared type Laundry {
+  grace_minutes: Int = 15,
   machines: List<Text> = [washer_and_dryer],
   periods: List<Text> = [],
   meters: Map<Text, Map<Moment, Text>> = Map(),
@@ -47,9 +48,12 @@ fn Laundry.add_washer(edit self, id: Str, stretches: [Stretch]) {
   @meter(id, stretches)
 }
 
-fn listing(id: Str, kind: Str, longest_program: Int = 120) -> Text {
+fn listing(id: Str, kind: Str, longest_program: Int = 120, pause: Int = 10) -> Text {
   listed = json.object().put("id", id).put("name", id).put("kind", kind).put("standby_watts", 10)
-  listed.put("allowed_pause_minutes", 10).put("longest_program_minutes", longest_program).finish()
+  listed
+    .put("allowed_pause_minutes", pause)
+    .put("longest_program_minutes", longest_program)
+    .finish()
 }
 
 const washer_and_dryer = `
@@ -64,9 +68,8 @@ Laundry is Peers {
     if request.peer == "board" {
       expect request.route == ["GET", "board"]
       (machines, periods) = (@machines.join(","), @periods.join(","))
-      return FakeResponse {
-        body: "\{\"grace_minutes\": 15, \"machines\": [{machines}], \"periods\": [{periods}]\}",
-      }
+      lists = "\"machines\": [{machines}], \"periods\": [{periods}]"
+      return FakeResponse { body: "\{\"grace_minutes\": {@grace_minutes}, {lists}\}" }
     }
 
     expect request.route == ["GET", "readings"]
@@ -895,5 +898,51 @@ test "if the door is opened soon after a wash, the machine is free one allowed p
     expect washer_line(opened + [quiet(9)])
       == "Washer  quiet since 09:52, which may be a soak; free at 10:02 if it stays quiet"
     expect washer_line(opened + [quiet(11)]) == "Washer  free"
+  })
+}
+
+// The afternoon is unbooked until the resident's booking begins, and that runs until 16:00.
+fn with_own_booking_from(start: Int, scene: fn()) {
+  with_afternoon_to_plan(none, () => {
+    Peers.periods = []
+    Peers.list(120, start, none)
+    Peers.list(start, 360, "1203")
+    Peers.list(360, 540, "1305")
+    scene()
+  })
+}
+
+fn has_to_work(times: Str) -> Text {
+  "To keep your booking, a machine has to work between {times}. A soak doesn't count."
+}
+
+const both_fit = "Wash 12:51–13:51  Washer 1\nDry  13:56–14:41  Dryer\n"
+  + "Both fit before the next booking, at 16:00."
+
+test "if a wash that begins before the grace period is all that keeps the booking, it says so" {
+  with_own_booking_from(180, () => {
+    Peers.grace_minutes = 10
+    Peers.machines[0] = listing("Washer 1", "washer", pause: 15)
+    last_line = "\n" + has_to_work("13:00 and 13:10")
+    expect plan_for("--wash 60 --dry 45") == both_fit + last_line
+    expect plan_for("--load 60+45").ends_with("at 16:00." + last_line)
+    expect plan_for("--wash 60 --dry 45", period: 1) == """
+      Wash 13:00–14:00  Washer 1
+      Dry  14:05–14:50  Dryer
+      Both fit before the next booking, at 16:00.
+      """
+  })
+}
+
+test "a dry that begins in the grace period keeps the booking, and one that begins before may not" {
+  (minutes_after_13, last_line) = each<(Int, Text)>(
+    (40, "\n" + has_to_work("13:40 and 13:55")),
+    (41, ""),
+    (56, ""),
+    (57, "\n" + has_to_work("13:57 and 14:12")),
+    (101, ""),
+  )
+  with_own_booking_from(180 + minutes_after_13, () => {
+    expect plan_for("--wash 60 --dry 45") == both_fit + last_line
   })
 }
