@@ -45,6 +45,8 @@ pub data Advice {
   plan: Plan?,              // Likewise, if no load fits.
   // When a booking of the resident's that the laundry counts on would be released.
   missed_start: Moment?,
+  // The grace period of such a booking, if the only loads that run during it begin before it.
+  uncertain_grace: Span?,
 }
 
 spec fn is_valid_for_another(room: Room, period: Period, request: Request) -> Bool {
@@ -150,6 +152,32 @@ spec fn advice_lets_go(advice: Advice, room: Room, period: Period, request: Requ
     or (advice.plan is some(plan) and plan_lets_go(plan, room, period, request))
 }
 
+spec fn loads_of(advice: Advice) -> [Span] {
+  if advice.plan is some(plan) { return plan.turns.map(turn => turn.load.span) }
+  suggestion = advice.suggestion else return []
+  if suggestion.dry is some(dry) { [suggestion.wash.span, dry.span] } else { [suggestion.wash.span] }
+}
+
+// The loads run into a booking of the resident's that's waiting for a start.
+spec fn count_on(loads: [Span], room: Room, period: Period, request: Request) -> Bool {
+  period.booked_by == request.apartment
+    and is_awaited(room, period, request.now)
+    and loads.any(load => load.start < period.span.end)
+    and loads.any(load => period.span.start < load.end)
+}
+
+spec fn any_begins_in(grace: Span, loads: [Span]) -> Bool {
+  loads.any(load => grace.start <= load.start <= grace.end)
+}
+
+// All that could keep the booking is a load that may be soaking, or over, by its grace period.
+spec fn leave_to_chance(loads: [Span], room: Room, period: Period, request: Request) -> Bool {
+  grace = grace_of(room, period)
+  count_on(loads, room, period, request)
+    and loads.any(load => load.start < grace.start < load.end)
+    and not any_begins_in(grace, loads)
+}
+
 // Returns advice on each period that's under way or begins before `request.until`, in order.
 pub fn advise(room: Room, outlooks: [Outlook], request: Request) -> List<Advice> {
   // **Nobody's booking is intruded on,** whether or not it's among the periods that are listed.
@@ -192,6 +220,35 @@ pub fn advise(room: Room, outlooks: [Outlook], request: Request) -> List<Advice>
     if advice.missed_start is some(release) {
       any period in room.board.periods {
         advice_lets_go(advice, room, period, request) and release == grace_of(room, period).end
+      }
+    }
+  }
+
+  // Only a start is sure to keep a booking. Without one, they hear of it before it can be released.
+  claim every advice in result {
+    every period in room.board.periods {
+      (loads, grace) = (loads_of(advice), grace_of(room, period))
+      if count_on(loads, room, period, request) and not any_begins_in(grace, loads) {
+        (advice.missed_start is some(release) and release <= grace.end)
+          or (advice.uncertain_grace is some(told) and told.end <= grace.end)
+      }
+    }
+  }
+
+  // **They're told when a booking depends on a load that begins before its grace period,** even if
+  // another booking is lost sooner.
+  claim every advice in result {
+    every period in room.board.periods {
+      if leave_to_chance(loads_of(advice), room, period, request) {
+        advice.uncertain_grace is some(told) and told.end <= grace_of(room, period).end
+      }
+    }
+  }
+
+  claim every advice in result {
+    if advice.uncertain_grace is some(told) {
+      any period in room.board.periods {
+        leave_to_chance(loads_of(advice), room, period, request) and told == grace_of(room, period)
       }
     }
   }
@@ -268,6 +325,7 @@ pub fn advise(room: Room, outlooks: [Outlook], request: Request) -> List<Advice>
       suggestion,
       plan,
       missed_start: missed,
+      uncertain_grace: none,
     })
   }
 
@@ -290,10 +348,7 @@ fn awaited_grace(room: Room, period: Period, request: Request) -> Span? {
 
 spec fn spans_let_go(loads: [Span], room: Room, period: Period, request: Request) -> Bool {
   grace = grace_of(room, period)
-  period.booked_by == request.apartment
-    and is_awaited(room, period, request.now)
-    and loads.any(load => load.start < period.span.end)
-    and loads.any(load => period.span.start < load.end)
+  count_on(loads, room, period, request)
     and loads.all(load => load.end <= grace.start or grace.end < load.start)
 }
 

@@ -1,6 +1,7 @@
 // In 2027, Sweden's clocks go forward at 01:00 UTC on 28 March, and back at 01:00 UTC on 31
 // October.
 import time
+import ./asked { parse_loads }
 import ./outlooks { Status }
 import ./plan { advise }
 import ./room { Machine, Period }
@@ -144,6 +145,65 @@ test "the warning names the first of the bookings in a row that would be let go"
   expect report(outlooks, first, request).ends_with(
     "But your booking will be released at {release} unless something is started by then.\n"
   )
+}
+
+type Booking = Int where 0 <= it <= 11  // Each is 20 minutes, and the first begins at 01:00.
+
+// The claims stop at the wording, so this reads the lines that the resident gets.
+test "the last lines give the first booking that has no load, and the first that has an early one" (
+  own: List<Booking>,
+  washer_ready: Slot,
+  dryer_ready: Slot,
+  is_plan: Bool,
+) {
+  periods = [Period { span: minutes(0, 600), booked_by: none }]
+    + own.map(n => Period { span: minutes(20 * n, 20 * n + 20), booked_by: "1203" })
+  outlooks = [(washer(), washer_ready), (dryer(), dryer_ready)].map(((machine, ready)) => {
+    Outlook { machine, status: :free, ready: minute(5 * ready), usual_length: 30m }
+  })
+
+  request = Request {
+    ..request_at("03-01T00:00"),
+    loads: parse_loads(if is_plan { ["usual+usual"] } else { [] }),
+  }
+
+  wash = 5 * washer_ready
+  dry = max(wash + 35, 5 * dryer_ready)
+  unstarted = own.map(n => 20 * n).sorted().filter(start => {
+    wash < start + 20
+      and start < dry + 30
+      and [wash, dry].all(load => not start <= load <= start + 15)
+  })
+
+  var ending = "before closing time, at 11:00.\n"
+  if unstarted.first_where(start => not is_running_at(start, [wash, dry])) is some(start) {
+    ending += "  But your booking will be released at {shown(start + 15)} "
+      + "unless something is started by then.\n"
+  }
+
+  if unstarted.first_where(start => is_running_at(start, [wash, dry])) is some(start) {
+    ending += "  To keep your booking, a machine has to work between {shown(start)} and "
+      + "{shown(start + 15)}. A soak doesn't count.\n"
+  }
+
+  first = advise(room_of(periods, []), outlooks, request)[..1]
+  expect report(outlooks, first, request).ends_with(ending)
+}
+
+fn is_running_at(time: Int, starts: [Int]) -> Bool {
+  starts.any(start => start < time < start + 30)
+}
+
+fn shown(time: Int) -> Text { "{(1 + time / 60).zero_pad(2)}:{(time % 60).zero_pad(2)}" }
+
+test "a grace period after midnight gives its day, as a release does, and no seconds" {
+  booking = Period {
+    ..period("07-01T21:50", "07-02T02:00", "1203"),
+    booked_at: utc("07-01T21:55") + 40s,
+  }
+
+  expect report_at("07-01T21:10", [period("07-01T20:00", "07-01T21:50"), booking])
+    .contains("a machine has to work between 23:55 and Fri 2 Jul 00:10. A soak")
 }
 
 fn heading_at(now: Str) -> Text {
