@@ -24,6 +24,7 @@ with no touch in it. The cost is that opening the door soon after a wash starts 
 11. All that holds for a suggested time holds for every time in a plan.
 12. Once it's over, a touch alone never puts a machine in use or keeps a booking.
 13. Nothing higher or longer than a touch is ever taken for standby.
+14. I'm always told when keeping my booking depends on a load that begins before its grace period.
 
 ## Other rules
 - A *touch* is one or more readings in a row that are above standby by at most 20 W, between two
@@ -58,6 +59,9 @@ with no touch in it. The cost is that opening the door soon after a wash starts 
 - The end of a grace period is printed without its seconds, so a start by that time is in time.
 - If a suggestion runs into the resident's own booking with no load running during its grace period,
   the report says when that booking will be released. Of several, it gives the earliest.
+- If the only loads that run during that grace period begin before it, a last line gives the grace
+  period. Of several, it gives the one that ends first. Both lines may appear, for different
+  bookings, and each of their times has its day if that isn't the heading's.
 - Where periods on the board overlap, another resident's valid booking wins.
 - In the hour that comes twice when the clocks go back, a time is followed by CEST or CET.
 - Of two readings with the same time, the higher counts. One that's dated in the future is ignored.
@@ -82,8 +86,8 @@ with no touch in it. The cost is that opening the door soon after a wash starts 
   4. Load 1 is done first. Then load 2 is, and so on.
 - For a `booked_at` in the future, the first test may choose a slower order, but adds no wait.
 - The lines are in order of start and then of load number. They're followed by the loads that have
-  no room, or by "Everything fits", and then by any warning of a release. With no plan, the only
-  line is "No load fits."
+  no room, or by "Everything fits", and then by any warnings about my bookings. With no plan, the
+  only line is "No load fits."
 - A washer or a dryer that the board lists twice, under one id, is one machine to a plan.
 - An `@` name is checked against the board, so if that can't be read, the exit code is 1.
 - Five loads on four washers and three dryers, over a week of periods, take a few seconds at most.

@@ -39,6 +39,11 @@ It prints something like this, in Swedish time:
 | `--wash MINUTES`, `--dry MINUTES` | How long your programs take. By default it's judged from earlier cycles |
 | `--load WASH+DRY` | A load to plan, in place of `--wash` and `--dry`. Give up to five, the most important first |
 
+A load that begins before your booking's grace period may be soaking, or over, all through it. If
+nothing else that's suggested would keep the booking, the period's last line says so:
+
+    To keep your booking, a machine has to work between 13:00 and 13:10. A soak doesn't count.
+
 It exits with 0 after a report, 1 if the board can't be read, and 2 for a wrong option or setting.
 If a meter can't be read, it warns on standard error and reports what it does know. If the report
 can't be written it exits with 101, and a closed pipe ends it quietly.
@@ -127,8 +132,7 @@ These hold for any board and any readings, once they've been parsed. They use th
 - A *rest* is a time that's shown quiet and has a whole allowed pause with no touch in it.
 
 What's proved of a suggestion or a plan is about the times that it gives, which rest on estimates. A
-load that runs longer may overlap the next booking. One that ends sooner may miss the grace period
-that it was to keep, with no warning.
+load that runs longer may overlap the next booking.
 
 Machines and their readings (src/meters.stet, src/power.stet, src/touches.stet, src/cycles.stet,
 src/outlooks.stet):
@@ -169,6 +173,9 @@ Suggestions and plans (src/board.stet, src/main.stet, src/plan.stet, src/schedul
 - **You're warned if the times would lose you a booking.** There's a warning just when they run into
   a booking of yours that's waiting for a start, with no wash or dry during its grace period. Of
   several, it gives the earliest release.
+- **You're told if keeping it depends on an earlier load.** You're given such a booking's grace
+  period just when a wash or dry runs during it, and none begins in it. Of several, it's the one that
+  ends first.
 - **A plan keeps your loads in one machine at least five minutes apart.** Laundry that's in a washer
   counts as a wash that ends when the washer is expected to be free, even if it's left out of the
   plan. A machine that the board lists as both a washer and a dryer counts as two.

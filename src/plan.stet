@@ -155,7 +155,11 @@ spec fn advice_lets_go(advice: Advice, room: Room, period: Period, request: Requ
 spec fn loads_of(advice: Advice) -> [Span] {
   if advice.plan is some(plan) { return plan.turns.map(turn => turn.load.span) }
   suggestion = advice.suggestion else return []
-  if suggestion.dry is some(dry) { [suggestion.wash.span, dry.span] } else { [suggestion.wash.span] }
+  if suggestion.dry is some(dry) {
+    [suggestion.wash.span, dry.span]
+  } else {
+    [suggestion.wash.span]
+  }
 }
 
 // The loads run into a booking of the resident's that's waiting for a start.
@@ -309,13 +313,13 @@ pub fn advise(room: Room, outlooks: [Outlook], request: Request) -> List<Advice>
 
     usable = is_usable(room, period, request)
     grace = awaited_grace(room, period, request)
-    var suggestion: Suggestion? = none, plan: Plan? = none, missed: Moment? = none
+    var suggestion: Suggestion? = none, plan: Plan? = none, loads = List<Span>()
     if usable and request.loads.is_empty() {
       suggestion = suggest(period.span, grace, periods, taken, outlooks, request)
-      if suggestion is some(found) { missed = missed_start(found.spans(), room, request) }
+      if suggestion is some(found) { loads = found.spans() }
     } else if usable {
       plan = plan_loads(period.span, grace, periods, taken, outlooks, request)
-      if plan is some(found) { missed = missed_start(found.spans(), room, request) }
+      if plan is some(found) { loads = found.spans() }
     }
 
     advice.push(Advice {
@@ -324,8 +328,8 @@ pub fn advise(room: Room, outlooks: [Outlook], request: Request) -> List<Advice>
       is_usable: usable,
       suggestion,
       plan,
-      missed_start: missed,
-      uncertain_grace: none,
+      missed_start: missed_start(loads, room, request),
+      uncertain_grace: uncertain_grace(loads, room, request),
     })
   }
 
@@ -367,14 +371,42 @@ fn missed_start(loads: [Span], room: Room, request: Request) -> Moment? {
   }
 
   missed = room.board.periods.filter_map(period => {
-    if loads.all(load => period.span.end <= load.start) { return none }
-    if loads.all(load => load.end <= period.span.start) { return none }
-
-    grace = try awaited_grace(room, period, request)
+    grace = try grace_counted_on(loads, room, period, request)
     if loads.any(load => load.runs_during(grace)) { none } else { some(grace.end) }
   })
 
   missed.min()
+}
+
+// Looks for one that's kept only by loads that begin before its grace period. Nobody can know that
+// they'll be working in it, since they may soak or end early.
+fn uncertain_grace(loads: [Span], room: Room, request: Request) -> Span? {
+  claim every period in room.board.periods {
+    if leave_to_chance(loads, room, period, request) {
+      result is some(grace) and grace.end <= grace_of(room, period).end
+    }
+  }
+
+  claim if result is some(grace) {
+    any period in room.board.periods {
+      leave_to_chance(loads, room, period, request) and grace == grace_of(room, period)
+    }
+  }
+
+  uncertain = room.board.periods.filter_map(period => {
+    grace = try grace_counted_on(loads, room, period, request)
+    if loads.any(load => grace.start <= load.start <= grace.end) { return none }
+    if loads.any(load => load.runs_during(grace)) { some(grace) } else { none }
+  })
+
+  uncertain.min_by(grace => grace.end)
+}
+
+// If the laundry runs into the period, returns its `awaited_grace`.
+fn grace_counted_on(loads: [Span], room: Room, period: Period, request: Request) -> Span? {
+  if loads.all(load => period.span.end <= load.start) { return none }
+  if loads.all(load => load.end <= period.span.start) { return none }
+  awaited_grace(room, period, request)
 }
 
 // All that `advise` claims of a suggestion, for a wash that begins during `span`.

@@ -63,10 +63,24 @@ fn period_lines(advice: Advice, request: Request, clock: WallClock) -> Text {
     heading + plan_lines(plan, span.start, clock)
   }
 
-  release = advice.missed_start else return lines
+  lines + warnings(advice, span.start, clock)
+}
+
+fn warnings(advice: Advice, heading_time: Moment, clock: WallClock) -> Text {
+  var lines = ""
+  if advice.missed_start is some(release) {
+    lines += "  But your booking will be released at {clock.time_after(heading_time, release)} "
+      + "unless something is started by then.\n"
+  }
+
+  if advice.uncertain_grace is some(grace) {
+    start = clock.time_after(heading_time, grace.start)
+    end = clock.time_after(heading_time, grace.end)
+    lines += "  To keep your booking, a machine has to work between {start} and {end}. "
+      + "A soak doesn't count.\n"
+  }
+
   lines
-    + "  But your booking will be released at {clock.time_after(span.start, release)} "
-    + "unless something is started by then.\n"
 }
 
 fn describe_standing(advice: Advice, request: Request, clock: WallClock) -> Text {

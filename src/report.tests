@@ -142,9 +142,16 @@ test "the warning names the first of the bookings in a row that would be let go"
 
   request = request_at("03-01T00:00")
   first = advise(room_of(periods, []), outlooks, request)[..1]
-  expect report(outlooks, first, request).ends_with(
+  var ending =
     "But your booking will be released at {release} unless something is started by then.\n"
-  )
+
+  // A wash that's too late for the first booking runs on into the second.
+  if washer_ready > 15 {
+    ending += "  To keep your booking, a machine has to work between 01:45 and 02:00. "
+      + "A soak doesn't count.\n"
+  }
+
+  expect report(outlooks, first, request).ends_with(ending)
 }
 
 type Booking = Int where 0 <= it <= 11  // Each is 20 minutes, and the first begins at 01:00.
