@@ -946,3 +946,48 @@ test "a dry that begins in the grace period keeps the booking, and one that begi
     expect plan_for("--wash 60 --dry 45") == both_fit + last_line
   })
 }
+
+fn draws(id: Str, from: Moment, length: Duration, watts: Str) {
+  Peers.reads(id, from, from + length - 30s, watts)
+}
+
+// Washer 1 heats for ten minutes and spins for its last six. Then its display may stay lit.
+fn washes(from: Moment, length: Duration, lit: Duration = 0s) {
+  draws("Washer 1", from, length, "150")
+  draws("Washer 1", from, 10m, "2000")
+  draws("Washer 1", from + length - 6m, 6m, "500")
+  if lit > 0s { draws("Washer 1", from + length, lit, "14") }
+}
+
+// Washer 1 washed from 06:00 to 06:40 on each of the five days before today.
+fn with_usual_week(lit: Duration = 0s, scene: fn()) {
+  with_room_to_touch(scene: () => {
+    Peers.reads("Washer 1", clock(12, 50) - 24h * 6, clock(12, 50), "3")
+    for days in 1..=5 { washes(clock(6, 0) - 24h * days, 40m, lit) }
+    scene()
+  })
+}
+
+// Washer 1's line, and the first one under the first period's heading.
+fn expect_washer(status: Str, first_line: Str) {
+  lines = ask_as("1203").stdout.lines()
+  expect lines[2] == "Washer 1  {status}" and lines[6] == "  {first_line}"
+}
+
+test "a new program's soak isn't taken for the end of a wash whose display stayed lit" {
+  with_usual_week(lit: each(0s, 2m, 15m), scene: () => {
+    draws("Washer 1", clock(12, 12), 10m, "2000")
+    draws("Washer 1", clock(12, 22), 24m, "150")
+    expect_washer(unfamiliar_since("12:12"), "Wash 14:22–15:22  Washer 1")
+  })
+}
+
+test "a wash that has spun is quiet from when its display goes out" {
+  with_usual_week(lit: 2m, scene: () => {
+    washes(clock(12, 5), 40m, lit: 2m)
+    expect_washer(
+      "quiet since 12:47, which may be a soak; free at 12:57 if it stays quiet",
+      "Wash 12:57–13:57  Washer 1",
+    )
+  })
+}
