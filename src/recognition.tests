@@ -218,3 +218,52 @@ test "a quiet ends a load just when it comes within a minute of a spin or a cool
   found = forecast_at(length_of(first) + 5, whole, [works_on_after_spin(0, is_dry)], machine)
   expect (found is :quiet_at_end(_)) == is_reload
 }
+
+// A display that's lit for longer than a touch, either at once or when the door is opened.
+data Display { wait: Wait, watts: Faint, length: Lit }
+type Wait = Int where 0 <= it <= 3
+type Faint = Int where 11 <= it <= 30
+type Lit = Int where 1 <= it <= 25
+
+fn Display.stretches(self) -> List<Stretch> {
+  [quiet(@wait), :draws(@watts, if @wait == 0 { @length } else { max(@length, 3) })]
+}
+
+test "a lit display after the earlier cycles gives no end, and no estimate, to a new program's soak" (
+  program: Interrupted,
+  display: Display,
+) {
+  earlier = [program.other(:short_program), program.second_half()]
+  lit = earlier.map(cycle => cycle + display.stretches())
+  soak_start = length_of(program.first_half())
+  for now in soak_start..soak_start + program.pause {
+    found = forecast_at(now, program.whole(), lit, program.machine())
+    expect found is not :quiet_at_end(_)
+    if forecast_at(now, program.whole(), earlier, program.machine()) is :unfamiliar {
+      expect found is :unfamiliar
+    }
+  }
+}
+
+test "whatever the display does before a quiet, that ends a load just if the machine wound down" (
+  program: Interrupted,
+  display: Display,
+  is_finished: Bool,
+) {
+  finished = program.first_half() + program.second_half() + display.stretches()
+  current = if is_finished { finished } else { program.first_half() + display.stretches() }
+  found = forecast_at(length_of(current) + 8, current, [finished], program.machine())
+  expect (found is :quiet_at_end(_)) == is_finished
+}
+
+test "a lit display doesn't change what the rest of a cycle is called" (
+  program: Interrupted,
+  display: Display,
+) {
+  phases = [program.whole(), program.whole() + display.stretches()].map(cycle => {
+    learned = single_loads(log_of([quiet(20)] + cycle + [quiet(20)], program.machine()))
+    learned[0].steps.map(step => step.phase)
+  })
+
+  expect phases[1][..phases[0].size] == phases[0]
+}
