@@ -49,6 +49,9 @@ with no touch in it. The cost is that opening the door soon after a wash starts 
   program, has a break in its readings or held several loads.
 - A quiet shorter than the allowed pause is taken for a change of load only straight after a spin,
   or a dryer's cool tumble, and where what came before it is like a whole earlier cycle.
+- Whatever begins or ends a cycle at no more than 20 W above standby is taken for a lit display. If
+  it's longer than a touch it's work, and part of the cycle's length. But it has no say in what's a
+  spin or a cool tumble, and a quiet that follows it is straight after whatever came before it.
 - A suggested wash begins within its period, on a whole minute. The laundry may run on into
   adjoining periods that are free or the resident's own, but not into a time that no period covers.
 - The report describes the room as it was when the meters were asked. If they're slow to answer, a

@@ -2,6 +2,7 @@
 // finished one.
 import ./power { PowerLog }
 import ./room { Machine, Span, Watts }
+import ./touches { most_watts_over_standby }
 
 // A washer's heater draws about 2,000 W, and its motor under 1,000 W even at full spin.
 const least_heater_watts = 1200
@@ -10,8 +11,10 @@ pub type Phase = heating | washing | soaking | spinning | drying | tumbling | pa
 
 pub data Step { watts: Watts, phase: Phase }
 
-// An earlier cycle, with a step for each minute up to its last active one.
-pub data Example { steps: List<Step> } where steps.size > 0
+// An earlier cycle, with a step for each minute up to its last active one. Those from
+// `program_end` on drew no more than a lit display does.
+pub data Example { steps: List<Step>, program_end: Size }
+  where steps.size > 0 and program_end <= steps.size
 
 // Returns the highest reading in each minute of a span that begins and ends with a reading. The
 // highest is used because a drum stops for a few seconds whenever it turns around. Minutes are
@@ -37,34 +40,46 @@ pub fn example(machine: Machine, peaks: [Watts]) -> Example {
   last_active = peaks.find_last_where(watts => watts > machine.standby_watts)
     else panic("a cycle begins with activity")
   cycle = peaks[..last_active + 1]
+
+  // The display may be lit on either side of the program.
+  brightest = machine.standby_watts + most_watts_over_standby
+  program_start = cycle.find_where(watts => watts > brightest) else 0
+  program_end = cycle.find_last_where(watts => watts > brightest).map(last => last + 1) else 0
   phases = match machine.kind {
-    :washer => washer_phases(cycle, machine.standby_watts)
+    :washer => washer_phases(cycle, cycle[program_start..program_end], machine.standby_watts)
     :dryer => dryer_phases(cycle, machine.standby_watts)
   }
 
-  Example { steps: List.filled_by(cycle.size, i => Step { watts: cycle[i], phase: phases[i] }) }
+  steps = List.filled_by(cycle.size, i => Step { watts: cycle[i], phase: phases[i] })
+  Example { steps, program_end }
 }
 
-// Whether the activity ended as a finished load's does, with a spin or a dryer's cool tumble. A
+pub fn Example.without_display(self) -> Example {
+  require @program_end > 0
+
+  Example { ..self, steps: @steps[..@program_end] }
+}
+
+// Whether the program ended as a finished load's does, with a spin or a dryer's cool tumble. A
 // soak has water in the drum, so it doesn't follow a spin. The last minute may be just the drum
 // slowing.
 pub fn Example.has_wound_down(self) -> Bool {
   claim result == any i, step in @steps {
-    minutes_since = @steps.size - 1 - i
-    step.phase is :spinning | :tumbling and minutes_since <= 1
+    minutes_since = @program_end - 1 - i
+    step.phase is :spinning | :tumbling and 0 <= minutes_since <= 1
   }
 
-  @steps.last_items(2).any(step => step.phase is :spinning | :tumbling)
+  @steps[..@program_end].last_items(2).any(step => step.phase is :spinning | :tumbling)
 }
 
-fn washer_phases(cycle: [Watts], standby: Watts) -> List<Phase> {
+fn washer_phases(cycle: [Watts], program: [Watts], standby: Watts) -> List<Phase> {
   // The lower quartile, since a short program may spin for half of the time that its motor runs.
-  motor = cycle.filter(watts => standby < watts < least_heater_watts).sorted()
+  motor = program.filter(watts => standby < watts < least_heater_watts).sorted()
   cycle.map(watts => if watts <= standby {
     Phase.soaking
   } else if watts >= least_heater_watts {
     Phase.heating
-  } else if watts >= 2 * motor[motor.size / 4] {
+  } else if motor.get(motor.size / 4) is some(washing) and watts >= 2 * washing {
     Phase.spinning
   } else {
     Phase.washing

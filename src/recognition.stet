@@ -60,10 +60,13 @@ fn best_matches(peaks: [Watts], examples: [Example], machine: Machine) -> List<M
   has_wound_down = profiles.example(machine, peaks).has_wound_down()
   var matches = List<Match>()
   for example in examples {
-    fits = align(peaks, example, machine.standby_watts)
+    // A missing spin costs little in a long line-up, but it's what tells a soak from the end, and
+    // from the display that's lit after it.
+    lacks_spin = example.has_wound_down() and not has_wound_down
+    compared = if lacks_spin { example.without_display() } else { example }
+    fits = align(peaks, compared, machine.standby_watts)
     if fits.get(peaks.size - 1) is some(fit) and is_still_close(fits) {
-      // A missing spin costs little in a long line-up, but it's what tells a soak from the end.
-      if fit.is_past_end(example) and example.has_wound_down() and not has_wound_down { continue }
+      if lacks_spin and fit.is_past_end(compared) { continue }
       matches.push(Match { example, fit })
     }
   }

@@ -260,10 +260,12 @@ test "a lit display doesn't change what the rest of a cycle is called" (
   program: Interrupted,
   display: Display,
 ) {
-  phases = [program.whole(), program.whole() + display.stretches()].map(cycle => {
+  lit = display.stretches()
+  phases = [program.whole(), program.whole() + lit, lit[1..] + program.whole()].map(cycle => {
     learned = single_loads(log_of([quiet(20)] + cycle + [quiet(20)], program.machine()))
     learned[0].steps.map(step => step.phase)
   })
 
-  expect phases[1][..phases[0].size] == phases[0]
+  expect phases[1].first_items(phases[0].size) == phases[0]
+  expect phases[2].last_items(phases[0].size) == phases[0]
 }

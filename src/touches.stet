@@ -3,7 +3,8 @@
 import ./power { Reading, max_gap }
 import ./room { Watts }
 
-const most_watts_over_standby = 20
+// The most that a lit display adds.
+pub const most_watts_over_standby = 20
 
 // From the quiet reading before a touch to the one after it.
 const longest_touch: Duration = 3m
