@@ -991,3 +991,58 @@ test "a wash that has spun is quiet from when its display goes out" {
     )
   })
 }
+
+fn touches(id: Str, time: Moment) { reads_once(id, time, "14") }
+
+test "opening the door between two washes doesn't lengthen the time allowed" {
+  with_room_to_touch(scene: () => {
+    for start in [clock(6, 10), clock(7, 5)] { washes(start, 40m) }
+    touches("Washer 1", clock(6, 57))
+    expect plan_for("--dry 45").starts_with("Wash 12:51–13:32  Washer 1\n")
+  })
+}
+
+test "nor does it shorten the time allowed, so that a wash seems to fit" {
+  with_room_to_touch(scene: () => {
+    Peers.periods = []
+    Peers.list(120, 200, none)
+    Peers.list(200, 540, "1305")
+    washes(clock(21, 50) - 24h, 20m)
+    for start in [clock(6, 10), clock(7, 25)] { washes(start, 60m) }
+    touches("Washer 1", clock(7, 17))
+    expect plan_for("--dry 45") == "A wash doesn't fit."
+  })
+}
+
+test "a wash that turns its drum faintly in a long soak is one load" {
+  with_room_to_touch(scene: () => {
+    washes(clock(6, 0), 55m)
+    draws("Washer 1", clock(6, 20), 15m, "3")
+    reads_once("Washer 1", clock(6, 27), "25")
+    expect plan_for("--dry 45").starts_with("Wash 12:51–13:47  Washer 1\n")
+  })
+}
+
+test "a wash that began after the door was opened is timed from its own start" {
+  with_room_to_touch(scene: () => {
+    washes(clock(11, 50), 40m)
+    touches("Washer 1", clock(12, 37))
+    Peers.reads("Washer 1", clock(12, 45), clock(12, 50), "2000")
+    expect_washer(
+      "heating, should finish 13:18–13:32 (like 1 earlier cycle)",
+      "Wash 13:42–14:42  Washer 1",
+    )
+  })
+}
+
+test "opening the door between two dries doesn't make them one" {
+  with_room_to_touch(scene: () => {
+    for start in [clock(6, 10), clock(7, 10)] {
+      draws("Dryer", start, 40m, "2500")
+      draws("Dryer", start + 40m, 5m, "200")
+    }
+
+    touches("Dryer", clock(7, 2))
+    expect plan_for("--wash 60").lines()[1] == "Dry  13:56–14:42  Dryer"
+  })
+}
