@@ -1,5 +1,8 @@
 import ./power { Reading }
-import ./samples { Stretch, cotton_wash, dryer, minute, quiet, readings_of, washer }
+import ./samples {
+  Stretch, cotton_wash, dryer, log_of, minute, quick_wash, quiet, readings_of, rinse, tumble_dry,
+  washer,
+}
 
 fn outlook_at(now: Int, stretches: [Stretch]) -> Outlook {
   outlook(PowerLog(washer(), readings_of(stretches), minute(now)), minute(now))
@@ -144,5 +147,96 @@ test "however uneven the readings, a machine is free just after an unbroken paus
     expect (found.status is :free) == is_free
     if seen.last_work is some(work) { expect found.ready >= work + 3m }
     if not is_free and seen.last_active is some(active) { expect found.ready >= active + 3m }
+  }
+}
+
+// A load that winds down, and the quiet after it, in which the door may be opened several times.
+data Visit { program: Program, lit: Few, lost: Lost, waits: Waits }
+type Visits = List<Visit> where 1 <= it.size <= 4
+type Program = long | short | cold
+type Few = Int where 0 <= it <= 3
+type Waits = List<Count> where 1 <= it.size <= 3
+
+// Where the meter drops out: for ten minutes early in the load, or for one in the quiet.
+type Lost = nothing | start | before_door | after_door
+
+table stretches_of(program: Program, is_dryer: Bool) -> List<Stretch> {
+  :long  | false => cotton_wash()
+  :short | false => quick_wash()
+  :cold  | false => rinse()
+  :long  | true  => tumble_dry()
+  _      | true  => [:draws(2400, 15), :draws(200, 3)]
+}
+
+fn Visit.stretches(self, is_dryer: Bool, door: Stretch) -> List<Stretch> {
+  program = stretches_of(@program, is_dryer)
+  var stretches: List<Stretch> = if @lost is :start { [:silent(10)] } else { [] }
+  stretches += program + [:draws(14, @lit)]
+  if @lost is :before_door { stretches += [quiet(@waits[0]), :silent(1)] }
+  for wait in @waits { stretches += [quiet(wait), door] }
+  stretches.push(quiet(@waits[0]))
+  if @lost is :after_door { stretches += [:silent(1), quiet(1)] }
+  stretches
+}
+
+fn latest_outlook(stretches: [Stretch], is_dryer: Bool) -> Outlook {
+  log = log_of(stretches, if is_dryer { dryer() } else { washer() })
+  outlook(log, minute(stretches.sum(stretch => stretch.length()) - 1))
+}
+
+test "once the machine has worked again or is free, no touch after a spin makes any difference" (
+  visits: Visits,
+  is_dryer: Bool,
+  next: Program?,
+  stages: Few,
+) {
+  since: List<Stretch> = match next {
+    some(program) => stretches_of(program, is_dryer).first_items(1 + stages)
+    none => [quiet(11)]
+  }
+
+  outlooks = [Stretch.draws(14, 1), quiet(1)].map(door => {
+    history = visits.flat_map(visit => visit.stretches(is_dryer, door))
+    latest_outlook([quiet(20)] + history + since, is_dryer)
+  })
+
+  expect outlooks[0] == outlooks[1]
+}
+
+type Soak = Int where 1 <= it <= 10
+
+test "a touch after other work never parts a load, whatever went just before it" (
+  before: Program?,
+  is_gentle: Bool,
+  washing: Count,
+  soak: Soak,
+  is_dryer: Bool,
+) {
+  var earlier = before.map(program => stretches_of(program, is_dryer) + [quiet(4)]) else []
+
+  // Beside this one's washing, an ordinary wash's looks like a spin.
+  if is_gentle and not is_dryer { earlier += [:draws(70, 30), :draws(300, 4), quiet(4)] }
+
+  work: List<Stretch> = if is_dryer {
+    [:draws(2400, washing)]
+  } else {
+    [:draws(2000, 10), :draws(150, washing)]
+  }
+
+  soaking: [Stretch] = [quiet(soak), :draws(25, 1), quiet(soak)]
+  found = latest_outlook([quiet(20)] + earlier + work + soaking + [:draws(150, 2)], is_dryer)
+  expect found.status is :busy(since, _) and since == minute(20)
+}
+
+test "a quiet with a touch in it never makes the machine free, even after a spin" (
+  program: Program,
+  soaks: List<Soak>,
+  is_dryer: Bool,
+) {
+  var stretches = [quiet(20)] + stretches_of(program, is_dryer)
+  for soak in soaks.first_items(6) {
+    stretches.push(quiet(soak))
+    expect latest_outlook(stretches, is_dryer).status is :busy(since, _) and since == minute(20)
+    stretches.push(:draws(14, 1))
   }
 }
