@@ -1,14 +1,11 @@
 # Notes
 
 ## Open questions about the spec
-Should a touch count towards the allowed pause that ends a wash? The ticket on touches says to take
-one for standby, and that it delays nothing. But a wash that soaks for six minutes, turns its drum
-at 25 W and soaks for six more reads just like a finished one whose door was opened. Calling it free
-would break rule 1, so that rule is kept: a machine that isn't yet free needs a whole allowed pause
-with no touch in it. The cost is that opening the door soon after a wash starts that pause again.
+None.
 
 ## Rules that must always hold
-1. A quiet soak shorter than the allowed pause never counts as a finished wash.
+1. A quiet soak shorter than the allowed pause never makes a machine free. Nor does it end a load in
+   the estimates, unless it follows a spin or a dryer's cool tumble.
 2. My booking is called released only when unbroken readings, from every machine, show no start
    during its grace period.
 3. A time that's suggested to me never overlaps another resident's valid booking.
@@ -30,16 +27,20 @@ with no touch in it. The cost is that opening the door soon after a wash starts 
 - A *touch* is one or more readings in a row that are above standby by at most 20 W, between two
   quiet readings that are at most three minutes apart with no break. Until the second has come, it
   counts as work.
-- A touch is taken to have read what the quiet reading before it did. So it's never a start, a new
-  load or a part of a cycle's length, even on a machine that isn't free. The one exception is the
-  allowed pause that makes a machine free, after work or a break in the readings (see above).
+- A touch is taken to have read what the quiet reading before it did. So it's never a start or a
+  new load, even on a machine that isn't free.
+- A touch doesn't count towards the allowed pause that makes a machine free, after work or a break
+  in the readings. That takes a whole pause with no touch in it, and so does the end of a cycle.
+- The exception is a touch in the quiet after a spin, or a dryer's cool tumble. Once the machine has
+  worked again or become free, the report is as it would be without that touch. A quiet isn't taken
+  to follow a spin if a break as long as the allowed pause has come between them.
 - A booking that the readings can't settle still stands, as does every booking in a room with no
   machines. A start after the grace period doesn't bring a released booking back.
 - If a grace period begins or ends between two readings, both have to be quiet for a release.
 - A machine is expected to be free one allowed pause after the end of its finish range.
 - A break in the readings that's as long as the allowed pause may hide one wash's end and another's
-  start. No finish is estimated after it until the machine has rested, and until then a cycle is
-  treated as an unfamiliar one that began when it was first seen.
+  start. No finish is estimated after it until a cycle has ended or the machine has been free, and
+  until then a cycle is treated as an unfamiliar one that began when it was first seen.
 - A machine whose state is unknown is allowed its longest program from now. One in an unfamiliar
   cycle is allowed that from when it last began to work after more than 90 seconds without a sign of
   it, since that may have been a new load, or from now once that has passed.

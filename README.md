@@ -106,7 +106,8 @@ that's unlike all the earlier ones, or whose start may have been lost in a break
 Pressing a button or opening a door lights a machine's display for a moment. A *touch* is one or
 more readings in a row that are above standby by at most 20 W, between two quiet readings that are
 at most three minutes apart with no break. Once it's over, it's taken for standby: it doesn't put a
-machine in use, keep a booking or begin a cycle.
+machine in use, keep a booking or begin a cycle. If it comes after a spin or a dryer's cool tumble,
+it doesn't join that load to the next one either.
 
 ## Limits
 - A program that begins with no more than a touch, and then waits, can't be told from a pressed
@@ -125,11 +126,13 @@ machine in use, keep a booking or begin a cycle.
   of five loads for that period can take a second or two.
 
 ## What's proved
-These hold for any board and any readings, once they've been parsed. They use three terms:
+These hold for any board and any readings, once they've been parsed. They use four terms:
 - A time is *shown quiet* if a machine's readings cover it from end to end, at most 90 seconds apart,
   and each is at standby or in a touch.
 - *Work* is a reading above standby that isn't in a touch.
 - A *rest* is a time that's shown quiet and has a whole allowed pause with no touch in it.
+- A *lull* is a rest, or a time as long as the allowed pause that's shown quiet and follows what was
+  taken for a spin or a cool tumble. Telling those from other work is only tested.
 
 What's proved of a suggestion or a plan is about the times that it gives, which rest on estimates. A
 load that runs longer may overlap the next booking.
@@ -137,17 +140,16 @@ load that runs longer may overlap the next booking.
 Machines and their readings (src/meters.stet, src/power.stet, src/touches.stet, src/cycles.stet,
 src/outlooks.stet):
 - **A soak isn't a finish.** A machine is free just when a rest runs up to its last reading, and
-  that reading is at most 90 seconds old. An earlier cycle counts as finished only if a rest follows
+  that reading is at most 90 seconds old. An earlier cycle counts as finished only if a lull follows
   it.
 - **A touch isn't a start, and nothing else is taken for a touch.** Each cycle, now or earlier,
   begins with work. A booking counts as started just when a machine has work in its grace period.
-  A touch can still put off a rest, and so change the estimates (see REVIEWS.md).
 - **A machine that isn't free is given its allowed pause.** It's never expected to be free within
   that long of its last work or touch.
 - **With no estimate, it's given its longest program too.** For a machine whose state is unknown,
   that counts from now. For one in use, it counts from no earlier than when it last began to work
   after more than 90 seconds without work, or from now if that program would be over already.
-- **No finish is guessed across an outage.** One is estimated only if the machine has had a rest,
+- **No finish is guessed across an outage.** One is estimated only if the machine has had a lull,
   and no break in its readings since then has been as long as the allowed pause.
 - **A reading is valid just when it's from -5 to 100,000 W.** It counts as 0 just when it's 0 or
   less, and is never rounded down. No reading is made up or kept from the future, and no valid one
@@ -199,8 +201,9 @@ period.
   it follows a spin, though that never makes a machine free.
 - The phases, the range for the finish and the usual lengths. They're estimates, and have been
   tried only on made-up readings. So a load may really take longer than the time suggested for it.
-- That a touch just before or after an earlier cycle doesn't lengthen it. But one between two washes
-  can join them, which changes the time allowed for a load and the finish (see REVIEWS.md).
+- That a touch just before or after an earlier cycle doesn't lengthen it. That one after a spin or a
+  cool tumble makes no difference once the machine has worked again or is free, and that one after
+  other work doesn't split a load.
 - Which minute a cycle began in, which earlier cycles are learned from, which periods are listed,
   and how a booking that isn't released is described.
 - Fetching and parsing the replies, asking the right meter for the whole week, and judging each

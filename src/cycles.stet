@@ -1,7 +1,11 @@
-// Splits a machine's readings into cycles. Only a rest ends a cycle, and a rest is a quiet spell
-// that has a whole allowed pause with no touch in it. A soaking wash may turn its drum as faintly
-// as a touch, so the quiets on either side of one can't be added up.
+// Splits a machine's readings into cycles. Only a rest makes a machine free, and a rest is a quiet
+// spell that has a whole allowed pause with no touch in it. A soaking wash may turn its drum as
+// faintly as a touch, so the quiets on either side of one can't be added up.
+//
+// A cycle ends at a lull. That's a rest, or a quiet after a spin or a cool tumble that would have
+// been one but for its touches, once the machine has worked again or rested.
 import ./power { PowerLog, Reading, max_gap, show_quiet }
+import ./profiles { has_last_load_wound_down, profile }
 import ./room { Span }
 import ./touches { is_work }
 
@@ -10,7 +14,7 @@ const shortest_cycle: Duration = 5m
 
 pub type State =
   | free
-  | in_cycle(Span)  // From the first activity after the last rest or outage, to the latest reading.
+  | in_cycle(Span)  // From the first activity after the last lull or outage, to the latest reading.
   | unconfirmed     // It's been quiet since a break in the readings, but that may be a soak.
   | silent          // The meter has sent nothing lately.
 
@@ -26,8 +30,24 @@ spec fn is_rest(log: PowerLog, span: Span) -> Bool {
     and any pause: Span { span.covers(pause) and is_whole_pause(log, pause) }
 }
 
-spec fn rests_from(log: PowerLog, start: Moment) -> Bool {
-  any rest: Span { rest.start == start and is_rest(log, rest) }
+// The load begins with work, and there's none from its end until this time.
+spec fn is_last_before(log: PowerLog, load: Span, time: Moment) -> Bool {
+  begins_with_work(log, load) and load.start < load.end <= time and every reading in log.readings {
+    if load.end <= reading.at <= time { reading.watts <= log.machine.standby_watts }
+  }
+}
+
+spec fn is_lull(log: PowerLog, span: Span) -> Bool {
+  is_rest(log, span)
+    or (span.end - span.start >= log.machine.allowed_pause
+      and show_quiet(log.readings, log.machine.standby_watts, span)
+      and any load: Span {
+        is_last_before(log, load, span.start) and winds_down(log, load)
+      })
+}
+
+spec fn has_lull_from(log: PowerLog, start: Moment) -> Bool {
+  any lull: Span { lull.start == start and is_lull(log, lull) }
 }
 
 // The latest reading is recent, and is the end of a rest.
@@ -51,8 +71,8 @@ spec fn is_watched_after(log: PowerLog, time: Moment) -> Bool {
   }
 }
 
-pub spec fn is_watched_since_a_rest(log: PowerLog) -> Bool {
-  any spell in log.quiet_spells { is_rest(log, spell) and is_watched_after(log, spell.end) }
+pub spec fn is_watched_since_a_lull(log: PowerLog) -> Bool {
+  any spell in log.quiet_spells { is_lull(log, spell) and is_watched_after(log, spell.end) }
 }
 
 // The machine is working, and no reading in the 90 seconds before says that it already was. That's
@@ -97,6 +117,61 @@ fn rests(log: PowerLog) -> List<Span> {
   found
 }
 
+fn lulls(log: PowerLog) -> List<Span> {
+  claim every lull in result { log.quiet_spells.has(lull) and is_lull(log, lull) }
+  claim every span: Span {
+    if is_rest(log, span) { result.last() is some(last) and span.end <= last.end }
+  }
+
+  all_rests = rests(log)
+  last_work = log.readings.last_where(reading => reading.watts > log.machine.standby_watts)
+  var found = List<Span>()
+  for i, spell in log.quiet_spells {
+    invariant every done in log.quiet_spells[..i] {
+      if all_rests.has(done) { found.last() is some(last) and done.end <= last.end }
+    }
+
+    if spell.length() < log.machine.allowed_pause { continue }
+
+    is_over = (last_work is some(work) and spell.end < work.at)
+      or (all_rests.last() is some(rest) and spell.end < rest.start)
+    if all_rests.has(spell)
+        or (is_over and load_before(log, spell, found) is some(load) and winds_down(log, load)) {
+      found.push(spell)
+    }
+  }
+
+  found
+}
+
+// Returns the last stretch of work before a quiet spell, which reaches back past none of the lulls
+// before it and no outage. Returns none if an outage has come since, which may hide another load.
+fn load_before(log: PowerLog, quiet: Span, earlier_lulls: [Span]) -> Span? {
+  claim if result is some(load) { is_last_before(log, load, quiet.start) }
+
+  standby = log.machine.standby_watts
+  readings = log.readings[..log.readings.partition_point(reading => reading.at <= quiet.start)]
+  last = try readings.find_last_where(reading => reading.watts > standby)
+
+  var start = readings[last].at - log.machine.longest_program
+  if earlier_lulls.last_where(lull => lull.end < readings[last].at) is some(lull) {
+    start = max(start, lull.end)
+  }
+
+  var first: Moment? = none
+  for i in reverse 0..readings.size {
+    if readings[i].at < start { break }
+    if readings[i].watts > standby { first = readings[i].at }
+    if i > 0 and is_outage_before(log, i) { break }
+  }
+
+  Span { start: try first, end: readings[last + 1].at }
+}
+
+fn winds_down(log: PowerLog, load: Span) -> Bool {
+  has_last_load_wound_down(log.machine, profile(log, load))
+}
+
 // Returns the time of the first reading since the last outage, which is a break that's long enough
 // to hide a rest. Without an outage that's the first reading of all.
 fn watched_since(log: PowerLog) -> Moment {
@@ -104,19 +179,23 @@ fn watched_since(log: PowerLog) -> Moment {
   claim is_watched_after(log, result)
 
   for i in reverse 1..log.readings.size {
-    gap = log.readings[i].at - log.readings[i - 1].at
-    if gap > max_gap and gap >= log.machine.allowed_pause { return log.readings[i].at }
+    if is_outage_before(log, i) { return log.readings[i].at }
   }
 
   log.readings[0].at
 }
 
-// Whether the machine has rested since the last outage. If not, there's no telling how long its
+fn is_outage_before(log: PowerLog, i: Size) -> Bool {
+  gap = log.readings[i].at - log.readings[i - 1].at
+  gap > max_gap and gap >= log.machine.allowed_pause
+}
+
+// Whether there's been a lull since the last outage. If not, there's no telling how long the
 // current cycle has been going.
 pub fn is_start_seen(log: PowerLog) -> Bool {
-  claim if result { is_watched_since_a_rest(log) }
+  claim if result { is_watched_since_a_lull(log) }
 
-  rests(log).last() is some(rest) and watched_since(log) <= rest.end
+  lulls(log).last() is some(lull) and watched_since(log) <= lull.end
 }
 
 pub fn state(log: PowerLog, now: Moment) -> State {
@@ -159,11 +238,10 @@ pub fn state(log: PowerLog, now: Moment) -> State {
   latest = log.readings.last() else return :silent
   if now - latest.at > max_gap { return :silent }
 
-  last_rest = rests(log).last()
-  if last_rest is some(rest) and rest.end == latest.at { return :free }
+  if rests(log).last() is some(rest) and rest.end == latest.at { return :free }
 
-  rested_until = last_rest?.end else log.readings[0].at
-  recent = log.readings_in(Span { start: max(rested_until, watched_since(log)), end: latest.at })
+  idle_until = lulls(log).last()?.end else log.readings[0].at
+  recent = log.readings_in(Span { start: max(idle_until, watched_since(log)), end: latest.at })
   first_active = recent.first_where(reading => reading.watts > log.machine.standby_watts)
     else return :unconfirmed
   :in_cycle(Span { start: first_active.at, end: latest.at })
@@ -203,25 +281,25 @@ pub fn latest_possible_start(log: PowerLog, cycle_start: Moment) -> Moment {
   start
 }
 
-// Returns the finished cycles that are fit to learn from, oldest first. Each was seen from one rest
+// Returns the finished cycles that are fit to learn from, oldest first. Each was seen from one lull
 // to the next without a break, and is no longer than a single program can be.
 pub fn earlier_cycles(log: PowerLog) -> List<Span> {
-  // **A soak isn't a finish** in the past either.
-  claim every cycle in result { rests_from(log, cycle.end) }
+  // **A soak isn't a finish** in the past either, unless it follows a spin.
+  claim every cycle in result { has_lull_from(log, cycle.end) }
   claim every cycle in result { begins_with_work(log, cycle) }
 
-  all_rests = rests(log)
+  all_lulls = lulls(log)
   var cycles = List<Span>()
-  for i in 1..all_rests.size {
+  for i in 1..all_lulls.size {
     invariant every cycle in cycles { begins_with_work(log, cycle) }
 
-    between = log.readings_in(Span { start: all_rests[i - 1].end, end: all_rests[i].start })
+    between = log.readings_in(Span { start: all_lulls[i - 1].end, end: all_lulls[i].start })
     if has_break(between) { continue }
 
-    cycle = Span { start: between[1].at, end: all_rests[i].start }
+    cycle = Span { start: between[1].at, end: all_lulls[i].start }
 
-    // A rest ends only at work or at a break, and there's no break here.
-    prove between[0].at == all_rests[i - 1].end
+    // A lull ends only at work or at a break, and there's no break here.
+    prove between[0].at == all_lulls[i - 1].end
     prove between[1].at - between[0].at <= max_gap
     prove between[1].watts > log.machine.standby_watts
     prove begins_with_work(log, cycle)

@@ -32,7 +32,7 @@ pub fn outlook(log: PowerLog, now: Moment) -> Outlook {
 
   // A finish is estimated only for a cycle that's been watched from its start.
   claim if result.status is :busy(_, :recognized(_) | :quiet_at_end(_)) {
-    cycles.is_watched_since_a_rest(log)
+    cycles.is_watched_since_a_lull(log)
   }
 
   // It's allowed the time that its program may still take, and then the pause.

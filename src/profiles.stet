@@ -72,6 +72,19 @@ pub fn Example.has_wound_down(self) -> Bool {
   @steps[..@program_end].last_items(2).any(step => step.phase is :spinning | :tumbling)
 }
 
+// Likewise, for minutes that may hold several loads. One that heats after another has wound down
+// is judged by itself, or its washing could pass for a spin beside the other's.
+pub fn has_last_load_wound_down(machine: Machine, peaks: [Watts]) -> Bool {
+  standby = machine.standby_watts
+  heated = peaks.find_last_where(watts => watts > standby and watts >= least_heater_watts) else 0
+  if peaks[..heated].find_last_where(watts => watts <= standby) is some(quiet)
+      and example(machine, peaks[..quiet]).has_wound_down() {
+    return example(machine, peaks[quiet + 1..]).has_wound_down()
+  }
+
+  example(machine, peaks).has_wound_down()
+}
+
 fn washer_phases(cycle: [Watts], program: [Watts], standby: Watts) -> List<Phase> {
   // The lower quartile, since a short program may spin for half of the time that its motor runs.
   motor = program.filter(watts => standby < watts < least_heater_watts).sorted()
