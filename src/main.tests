@@ -1046,3 +1046,15 @@ test "opening the door between two dries doesn't make them one" {
     expect plan_for("--wash 60").lines()[1] == "Dry  13:56–14:42  Dryer"
   })
 }
+
+test "opening the door after a long, familiar wash costs no more than after a short one" {
+  with_room_to_touch(scene: () => {
+    for start in [clock(4, 30), clock(10, 37)] { washes(start, 118m) }
+    touches("Washer 1", clock(12, 43))
+    expect_report(
+      "quiet since 12:43, which may be a soak; free at 12:54 if it stays quiet",
+      "  Wash 12:54–13:54  Washer 1\n  Dry  13:59–14:44  Dryer\n"
+        + "  Both fit before the next booking, at 16:00.\n",
+    )
+  })
+}
