@@ -240,3 +240,30 @@ test "a quiet with a touch in it never makes the machine free, even after a spin
     stretches.push(:draws(14, 1))
   }
 }
+
+type Spare = Int where 0 <= it <= 90  // Minutes short of the longest program.
+
+test "however long a familiar load and the touches after it, it's free a pause after the last" (
+  spare: Spare,
+  soaks: List<Soak>,
+  is_dryer: Bool,
+) {
+  load: List<Stretch> = if is_dryer {
+    [:draws(2400, 115 - spare), :draws(200, 5)]
+  } else {
+    [:draws(2000, 10), :draws(150, 104 - spare), :draws(500, 6)]
+  }
+
+  var stretches = [quiet(20)] + load + [quiet(20)] + load
+  for soak in soaks.first_items(20) {
+    since = minute(stretches.sum(stretch => stretch.length()))
+    stretches.push(quiet(soak))
+
+    // In the first minutes it may still be said to be finishing.
+    if soak >= 3 {
+      expect latest_outlook(stretches, is_dryer).ready == since + 10m
+    }
+
+    stretches.push(:draws(14, 1))
+  }
+}
