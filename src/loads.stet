@@ -36,7 +36,6 @@ fn is_several_loads(candidate: Example, singles: [Example], machine: Machine) ->
 // minute at which that last part begins.
 pub fn last_load_start(peaks: [Watts], examples: [Example], machine: Machine) -> Size? {
   standby = machine.standby_watts
-  longest_load = (machine.longest_program + machine.allowed_pause) / 1m
 
   // The least cost of all the loads before each minute at which one could begin.
   var cost_before = List.filled(peaks.size, F64.infinity())
@@ -44,8 +43,10 @@ pub fn last_load_start(peaks: [Watts], examples: [Example], machine: Machine) ->
   var best_start: Size? = none, best_cost = F64.infinity()
   for start in 0..peaks.size {
     if cost_before[start] == F64.infinity() { continue }
+
+    load = longest_load(peaks[start..], machine)
     for earlier in examples {
-      for i, fit in align(peaks[start..min(start + longest_load, peaks.size)], earlier, standby) {
+      for i, fit in align(load, earlier, standby) {
         next = start + i + 1
         cost = cost_before[start] + fit.cost
         if next < peaks.size {
@@ -65,4 +66,12 @@ pub fn last_load_start(peaks: [Watts], examples: [Example], machine: Machine) ->
   }
 
   best_start
+}
+
+// Returns as many of the first minutes as could be one load and the quiet after it. Only its work
+// has a limit, since touches can draw out that quiet for any time.
+fn longest_load(peaks: [Watts], machine: Machine) -> [Watts] {
+  limit = min((machine.longest_program + machine.allowed_pause) / 1m, peaks.size)
+  quiet = peaks[limit..].find_where(watts => watts > machine.standby_watts) else return peaks
+  peaks[..limit + quiet]
 }
