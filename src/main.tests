@@ -1058,3 +1058,30 @@ test "opening the door after a long, familiar wash costs no more than after a sh
     )
   })
 }
+
+test "a wash that has lasted far longer than the earlier ones isn't about to finish" {
+  with_usual_week(scene: () => {
+    (start, since, wash) =
+      each((clock(11, 25), "11:25", "13:35–14:35"), (clock(11, 45), "11:45", "13:55–14:55"))
+    washes(start, 115m)
+    expect_washer(unfamiliar_since(since), "Wash {wash}  Washer 1")
+  })
+}
+
+test "until then it's like them, and afterwards it's still like one that was as long" {
+  with_usual_week(scene: () => {
+    if each(true, false) {
+      washes(clock(11, 55), 115m)
+      expect_washer(
+        "washing, should finish 12:54–13:00 (like 5 earlier cycles)",
+        "Wash 13:10–14:10  Washer 1",
+      )
+    } else {
+      for start in [clock(8, 0), clock(11, 25)] { washes(start, 115m) }
+      expect_washer(
+        "washing, should finish 13:14–13:26 (like 1 earlier cycle)",
+        "Wash 13:36–14:36  Washer 1",
+      )
+    }
+  })
+}
