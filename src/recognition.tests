@@ -269,3 +269,66 @@ test "a lit display doesn't change what the rest of a cycle is called" (
   expect phases[1].first_items(phases[0].size) == phases[0]
   expect phases[2].last_items(phases[0].size) == phases[0]
 }
+
+// Its length is in seconds, and it heats for the first third. A washer then spins for the last
+// sixth, and a dryer tumbles cool.
+fn steady_watts(second: Int, length: Int, is_dry: Bool) -> Watts {
+  if not 0 <= second < length { return 3 }
+  if 6 * second >= 5 * length {
+    return if is_dry { 200 } else { 500 }
+  }
+
+  if is_dry or 3 * second < length { 2000 } else { 150 }
+}
+
+table Meter | seconds: Int {
+  rapid     | 10
+  twice     | 30
+  usual     | 60
+  slowest   | 90
+}
+
+type Usual = Int where 10 <= it <= 25   // In threes of minutes.
+type Overrun = Int where -4 <= it <= 4  // In readings.
+
+// Each stage of the load is drawn out, so it has just the shape of the earlier one.
+test "a load is like an earlier cycle until it has lasted one and a half times as long" (
+  usual: Usual,
+  overrun: Overrun,
+  meter: Meter,
+  is_dry: Bool,
+  is_reload: Bool,
+) {
+  length = 180 * usual
+  lasted = (3 * length / 2).round_down(meter.seconds) + overrun * meter.seconds
+  first = 1800
+  second = first + length + 1800
+  start = if is_reload { second + length + 360 } else { second }
+  readings = List.filled_by((start + lasted) / meter.seconds + 1, n => {
+    at = n * meter.seconds
+    watts = if at >= start {
+      steady_watts(at - start, lasted + 60, is_dry)
+    } else {
+      steady_watts(at - if at < second { first } else { second }, length, is_dry)
+    }
+
+    Reading { at: minute(0) + 1s * at, watts }
+  })
+
+  now = minute(0) + 1s * (start + lasted)
+  log = PowerLog(if is_dry { dryer() } else { washer() }, readings, now)
+  :in_cycle(cycle) = cycles.state(log, now) else panic("the machine should be in a cycle")
+  expect (forecast(log, cycle, single_loads(log)) is :unfamiliar) == (2 * lasted > 3 * length)
+}
+
+test "the quiet after a load doesn't make it too long to be like an earlier one" {
+  slow: List<Stretch> = [:draws(120, 3), :draws(2000, 10), :draws(150, 25), :draws(500, 7)]
+  expect forecast_at(53, slow, [quick_wash()]) == :quiet_at_end(minute(45))
+}
+
+test "nor is what came before a short quiet like a cycle that it outlasted by more than half" {
+  (washing, is_like) = each((26, true), (27, false))
+  slow: List<Stretch> = [:draws(120, 3), :draws(2000, 10), :draws(150, washing), :draws(500, 7)]
+  found = forecast_at(60, slow + [quiet(4)] + quick_wash(), [quick_wash()])
+  expect (found is :recognized(_)) == is_like
+}
