@@ -48,6 +48,9 @@ None.
   or its longest program if it has none. Five minutes are allowed between the wash and the dry.
 - An earlier cycle isn't learned from if it's under five minutes, is longer than the longest
   program, has a break in its readings or held several loads.
+- An earlier cycle isn't like a load that has lasted more than one and a half times as long, from
+  the load's first work to its latest. The earlier cycle lasted until its first quiet reading. This
+  goes for the next rule too.
 - A quiet shorter than the allowed pause is taken for a change of load only straight after a spin,
   or a dryer's cool tumble, and where what came before it is like a whole earlier cycle.
 - Whatever begins or ends a cycle at no more than 20 W above standby is taken for a lit display. If

@@ -103,6 +103,9 @@ the phase, and all that are nearly as close give the range for the finish. So th
 while several programs look alike, and narrows once they differ. There's no estimate for a cycle
 that's unlike all the earlier ones, or whose start may have been lost in a break in the readings.
 
+An earlier cycle isn't like a load that has lasted more than one and a half times as long, from the
+load's first work to its latest. Until then, a new program may be taken for a shorter one.
+
 Pressing a button or opening a door lights a machine's display for a moment. A *touch* is one or
 more readings in a row that are above standby by at most 20 W, between two quiet readings that are
 at most three minutes apart with no break. Once it's over, it's taken for standby: it doesn't put a

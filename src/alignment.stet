@@ -1,6 +1,6 @@
 // Lines a cycle up against an earlier one by dynamic time warping. Either may be stretched, since
 // colder water takes longer to heat and a heavier load takes longer to balance.
-import ./profiles { Example }
+import ./profiles { Example, Minute, first_work }
 import ./room { Watts }
 
 // Costs are in the units of `difference`, where 0.7 is twice the power.
@@ -16,17 +16,24 @@ pub fn difference(a: Watts, b: Watts) -> F64 { (level(a) - level(b)).abs() }
 // take up, and is one more than it has if they run on into the quiet after it.
 pub data Fit { done: Size, cost: F64 }
 
-// Returns a Fit for each minute of `peaks`, which covers that minute and all before it. It stops
-// early once no later minute could be close.
-pub fn align(peaks: [Watts], example: Example, standby: Watts) -> List<Fit> {
-  var levels = example.steps.map(step => level(step.watts))
+// Stretching costs so little that a load could otherwise seem about to finish for hours.
+fn has_outlasted(worked: Duration, example: Example) -> Bool { worked * 2 > example.length * 3 }
+
+// Returns a Fit for each minute of a load, which covers that minute and all before it. It stops
+// early once no later minute could be close, or the load has lasted too long to be like the
+// example.
+pub fn align(load: [Minute], example: Example, standby: Watts) -> List<Fit> {
+  var levels = example.steps.map(step => level(step.minute.watts))
   levels.push(level(standby / 2))
 
   // costs[n] is the least cost of a line-up that takes up n of the levels.
   var costs = List.filled(levels.size + 1, F64.infinity()), fits = List<Fit>()
   costs[0] = 0.0
-  for watts in peaks {
-    seen = level(watts)
+  began = first_work(load)
+  for minute in load {
+    if minute.work is some(work) and has_outlasted(work.end - began, example) { break }
+
+    seen = level(minute.watts)
     for n in reverse 1..costs.size {
       // The quiet after a cycle may last any time.
       repeated = costs[n] + if n == levels.size { 0.0 } else { warp_cost }
@@ -38,7 +45,7 @@ pub fn align(peaks: [Watts], example: Example, standby: Watts) -> List<Fit> {
     costs[0] = F64.infinity()
     done = costs.find_min_by(cost => cost) else panic("there's always a level")
     fit = Fit { done, cost: costs[done] }
-    if not fit.is_close(peaks.size) { break }
+    if not fit.is_close(load.size) { break }
     fits.push(fit)
   }
 

@@ -4,8 +4,8 @@
 import ./alignment { align }
 import ./cycles
 import ./power { PowerLog }
-import ./profiles { Example, example, profile }
-import ./room { Machine, Watts }
+import ./profiles { Example, Minute, example, profile }
+import ./room { Machine }
 
 // Added to the cost of taking a quiet for a change of load, so that a soak wins a tie.
 const reload_cost = 2.0
@@ -24,37 +24,40 @@ pub fn single_loads(log: PowerLog) -> List<Example> {
 
 fn is_several_loads(candidate: Example, singles: [Example], machine: Machine) -> Bool {
   // With a quiet minute added, a whole last load runs past the end of the example that it's like.
-  peaks = candidate.steps.map(step => step.watts) + [machine.standby_watts]
-  start = last_load_start(peaks, singles, machine) else return false
+  var minutes = candidate.steps.map(step => step.minute)
+  end = minutes[minutes.size - 1].end + 1m
+  minutes.push(Minute { watts: machine.standby_watts, work: none, end })
+
+  start = last_load_start(minutes, singles, machine) else return false
   start > 0 and singles.any(single => {
-    fits = align(peaks[start..], single, machine.standby_watts)
-    fits.get(peaks.size - start - 1) is some(fit) and fit.is_past_end(single)
+    fits = align(minutes[start..], single, machine.standby_watts)
+    fits.get(minutes.size - start - 1) is some(fit) and fit.is_past_end(single)
   })
 }
 
-// Finds the cheapest way to read `peaks` as whole examples and then part of one, and returns the
+// Finds the cheapest way to read `minutes` as whole examples and then part of one, and returns the
 // minute at which that last part begins.
-pub fn last_load_start(peaks: [Watts], examples: [Example], machine: Machine) -> Size? {
+pub fn last_load_start(minutes: [Minute], examples: [Example], machine: Machine) -> Size? {
   standby = machine.standby_watts
 
   // The least cost of all the loads before each minute at which one could begin.
-  var cost_before = List.filled(peaks.size, F64.infinity())
+  var cost_before = List.filled(minutes.size, F64.infinity())
   cost_before[0] = 0.0
   var best_start: Size? = none, best_cost = F64.infinity()
-  for start in 0..peaks.size {
+  for start in 0..minutes.size {
     if cost_before[start] == F64.infinity() { continue }
 
-    load = longest_load(peaks[start..], machine)
+    load = longest_load(minutes[start..], machine)
     for earlier in examples {
       for i, fit in align(load, earlier, standby) {
         next = start + i + 1
         cost = cost_before[start] + fit.cost
-        if next < peaks.size {
-          resumes = peaks[next - 1] <= standby < peaks[next]
+        if next < minutes.size {
+          resumes = minutes[next - 1].watts <= standby < minutes[next].watts
           if resumes
               and fit.is_past_end(earlier)
               and fit.is_close(i + 1)
-              and example(machine, peaks[start..next]).has_wound_down() {
+              and example(machine, minutes[start..next]).has_wound_down() {
             cost_before[next] = min(cost_before[next], cost + reload_cost)
           }
         } else if cost < best_cost {
@@ -70,8 +73,9 @@ pub fn last_load_start(peaks: [Watts], examples: [Example], machine: Machine) ->
 
 // Returns as many of the first minutes as could be one load and the quiet after it. Only its work
 // has a limit, since touches can draw out that quiet for any time.
-fn longest_load(peaks: [Watts], machine: Machine) -> [Watts] {
-  limit = min((machine.longest_program + machine.allowed_pause) / 1m, peaks.size)
-  quiet = peaks[limit..].find_where(watts => watts > machine.standby_watts) else return peaks
-  peaks[..limit + quiet]
+fn longest_load(minutes: [Minute], machine: Machine) -> [Minute] {
+  limit = min((machine.longest_program + machine.allowed_pause) / 1m, minutes.size)
+  quiet =
+    minutes[limit..].find_where(each => each.watts > machine.standby_watts) else return minutes
+  minutes[..limit + quiet]
 }

@@ -9,34 +9,50 @@ const least_heater_watts = 1200
 
 pub type Phase = heating | washing | soaking | spinning | drying | tumbling | paused
 
-pub data Step { watts: Watts, phase: Phase }
+pub data Minute {
+  watts: Watts,  // The highest reading, since a drum stops for a few seconds when it turns around.
+  work: Span?,   // From the first reading above standby to the last.
+  end: Moment,
+}
+
+pub data Step { minute: Minute, phase: Phase }
 
 // An earlier cycle, with a step for each minute up to its last active one. Those from
 // `program_end` on drew no more than a lit display does.
-pub data Example { steps: List<Step>, program_end: Size }
+pub data Example { steps: List<Step>, program_end: Size, length: Duration }
   where steps.size > 0 and program_end <= steps.size
 
-// Returns the highest reading in each minute of a span that begins and ends with a reading. The
-// highest is used because a drum stops for a few seconds whenever it turns around. Minutes are
-// counted back from the end, so that the last is a whole one.
-pub fn profile(log: PowerLog, span: Span) -> List<Watts> {
-  last_minute = span.length() / 1m
-  var peaks = List<Watts>()
+// Returns each minute of a span that begins and ends with a reading. They're counted back from the
+// end, so that the last is a whole one.
+pub fn profile(log: PowerLog, span: Span) -> List<Minute> {
+  last = span.length() / 1m
+  var minutes = List<Minute>()
   for reading in log.readings_in(span) {
-    minute = last_minute - (span.end - reading.at) / 1m
+    position = last - (span.end - reading.at) / 1m
+    while minutes.size <= position {
+      // A minute with no reading is taken to be like the one before it.
+      watts = if minutes.size < position { minutes[minutes.size - 1].watts } else { reading.watts }
+      minutes.push(Minute { watts, work: none, end: span.end - 1m * (last - minutes.size) })
+    }
 
-    // A minute with no reading is taken to be like the one before it.
-    while peaks.size < minute { peaks.push(peaks[peaks.size - 1]) }
-    if peaks.size == minute { peaks.push(reading.watts) }
-    peaks[minute] = max(peaks[minute], reading.watts)
+    edit minute = minutes[position]
+    minute.watts = max(minute.watts, reading.watts)
+    if reading.watts > log.machine.standby_watts {
+      minute.work = Span { start: minute.work?.start else reading.at, end: reading.at }
+    }
   }
 
-  peaks
+  minutes
+}
+
+pub fn first_work(minutes: [Minute]) -> Moment {
+  minutes[0].work?.start else panic("a load begins with work")
 }
 
 // Names each minute of a finished cycle. This needs hindsight, since a spin only stands out against
 // the rest of its wash.
-pub fn example(machine: Machine, peaks: [Watts]) -> Example {
+pub fn example(machine: Machine, minutes: [Minute]) -> Example {
+  peaks = minutes.map(minute => minute.watts)
   last_active = peaks.find_last_where(watts => watts > machine.standby_watts)
     else panic("a cycle begins with activity")
   cycle = peaks[..last_active + 1]
@@ -50,8 +66,8 @@ pub fn example(machine: Machine, peaks: [Watts]) -> Example {
     :dryer => dryer_phases(cycle, machine.standby_watts)
   }
 
-  steps = List.filled_by(cycle.size, i => Step { watts: cycle[i], phase: phases[i] })
-  Example { steps, program_end }
+  steps = List.filled_by(cycle.size, i => Step { minute: minutes[i], phase: phases[i] })
+  Example { steps, program_end, length: minutes[minutes.size - 1].end - first_work(minutes) }
 }
 
 pub fn Example.without_display(self) -> Example {
@@ -74,15 +90,17 @@ pub fn Example.has_wound_down(self) -> Bool {
 
 // Likewise, for minutes that may hold several loads. One that heats after another has wound down
 // is judged by itself, or its washing could pass for a spin beside the other's.
-pub fn has_last_load_wound_down(machine: Machine, peaks: [Watts]) -> Bool {
+pub fn has_last_load_wound_down(machine: Machine, minutes: [Minute]) -> Bool {
   standby = machine.standby_watts
-  heated = peaks.find_last_where(watts => watts > standby and watts >= least_heater_watts) else 0
-  if peaks[..heated].find_last_where(watts => watts <= standby) is some(quiet)
-      and example(machine, peaks[..quiet]).has_wound_down() {
-    return example(machine, peaks[quiet + 1..]).has_wound_down()
+  heated = minutes.find_last_where(
+    each => each.watts > standby and each.watts >= least_heater_watts
+  ) else 0
+  if minutes[..heated].find_last_where(each => each.watts <= standby) is some(quiet)
+      and example(machine, minutes[..quiet]).has_wound_down() {
+    return example(machine, minutes[quiet + 1..]).has_wound_down()
   }
 
-  example(machine, peaks).has_wound_down()
+  example(machine, minutes).has_wound_down()
 }
 
 fn washer_phases(cycle: [Watts], program: [Watts], standby: Watts) -> List<Phase> {

@@ -3,7 +3,7 @@ import ./alignment { Fit, align, difference, is_still_close }
 import ./cycles
 import ./loads { last_load_start }
 import ./power { PowerLog, show_quiet }
-import ./profiles { Example, Phase, profile }
+import ./profiles { Example, Minute, Phase, profile }
 import ./room { Machine, Span, Watts }
 
 pub type Forecast =
@@ -36,8 +36,8 @@ pub fn forecast(log: PowerLog, cycle: Span, examples: [Example]) -> Forecast {
 
   whole = profile(log, cycle)
   load_start = last_load_start(whole, examples, log.machine) else return :unfamiliar
-  peaks = whole[load_start..]
-  matches = best_matches(peaks, examples, log.machine)
+  load = whole[load_start..]
+  matches = best_matches(load, examples, log.machine)
   if matches.is_empty() { return :unfamiliar }
 
   if matches.all(each => each.has_ended())
@@ -46,7 +46,7 @@ pub fn forecast(log: PowerLog, cycle: Span, examples: [Example]) -> Forecast {
     return :quiet_at_end(spell.start)
   }
 
-  latest_watts = peaks[peaks.size - 1]
+  latest_watts = load[load.size - 1].watts
   :recognized(Estimate {
     phase: matches.filter_map(each => each.phase(latest_watts)).first(),
     finish: finish_range(cycle.end, matches.map(each => each.minutes_left())),
@@ -56,16 +56,16 @@ pub fn forecast(log: PowerLog, cycle: Span, examples: [Example]) -> Forecast {
 
 // Returns the closest earlier cycle, followed by all those that are nearly as close. Programs often
 // begin alike, so there may be several kinds among them.
-fn best_matches(peaks: [Watts], examples: [Example], machine: Machine) -> List<Match> {
-  has_wound_down = profiles.example(machine, peaks).has_wound_down()
+fn best_matches(load: [Minute], examples: [Example], machine: Machine) -> List<Match> {
+  has_wound_down = profiles.example(machine, load).has_wound_down()
   var matches = List<Match>()
   for example in examples {
     // A missing spin costs little in a long line-up, but it's what tells a soak from the end, and
     // from the display that's lit after it.
     lacks_spin = example.has_wound_down() and not has_wound_down
     compared = if lacks_spin { example.without_display() } else { example }
-    fits = align(peaks, compared, machine.standby_watts)
-    if fits.get(peaks.size - 1) is some(fit) and is_still_close(fits) {
+    fits = align(load, compared, machine.standby_watts)
+    if fits.get(load.size - 1) is some(fit) and is_still_close(fits) {
       if lacks_spin and fit.is_past_end(compared) { continue }
       matches.push(Match { example, fit })
     }
@@ -86,7 +86,7 @@ fn Match.minutes_left(self) -> Int {
 // The phase at this point of the example, if it drew roughly the same power there.
 fn Match.phase(self, watts: Watts) -> Phase? {
   step = try @example.steps.get(@fit.done - 1)
-  if difference(step.watts, watts) <= 0.5 { step.phase } else { none }
+  if difference(step.minute.watts, watts) <= 0.5 { step.phase } else { none }
 }
 
 // Spans what the similar cycles had left, with a margin that narrows as the end gets near.

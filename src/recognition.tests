@@ -236,10 +236,17 @@ test "a lit display after the earlier cycles gives no end, and no estimate, to a
   earlier = [program.other(:short_program), program.second_half()]
   lit = earlier.map(cycle => cycle + display.stretches())
   soak_start = length_of(program.first_half())
+
+  // The display is part of a cycle's length, so it can be what makes one long enough to be alike.
+  is_decided_by_length = earlier.any(cycle => {
+    3 * length_of(cycle) < 2 * (soak_start - 1) <= 3 * length_of(cycle + display.stretches())
+  })
+
   for now in soak_start..soak_start + program.pause {
     found = forecast_at(now, program.whole(), lit, program.machine())
     expect found is not :quiet_at_end(_)
-    if forecast_at(now, program.whole(), earlier, program.machine()) is :unfamiliar {
+    if not is_decided_by_length
+        and forecast_at(now, program.whole(), earlier, program.machine()) is :unfamiliar {
       expect found is :unfamiliar
     }
   }
