@@ -4,8 +4,8 @@
 None.
 
 ## Rules that must always hold
-1. A quiet soak shorter than the allowed pause never makes a machine free. Nor does it end a load in
-   the estimates, unless it follows a spin or a dryer's cool tumble.
+1. A quiet soak shorter than the allowed pause never makes a machine free. Nor does it end a
+   cycle, unless it follows a spin or a dryer's cool tumble.
 2. My booking is called released only when unbroken readings, from every machine, show no start
    during its grace period.
 3. A time that's suggested to me never overlaps another resident's valid booking.

@@ -113,25 +113,40 @@ machine in use, keep a booking or begin a cycle. If it comes after a spin or a d
 it doesn't join that load to the next one either.
 
 ## Limits
+For a resident:
 - A program that begins with no more than a touch, and then waits, can't be told from a pressed
   button. It starts when it next works, which may be too late to keep a booking.
 - Nor can a faint turn of the drum during a soak be told from an opened door. So after work or a
   break in the readings, a machine is free only once it's had an allowed pause with no touch in it.
   Each touch before then starts that pause again.
+- Until then, a machine with no estimate is allowed its longest program. If it looks idle, ask again
+  after that pause.
 - The last resident's laundry, if it's still running in a grace period, keeps that booking.
-- A program that spins, goes quiet and carries on may be estimated as two loads. Its machine is
-  still free only after the allowed pause.
+- A program that spins, goes quiet and carries on may be estimated as two loads, even if it turns
+  its drum faintly in that quiet. Its machine is still free only after the allowed pause.
 - About one load in five takes longer than the time allowed, and giving its minutes is the remedy.
+  So it is if that time is far off: a long-lit display may be learned as a load, loads with less
+  than a pause between them as one, and a cycle with a break in its readings not at all.
+- A wash may be suggested for the last instant of your grace period. Start before that minute.
+- A plan counts on you to empty a washer within five minutes, even if the load's dry comes later, or
+  after a neighbor's booking.
+
+For the building:
+- Have the meters report twice a minute or more. At once a minute, one failed reading is a break,
+  and readings that fall in a drum's stops can show a running washer as free.
 - The meters' clocks have to agree with the resident's.
 - Without `booked_at`, a booking made after its period began may be called released.
-- A plan counts on you to empty a washer within five minutes, even if the load's dry comes later.
-- If a booking of yours has a `booked_at` some hours after both now and its period's start, a plan
-  of five loads for that period can take a second or two.
+- With a `booked_at` some hours after both now and its period's start, a plan of five loads for that
+  period can take a second or two, and over a minute in a room of 20 machines.
+- End each period exactly when the next begins. After one that ends at :59:59, the room is closed
+  for a second, and no load runs across that.
+- List each machine once. One that's both a washer and a dryer may be given two loads at once, and a
+  washer that's listed twice can't be named with `@`.
 
 ## What's proved
 These hold for any board and any readings, once they've been parsed. They use four terms:
-- A time is *shown quiet* if a machine's readings cover it from end to end, at most 90 seconds apart,
-  and each is at standby or in a touch.
+- A time is *shown quiet* if a machine's readings cover it from end to end, at most 90 seconds
+  apart, and each is at standby or in a touch.
 - *Work* is a reading above standby that isn't in a touch.
 - A *rest* is a time that's shown quiet and has a whole allowed pause with no touch in it.
 - A *lull* is a rest, or a time as long as the allowed pause that's shown quiet and follows what was
@@ -170,17 +185,17 @@ Suggestions and plans (src/board.stet, src/main.stet, src/plan.stet, src/schedul
   holds from the first start to the last end.
 - **They keep to the opening hours.** Nothing begins before its period, and the board's periods
   cover all the time until the laundry is done. A suggested wash begins within its period.
-- **You're never told to start too soon.** Each wash and dry begins on a whole minute, and not before
-  the time of the report or before its machine is expected to be free. A dry begins at least five
-  minutes after its wash ends.
+- **You're never told to start too soon.** Each wash and dry begins on a whole minute, and not
+  before the time of the report or before its machine is expected to be free. A dry begins at least
+  five minutes after its wash ends.
 - **Each wash and dry gets its whole time.** It's on one of the board's machines, of the right kind,
   for exactly as long as you asked, or else for that machine's usual length.
 - **You're warned if the times would lose you a booking.** There's a warning just when they run into
   a booking of yours that's waiting for a start, with no wash or dry during its grace period. Of
   several, it gives the earliest release.
 - **You're told if keeping it depends on an earlier load.** You're given such a booking's grace
-  period just when a wash or dry runs during it, and none begins in it. Of several, it's the one that
-  ends first.
+  period just when a wash or dry runs during it, and none begins in it. Of several, it's the one
+  that ends first.
 - **A plan keeps your loads in one machine at least five minutes apart.** Laundry that's in a washer
   counts as a wash that ends when the washer is expected to be free, even if it's left out of the
   plan. A machine that the board lists as both a washer and a dryer counts as two.
@@ -201,7 +216,10 @@ period.
   as it can. It's compared with a search of every plan.
 - Reading what `--load` says, and refusing the other wrong ones.
 - That the estimates don't take a soak for the end of a load. They do take a short quiet for one if
-  it follows a spin, though that never makes a machine free.
+  it follows a spin, though that never makes a machine free. A display that's lit before or after a
+  program neither hides a spin nor passes for one.
+- That no load is like an earlier cycle that it has outlasted by more than half, and that touches
+  after a familiar load only start its pause again.
 - The phases, the range for the finish and the usual lengths. They're estimates, and have been
   tried only on made-up readings. So a load may really take longer than the time suggested for it.
 - That a touch just before or after an earlier cycle doesn't lengthen it. That one after a spin or a
