@@ -1085,3 +1085,79 @@ test "until then it's like them, and afterwards it's still like one that was as 
     }
   })
 }
+
+test "each wrong --load has its own message, which needs neither service" {
+  (options, message) = each<(Text, Str)>(
+    ("--load 60", "usual+none"),
+    (`--load "@Washer 1+none"`, "already"),
+    (`--load "@Washer 1+45" --load "@Washer 1+30"`, "twice"),
+    ("--load 60+45 ".repeat(6), "five"),
+  )
+  scenarios.run(main, autostart: false, () => {
+    run = run_command(options)
+    expect run.exit_code == 2 and run.stdout == "" and run.stderr.contains(message)
+  })
+}
+
+test "a cold wash's washing isn't taken for a spin beside a gentler program that rested before it" {
+  with_room_to_touch(scene: () => {
+    draws("Washer 1", clock(6, 0), 30m, "70")
+    draws("Washer 1", clock(6, 30), 4m, "300")
+    draws("Washer 1", clock(7, 0), 15m, "150")
+    reads_once("Washer 1", clock(7, 22), "25")
+    draws("Washer 1", clock(7, 30), 14m, "150")
+    draws("Washer 1", clock(7, 44), 6m, "500")
+    expect plan_for("--dry 45").starts_with("Wash 12:51–13:42  Washer 1\n")
+  })
+}
+
+test "a quiet with a touch in it doesn't follow a spin if an outage came between them" {
+  (missing_from, status, times) = each<(Moment, Str, Str)>(
+    (
+      clock(12, 20),
+      "in use since 12:45 or earlier; its start wasn't seen, so there's no estimate",
+      "14:55–15:55",
+    ),
+    (clock(12, 21), "heating, should finish 13:18–13:32 (like 5 earlier cycles)", "13:42–14:42"),
+  )
+  with_usual_week(scene: () => {
+    for start in [clock(11, 40), clock(12, 45)] { washes(start, 40m) }
+    Peers.reads("Washer 1", missing_from, clock(12, 29) + 30s, none)
+    touches("Washer 1", clock(12, 37))
+    expect_washer(status, "Wash {times}  Washer 1")
+  })
+}
+
+test "the range for the finish takes in an earlier cycle only if it's nearly as close as the best" {
+  (watts, finish) = each(
+    ("220", "12:56–13:26 (like 2 earlier cycles)"),
+    ("240", "12:56–13:04 (like 1 earlier cycle)"),
+  )
+  with_room_to_touch(scene: () => {
+    washes(clock(6, 0) - 24h, 40m)
+    draws("Washer 1", clock(6, 10) - 24h, 24m, "180")
+    washes(clock(8, 0) - 24h, 60m)
+    draws("Washer 1", clock(8, 10) - 24h, 44m, watts)
+    washes(clock(12, 20), 40m)
+    expect ask_as("1203").stdout.lines()[2] == "Washer 1  washing, should finish {finish}"
+  })
+}
+
+test "a phase is named only if the latest reading is near what the earlier cycles drew in it" {
+  (watts, phase) = each(("300", "running"), ("200", "washing"))
+  with_usual_week(scene: () => {
+    washes(clock(12, 30), 40m)
+    reads_once("Washer 1", clock(12, 50), watts)
+    expect ask_as("1203").stdout.lines()[2]
+      == "Washer 1  {phase}, should finish 13:05–13:15 (like 5 earlier cycles)"
+  })
+}
+
+test "a washer that draws 1,200 W is heating" {
+  with_usual_week(scene: () => {
+    for days in 1..=5 { draws("Washer 1", clock(6, 0) - 24h * days, 10m, "1200") }
+    draws("Washer 1", clock(12, 45), 10m, "1200")
+    expect ask_as("1203").stdout.lines()[2]
+      == "Washer 1  heating, should finish 13:18–13:32 (like 5 earlier cycles)"
+  })
+}
