@@ -43,7 +43,10 @@ pub spec fn is_forfeited(room: Room, period: Period, now: Moment) -> Bool {
 }
 
 // Its holder made the booking less than a whole grace period ago.
-pub spec fn is_newly_booked(room: Room, period: Period, now: Moment) -> Bool {
+spec fn is_newly_booked(room: Room, period: Period, now: Moment) -> Bool {
+  // So however long its period has stood idle, it's neither called released nor offered to another.
+  claim if result { not is_forfeited(room, period, now) }
+
   period.booked_by is not none and period.booked_at is some(made) and now < made + room.board.grace
 }
 

@@ -1,7 +1,7 @@
 // Finds the periods that a resident can use, and the first wash and dry that fit in each, or the
 // best plan for the loads that they've asked for.
 import ./asked { AskedLoads }
-import ./bookings { Room, Standing, grace_of, is_awaited, is_forfeited, is_newly_booked }
+import ./bookings { Room, Standing, grace_of, is_awaited, is_forfeited }
 import ./outlooks { Outlook }
 import ./room { Kind, Length, Period, Span }
 import ./schedule { Plan, accounts_for, are_kept_apart, is_as_asked, lay_out, waits_for_washers }
@@ -37,12 +37,13 @@ pub fn Deadline.time(self) -> Moment {
 
 pub data Suggestion { wash: Load, dry: Load?, deadline: Deadline }
 
+// What a period has to offer the resident.
+pub type Outcome = unusable | suggested(Suggestion) | no_wash_fits | planned(Plan) | no_load_fits
+
 pub data Advice {
   period: Period,
   standing: Standing,
-  is_usable: Bool,
-  suggestion: Suggestion?,  // None if the period isn't usable, or no wash fits.
-  plan: Plan?,              // Likewise, if no load fits.
+  outcome: Outcome,
   // When a booking of the resident's that the laundry counts on would be released.
   missed_start: Moment?,
   // The grace period of such a booking, if the only loads that run during it begin before it.
@@ -55,17 +56,30 @@ spec fn is_valid_for_another(room: Room, period: Period, request: Request) -> Bo
     and not is_forfeited(room, period, request.now)
 }
 
-// No time that's suggested, from the start of the wash to the end of the dry, is in the span.
-spec fn avoids(suggestion: Suggestion, span: Span) -> Bool {
-  span.end <= suggestion.wash.span.start or ends_by(suggestion, span.start)
+// The times of each wash and dry. The rules about times hold for a suggestion and a plan alike.
+spec fn spans_of(outcome: Outcome) -> [Span] {
+  match outcome {
+    :suggested(suggestion) => if suggestion.dry is some(dry) {
+      [suggestion.wash.span, dry.span]
+    } else {
+      [suggestion.wash.span]
+    }
+    :planned(plan) => plan.turns.map(turn => turn.load.span)
+    :unusable | :no_wash_fits | :no_load_fits => []
+  }
 }
 
-spec fn ends_by(suggestion: Suggestion, time: Moment) -> Bool {
-  suggestion.wash.span.end <= time and if suggestion.dry is some(dry) { dry.span.end <= time }
+spec fn deadline_of(outcome: Outcome) -> Deadline? {
+  match outcome {
+    :suggested(suggestion) => suggestion.deadline
+    :planned(plan) => plan.deadline
+    :unusable | :no_wash_fits | :no_load_fits => none
+  }
 }
 
-spec fn is_still_to_come(suggestion: Suggestion, request: Request) -> Bool {
-  request.now <= suggestion.wash.span.start and request.answered_at <= suggestion.wash.span.start
+// No time from the first start to the last end is in the booking.
+spec fn avoids(spans: [Span], booking: Span) -> Bool {
+  spans.all(span => booking.end <= span.start) or spans.all(span => span.end <= booking.start)
 }
 
 spec fn is_washed_first(suggestion: Suggestion) -> Bool {
@@ -92,44 +106,21 @@ spec fn is_open_throughout(periods: [Period], from: Moment, to: Moment) -> Bool 
   }
 }
 
-// The wash begins during `span`, and the room stays open until the laundry is done.
-spec fn keeps_to_hours(suggestion: Suggestion, span: Span, periods: [Period]) -> Bool {
-  span.start <= suggestion.wash.span.start < span.end
-    and ends_by(suggestion, suggestion.deadline.time())
-    and is_open_throughout(periods, suggestion.wash.span.start, suggestion.deadline.time())
-}
-
-// The laundry runs into a booking of the resident's that's waiting for a start, and gives it none.
-spec fn lets_go(suggestion: Suggestion, room: Room, period: Period, request: Request) -> Bool {
-  grace = grace_of(room, period)
-  done = if suggestion.dry is some(dry) { dry.span.end } else { suggestion.wash.span.end }
-  period.booked_by == request.apartment
-    and is_awaited(room, period, request.now)
-    and suggestion.wash.span.start < period.span.end
-    and period.span.start < done
-    and misses(suggestion.wash, grace)
-    and if suggestion.dry is some(dry) { misses(dry, grace) }
-}
-
-spec fn misses(load: Load, grace: Span) -> Bool {
-  load.span.end <= grace.start or grace.end < load.span.start
-}
-
-// No time from the plan's first start to its last end is in the span.
-spec fn plan_avoids(plan: Plan, span: Span) -> Bool {
-  plan.turns.all(turn => span.end <= turn.load.span.start)
-    or plan.turns.all(turn => turn.load.span.end <= span.start)
-}
-
-// The plan is still to come and begins during `span`, and the room stays open until it's over.
-spec fn plan_keeps_to_hours(plan: Plan, span: Span, periods: [Period], request: Request) -> Bool {
-  plan.turns.any(turn => turn.load.span.start < span.end) and every turn in plan.turns {
-    start = turn.load.span.start
-    span.start <= start
-      and request.now <= start
-      and request.answered_at <= start
-      and turn.load.span.end <= plan.deadline.time()
-      and is_open_throughout(periods, start, plan.deadline.time())
+// The laundry is still to come and begins during `period`, and the room stays open until it's done.
+spec fn keeps_to_hours(
+  outcome: Outcome,
+  period: Span,
+  periods: [Period],
+  request: Request,
+) -> Bool {
+  deadline = deadline_of(outcome) else return true
+  spans = spans_of(outcome)
+  spans.any(span => span.start < period.end) and every span in spans {
+    period.start <= span.start
+      and request.now <= span.start
+      and request.answered_at <= span.start
+      and span.end <= deadline.time()
+      and is_open_throughout(periods, span.start, deadline.time())
   }
 }
 
@@ -139,26 +130,16 @@ spec fn is_workable(plan: Plan, outlooks: [Outlook], request: Request) -> Bool {
   }
 }
 
-spec fn plan_lets_go(plan: Plan, room: Room, period: Period, request: Request) -> Bool {
-  period.booked_by == request.apartment
-    and is_awaited(room, period, request.now)
-    and plan.turns.any(turn => turn.load.span.start < period.span.end)
-    and plan.turns.any(turn => period.span.start < turn.load.span.end)
-    and plan.turns.all(turn => misses(turn.load, grace_of(room, period)))
-}
-
-spec fn advice_lets_go(advice: Advice, room: Room, period: Period, request: Request) -> Bool {
-  (advice.suggestion is some(suggestion) and lets_go(suggestion, room, period, request))
-    or (advice.plan is some(plan) and plan_lets_go(plan, room, period, request))
-}
-
-spec fn loads_of(advice: Advice) -> [Span] {
-  if advice.plan is some(plan) { return plan.turns.map(turn => turn.load.span) }
-  suggestion = advice.suggestion else return []
-  if suggestion.dry is some(dry) {
-    [suggestion.wash.span, dry.span]
-  } else {
-    [suggestion.wash.span]
+// It's the kind of answer that was asked for, and the machines can do all that it says.
+spec fn answers(outcome: Outcome, outlooks: [Outlook], request: Request) -> Bool {
+  match outcome {
+    :unusable => true
+    :no_wash_fits => request.loads.is_empty()
+    :no_load_fits => not request.loads.is_empty()
+    :suggested(suggestion) => request.loads.is_empty()
+      and is_washed_first(suggestion)
+      and has_whole_loads(suggestion, outlooks, request)
+    :planned(plan) => not request.loads.is_empty() and is_workable(plan, outlooks, request)
   }
 }
 
@@ -168,6 +149,13 @@ spec fn count_on(loads: [Span], room: Room, period: Period, request: Request) ->
     and is_awaited(room, period, request.now)
     and loads.any(load => load.start < period.span.end)
     and loads.any(load => period.span.start < load.end)
+}
+
+// No load runs during the grace period of a booking that they count on.
+spec fn let_go(loads: [Span], room: Room, period: Period, request: Request) -> Bool {
+  grace = grace_of(room, period)
+  count_on(loads, room, period, request)
+    and loads.all(load => load.end <= grace.start or grace.end < load.start)
 }
 
 spec fn any_begins_in(grace: Span, loads: [Span]) -> Bool {
@@ -182,123 +170,75 @@ spec fn leave_to_chance(loads: [Span], room: Room, period: Period, request: Requ
     and not any_begins_in(grace, loads)
 }
 
+// It's the earliest release of the bookings that would be lost, or none if there are none.
+spec fn is_first_release(told: Moment?, loads: [Span], room: Room, request: Request) -> Bool {
+  (every period in room.board.periods {
+    if let_go(loads, room, period, request) {
+      told is some(release) and release <= grace_of(room, period).end
+    }
+  })
+    and if told is some(release) {
+      any period in room.board.periods {
+        let_go(loads, room, period, request) and release == grace_of(room, period).end
+      }
+    }
+}
+
+// It's the first to end of the grace periods that are left to chance, or none if there are none.
+spec fn is_first_uncertain(told: Span?, loads: [Span], room: Room, request: Request) -> Bool {
+  (every period in room.board.periods {
+    if leave_to_chance(loads, room, period, request) {
+      told is some(grace) and grace.end <= grace_of(room, period).end
+    }
+  })
+    and if told is some(grace) {
+      any period in room.board.periods {
+        leave_to_chance(loads, room, period, request) and grace == grace_of(room, period)
+      }
+    }
+}
+
 // Returns advice on each period that's under way or begins before `request.until`, in order.
 pub fn advise(room: Room, outlooks: [Outlook], request: Request) -> List<Advice> {
   // **Nobody's booking is intruded on,** whether or not it's among the periods that are listed.
   claim every advice in result {
-    if advice.suggestion is some(suggestion) {
-      is_still_to_come(suggestion, request)
-        and is_washed_first(suggestion)
-        and every period in room.board.periods {
-          if is_valid_for_another(room, period, request) { avoids(suggestion, period.span) }
-        }
-    }
-  }
-
-  // However long its period has stood idle, a new booking is neither called released nor offered.
-  claim every advice in result {
-    if is_newly_booked(room, advice.period, request.now) {
-      advice.standing is not :released
-        and advice.is_usable == (advice.period.booked_by == request.apartment)
-    }
-  }
-
-  claim every advice in result {
     every period in room.board.periods {
-      if is_newly_booked(room, period, request.now) and period.booked_by != request.apartment {
-        if advice.suggestion is some(suggestion) { avoids(suggestion, period.span) }
+      if is_valid_for_another(room, period, request) {
+        avoids(spans_of(advice.outcome), period.span)
       }
     }
   }
 
-  // The resident is told in time of every booking that they'd lose, and of no other.
+  // **A booking is called released, or offered to another, just when it's been forfeited.**
   claim every advice in result {
-    every period in room.board.periods {
-      if advice_lets_go(advice, room, period, request) {
-        advice.missed_start is some(release) and release <= grace_of(room, period).end
-      }
-    }
+    room.board.periods.has(advice.period)
+      and (advice.standing is :released)
+        == (advice.period.booked_by is not none and is_forfeited(room, advice.period, request.now))
+      and (advice.outcome is :unusable) == is_valid_for_another(room, advice.period, request)
   }
 
+  // **Nobody is told to start in the past, or to go on after closing time.**
   claim every advice in result {
-    if advice.missed_start is some(release) {
-      any period in room.board.periods {
-        advice_lets_go(advice, room, period, request) and release == grace_of(room, period).end
-      }
-    }
+    keeps_to_hours(advice.outcome, advice.period.span, room.board.periods, request)
+  }
+
+  // **No two loads are in one machine, and none is cut short, left half done or unmentioned.**
+  claim every advice in result { answers(advice.outcome, outlooks, request) }
+
+  // **The resident is told if a booking of theirs would be lost, or left to chance.**
+  claim every advice in result {
+    is_first_release(advice.missed_start, spans_of(advice.outcome), room, request)
+      and is_first_uncertain(advice.uncertain_grace, spans_of(advice.outcome), room, request)
   }
 
   // Only a start is sure to keep a booking. Without one, they hear of it before it can be released.
   claim every advice in result {
     every period in room.board.periods {
-      (loads, grace) = (loads_of(advice), grace_of(room, period))
+      (loads, grace) = (spans_of(advice.outcome), grace_of(room, period))
       if count_on(loads, room, period, request) and not any_begins_in(grace, loads) {
         (advice.missed_start is some(release) and release <= grace.end)
           or (advice.uncertain_grace is some(told) and told.end <= grace.end)
       }
-    }
-  }
-
-  // **They're told when a booking depends on a load that begins before its grace period,** even if
-  // another booking is lost sooner.
-  claim every advice in result {
-    every period in room.board.periods {
-      if leave_to_chance(loads_of(advice), room, period, request) {
-        advice.uncertain_grace is some(told) and told.end <= grace_of(room, period).end
-      }
-    }
-  }
-
-  claim every advice in result {
-    if advice.uncertain_grace is some(told) {
-      any period in room.board.periods {
-        leave_to_chance(loads_of(advice), room, period, request) and told == grace_of(room, period)
-      }
-    }
-  }
-
-  // A load that was cut short would keep clear of the next booking on paper alone.
-  claim every advice in result {
-    if advice.suggestion is some(suggestion) { has_whole_loads(suggestion, outlooks, request) }
-  }
-
-  claim every advice in result {
-    if advice.suggestion is some(suggestion) {
-      keeps_to_hours(suggestion, advice.period.span, room.board.periods)
-    }
-  }
-
-  claim every advice in result {
-    room.board.periods.has(advice.period)
-      and (advice.standing is :released)
-        == (advice.period.booked_by is not none and is_forfeited(room, advice.period, request.now))
-  }
-
-  claim every advice in result {
-    advice.is_usable == not is_valid_for_another(room, advice.period, request)
-  }
-
-  claim every advice in result {
-    if request.loads.is_empty() { advice.plan is none } else { advice.suggestion is none }
-  }
-
-  // **No two loads are in one machine, and none is left half done or unmentioned.**
-  claim every advice in result {
-    if advice.plan is some(plan) { is_workable(plan, outlooks, request) }
-  }
-
-  // A plan keeps to the same times as a suggestion.
-  claim every advice in result {
-    if advice.plan is some(plan) {
-      plan_keeps_to_hours(plan, advice.period.span, room.board.periods, request)
-    }
-  }
-
-  claim every advice in result {
-    every period in room.board.periods {
-      is_anothers = is_valid_for_another(room, period, request)
-        or (is_newly_booked(room, period, request.now) and period.booked_by != request.apartment)
-      if is_anothers and advice.plan is some(plan) { plan_avoids(plan, period.span) }
     }
   }
 
@@ -311,29 +251,40 @@ pub fn advise(room: Room, outlooks: [Outlook], request: Request) -> List<Advice>
   for period in periods {
     if period.span.end <= request.now or period.span.start >= request.until { continue }
 
-    usable = is_usable(room, period, request)
     grace = awaited_grace(room, period, request)
-    var suggestion: Suggestion? = none, plan: Plan? = none, loads = List<Span>()
-    if usable and request.loads.is_empty() {
-      suggestion = suggest(period.span, grace, periods, taken, outlooks, request)
-      if suggestion is some(found) { loads = found.spans() }
-    } else if usable {
-      plan = plan_loads(period.span, grace, periods, taken, outlooks, request)
-      if plan is some(found) { loads = found.spans() }
+    outcome = if not is_usable(room, period, request) {
+      Outcome.unusable
+    } else if request.loads.is_empty() {
+      suggest(period.span, grace, periods, taken, outlooks, request)
+          .map(suggestion => Outcome.suggested(suggestion))
+        else :no_wash_fits
+    } else {
+      plan_loads(period.span, grace, periods, taken, outlooks, request)
+          .map(plan => Outcome.planned(plan))
+        else :no_load_fits
     }
 
+    loads = outcome.spans()
     advice.push(Advice {
       period,
       standing: room.standing(period, request.now),
-      is_usable: usable,
-      suggestion,
-      plan,
+      outcome,
       missed_start: missed_start(loads, room, request),
       uncertain_grace: uncertain_grace(loads, room, request),
     })
   }
 
   advice
+}
+
+fn Outcome.spans(self) -> List<Span> {
+  claim result == spans_of(self)
+
+  match self {
+    :suggested(suggestion) => suggestion.spans()
+    :planned(plan) => plan.spans()
+    :unusable | :no_wash_fits | :no_load_fits => []
+  }
 }
 
 fn is_usable(room: Room, period: Period, request: Request) -> Bool {
@@ -350,25 +301,9 @@ fn awaited_grace(room: Room, period: Period, request: Request) -> Span? {
   room.board.grace_period(period)
 }
 
-spec fn spans_let_go(loads: [Span], room: Room, period: Period, request: Request) -> Bool {
-  grace = grace_of(room, period)
-  count_on(loads, room, period, request)
-    and loads.all(load => load.end <= grace.start or grace.end < load.start)
-}
-
 // Looks for a booking of the resident's that the laundry runs into, with no load running in time.
 fn missed_start(loads: [Span], room: Room, request: Request) -> Moment? {
-  claim every period in room.board.periods {
-    if spans_let_go(loads, room, period, request) {
-      result is some(release) and release <= grace_of(room, period).end
-    }
-  }
-
-  claim if result is some(release) {
-    any period in room.board.periods {
-      spans_let_go(loads, room, period, request) and release == grace_of(room, period).end
-    }
-  }
+  claim is_first_release(result, loads, room, request)
 
   missed = room.board.periods.filter_map(period => {
     grace = try grace_counted_on(loads, room, period, request)
@@ -381,17 +316,7 @@ fn missed_start(loads: [Span], room: Room, request: Request) -> Moment? {
 // Looks for one that's kept only by loads that begin before its grace period. Nobody can know that
 // they'll be working in it, since they may soak or end early.
 fn uncertain_grace(loads: [Span], room: Room, request: Request) -> Span? {
-  claim every period in room.board.periods {
-    if leave_to_chance(loads, room, period, request) {
-      result is some(grace) and grace.end <= grace_of(room, period).end
-    }
-  }
-
-  claim if result is some(grace) {
-    any period in room.board.periods {
-      leave_to_chance(loads, room, period, request) and grace == grace_of(room, period)
-    }
-  }
+  claim is_first_uncertain(result, loads, room, request)
 
   uncertain = room.board.periods.filter_map(period => {
     grace = try grace_counted_on(loads, room, period, request)
@@ -409,20 +334,18 @@ fn grace_counted_on(loads: [Span], room: Room, period: Period, request: Request)
   awaited_grace(room, period, request)
 }
 
-// All that `advise` claims of a suggestion, for a wash that begins during `span`.
+// All that `advise` claims of the laundry itself, which begins during `span`.
 spec fn is_sound(
-  suggestion: Suggestion,
+  outcome: Outcome,
   span: Span,
   periods: [Period],
   taken: [Span],
   outlooks: [Outlook],
   request: Request,
 ) -> Bool {
-  is_still_to_come(suggestion, request)
-    and is_washed_first(suggestion)
-    and has_whole_loads(suggestion, outlooks, request)
-    and keeps_to_hours(suggestion, span, periods)
-    and every booking in taken { avoids(suggestion, booking) }
+  answers(outcome, outlooks, request)
+    and keeps_to_hours(outcome, span, periods, request)
+    and every booking in taken { avoids(spans_of(outcome), booking) }
 }
 
 // Returns the best suggestion whose wash begins during `span`. It may run on into later periods.
@@ -435,14 +358,16 @@ fn suggest(
   outlooks: [Outlook],
   request: Request,
 ) -> Suggestion? {
-  claim if result is some(suggestion) {
-    is_sound(suggestion, span, periods, taken, outlooks, request)
+  claim if request.loads.is_empty() and result is some(suggestion) {
+    is_sound(:suggested(suggestion), span, periods, taken, outlooks, request)
   }
 
   var suggestions = List<Suggestion>()
   for opening in openings(span, taken) {
     invariant every found in suggestions {
-      is_sound(found, span, periods, taken, outlooks, request)
+      if request.loads.is_empty() {
+        is_sound(:suggested(found), span, periods, taken, outlooks, request)
+      }
     }
 
     from = request.first_start(opening)
@@ -469,20 +394,6 @@ fn Suggestion.spans(self) -> List<Span> {
   if @dry is some(dry) { [@wash.span, dry.span] } else { [@wash.span] }
 }
 
-// All that `advise` claims of a plan that begins during `span`.
-spec fn is_sound_plan(
-  plan: Plan,
-  span: Span,
-  periods: [Period],
-  taken: [Span],
-  outlooks: [Outlook],
-  request: Request,
-) -> Bool {
-  is_workable(plan, outlooks, request)
-    and plan_keeps_to_hours(plan, span, periods, request)
-    and every booking in taken { plan_avoids(plan, booking) }
-}
-
 // Returns the best plan that begins during `span`. It may run on into later periods.
 fn plan_loads(
   span: Span,
@@ -492,7 +403,9 @@ fn plan_loads(
   outlooks: [Outlook],
   request: Request,
 ) -> Plan? {
-  claim if result is some(plan) { is_sound_plan(plan, span, periods, taken, outlooks, request) }
+  claim if not request.loads.is_empty() and result is some(plan) {
+    is_sound(:planned(plan), span, periods, taken, outlooks, request)
+  }
 
   var best: Plan? = none, best_rank: Rank? = none
   for opening in openings(span, taken) {

@@ -26,8 +26,12 @@ fn advice_on(
   advise(room, machines, at_minute_30())
 }
 
+fn Advice.suggestion(self) -> Suggestion? {
+  if @outcome is :suggested(suggestion) { suggestion } else { none }
+}
+
 fn times(advice: Advice) -> (Span, Span?, Deadline)? {
-  suggestion = try advice.suggestion
+  suggestion = try advice.suggestion()
   (suggestion.wash.span, suggestion.dry?.span, suggestion.deadline)
 }
 
@@ -49,7 +53,7 @@ test "laundry may run on into free periods and the resident's own, but not past 
 test "another's booking is usable only once it's released" {
   for (start, is_usable) in [(9, false), (10, true), (15, true), (16, false), (100, false)] {
     advice = advice_on([booked(start, 300)])[0]
-    expect advice.is_usable == is_usable and (advice.suggestion is not none) == is_usable
+    expect if is_usable { advice.outcome is :suggested(_) } else { advice.outcome is :unusable }
   }
 }
 
@@ -123,8 +127,8 @@ test "a wash is suggested just when one fits, minute by minute, on any board" (
       listed.period.booked_by == "1203" and first_wash?.start == listed.period.span.start
     if keeps_booking and first_with_dry != first_wash { first_with_dry = none }
 
-    expect listed.suggestion?.wash.span == (first_with_dry else first_wash)
-    expect (listed.suggestion?.dry is none) == (first_with_dry is none)
+    expect listed.suggestion()?.wash.span == (first_with_dry else first_wash)
+    expect (listed.suggestion()?.dry is none) == (first_with_dry is none)
   }
 }
 
@@ -195,8 +199,8 @@ test "with several machines, the suggestion is the best of all that could be mad
     })
 
     best = if after_a_wash.is_empty() { washes } else { after_a_wash }
-    expect advice.suggestion?.end() == best.map(load => minute(5 * load.1)).min()
-    expect (advice.suggestion?.dry is none) == after_a_wash.is_empty()
+    expect advice.suggestion()?.end() == best.map(load => minute(5 * load.1)).min()
+    expect (advice.suggestion()?.dry is none) == after_a_wash.is_empty()
   }
 }
 
@@ -219,7 +223,7 @@ test "the resident's booking is kept, or they're warned, by the grace period sin
   first = max(booked_at, 4)
   keeping = washes.filter(slots => slots.any(slot => first <= slot <= first + 3))
   best = if keeping.is_empty() { washes } else { keeping }
-  expect advice.suggestion?.end() == best.map(slots => minute(5 * (slots[0] + slots.size))).min()
+  expect advice.suggestion()?.end() == best.map(slots => minute(5 * (slots[0] + slots.size))).min()
 
   is_lost = keeping.is_empty() and not washes.is_empty()
   expect advice.missed_start == if is_lost { some(minute(5 * first + 15)) } else { none }
@@ -375,8 +379,9 @@ fn expect_best_plans(
     }
 
     best = plans.filter_map(turns => model.rank(turns)).min()
-    expect advice.suggestion is none and (advice.plan is none) == (best is none)
-    plan = advice.plan else continue
+    expect advice.outcome is not :suggested(_)
+      and (advice.outcome is :planned(_)) == (best is not none)
+    :planned(plan) = advice.outcome else continue
     turns = plan.turns.map(turn => ModelTurn {
       load: turn.index,
       machine: outlooks.find(turn.load.on) else panic("it's one of the machines"),

@@ -53,17 +53,15 @@ fn period_lines(advice: Advice, request: Request, clock: WallClock) -> Text {
   span = advice.period.span
   when = "{clock.date_and_time(span.start)}–{clock.time_after(span.start, span.end)}"
   heading = "{when}  {describe_standing(advice, request, clock)}\n"
-  if not advice.is_usable { return heading }
-
-  lines = if request.loads.is_empty() {
-    suggestion = advice.suggestion else return heading + "  A wash doesn't fit.\n"
-    heading + suggestion_lines(suggestion, span.start, clock)
-  } else {
-    plan = advice.plan else return heading + "  No load fits.\n"
-    heading + plan_lines(plan, span.start, clock)
+  lines: Text = match advice.outcome {
+    :unusable => ""
+    :suggested(suggestion) => suggestion_lines(suggestion, span.start, clock)
+    :no_wash_fits => "  A wash doesn't fit.\n"
+    :planned(plan) => plan_lines(plan, span.start, clock)
+    :no_load_fits => "  No load fits.\n"
   }
 
-  lines + warnings(advice, span.start, clock)
+  heading + lines + warnings(advice, span.start, clock)
 }
 
 fn warnings(advice: Advice, heading_time: Moment, clock: WallClock) -> Text {

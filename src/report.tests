@@ -121,7 +121,7 @@ test "it warns just when a suggestion counts on a booking that it would let go" 
 
   request = request_at("03-01T00:00")
   for advice in advise(room_of(periods, []), outlooks, request) {
-    suggestion = advice.suggestion else continue
+    :suggested(suggestion) = advice.outcome else continue
     loads = [suggestion.wash.span, suggestion.dry?.span else panic("there's time for a dry")]
     is_running = List.filled_by(600, n => loads.any(load => load.covers(minutes(n, n + 1))))
     lets_go =
