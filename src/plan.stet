@@ -1,11 +1,12 @@
 // Finds the periods that a resident can use, and the first wash and dry that fit in each, or the
 // best plan for the loads that they've asked for.
-import ./asked { AskedLoads }
+import ./asked { AskedLoad, AskedLoads }
 import ./bookings { Room, Standing, grace_of, is_awaited, is_forfeited }
 import ./outlooks { Outlook }
 import ./room { Kind, Length, Period, Span }
 import ./schedule { Plan, accounts_for, are_kept_apart, is_as_asked, lay_out, waits_for_washers }
-import ./search { Rank, Window, best_order }
+import ./search { Rank, best_order }
+import ./windows { Deadline, Window, fit_in, is_open_throughout, windows_in }
 
 // For carrying the laundry from the washer to the dryer, or for changing a machine's load.
 pub const moving_time: Duration = 5m
@@ -25,15 +26,6 @@ pub type Load { pub readonly on: Outlook, pub readonly span: Span }
   claim @on.ready <= @span.start
   // Seconds aren't printed, so any other start would be shown as earlier than it is.
   claim @span.start.micros() % 60_000_000 == 0
-
-// What the laundry has to be done by.
-pub type Deadline = next_booking(Moment) | closing(Moment)
-
-pub fn Deadline.time(self) -> Moment {
-  match self {
-    :next_booking(time) | :closing(time) => time
-  }
-}
 
 pub data Suggestion { wash: Load, dry: Load?, deadline: Deadline }
 
@@ -98,14 +90,6 @@ spec fn has_whole_loads(suggestion: Suggestion, outlooks: [Outlook], request: Re
     and if suggestion.dry is some(dry) { is_whole_load(dry, :dryer, request.dry_length, outlooks) }
 }
 
-spec fn is_open_throughout(periods: [Period], from: Moment, to: Moment) -> Bool {
-  every time: Moment {
-    if from <= time < to {
-      any period in periods { period.span.start <= time < period.span.end }
-    }
-  }
-}
-
 // The laundry is still to come and begins during `period`, and the room stays open until it's done.
 spec fn keeps_to_hours(
   outcome: Outcome,
@@ -124,9 +108,9 @@ spec fn keeps_to_hours(
   }
 }
 
-spec fn is_workable(plan: Plan, outlooks: [Outlook], request: Request) -> Bool {
-  are_kept_apart(plan.turns) and accounts_for(plan, request.loads) and every turn in plan.turns {
-    is_as_asked(turn, request.loads, outlooks) and waits_for_washers(turn, request.loads, outlooks)
+spec fn is_workable(plan: Plan, outlooks: [Outlook], loads: [AskedLoad]) -> Bool {
+  are_kept_apart(plan.turns) and accounts_for(plan, loads) and every turn in plan.turns {
+    is_as_asked(turn, loads, outlooks) and waits_for_washers(turn, loads, outlooks)
   }
 }
 
@@ -139,7 +123,7 @@ spec fn answers(outcome: Outcome, outlooks: [Outlook], request: Request) -> Bool
     :suggested(suggestion) => request.loads.is_empty()
       and is_washed_first(suggestion)
       and has_whole_loads(suggestion, outlooks, request)
-    :planned(plan) => not request.loads.is_empty() and is_workable(plan, outlooks, request)
+    :planned(plan) => not request.loads.is_empty() and is_workable(plan, outlooks, request.loads)
   }
 }
 
@@ -242,6 +226,7 @@ pub fn advise(room: Room, outlooks: [Outlook], request: Request) -> List<Advice>
     }
   }
 
+  earliest = max(request.now, request.answered_at)
   periods = room.board.periods.sorted_by(period => period.span.start)
   taken = room.board.periods
     .filter(period => not is_usable(room, period, request))
@@ -251,17 +236,11 @@ pub fn advise(room: Room, outlooks: [Outlook], request: Request) -> List<Advice>
   for period in periods {
     if period.span.end <= request.now or period.span.start >= request.until { continue }
 
-    grace = awaited_grace(room, period, request)
-    outcome = if not is_usable(room, period, request) {
-      Outcome.unusable
-    } else if request.loads.is_empty() {
-      suggest(period.span, grace, periods, taken, outlooks, request)
-          .map(suggestion => Outcome.suggested(suggestion))
-        else :no_wash_fits
-    } else {
-      plan_loads(period.span, grace, periods, taken, outlooks, request)
-          .map(plan => Outcome.planned(plan))
-        else :no_load_fits
+    var outcome: Outcome = :unusable
+    if is_usable(room, period, request) {
+      grace = awaited_grace(room, period, request)
+      windows = windows_in(period.span, grace, earliest, periods, taken)
+      outcome = best_outcome(windows, outlooks, request)
     }
 
     loads = outcome.spans()
@@ -275,6 +254,21 @@ pub fn advise(room: Room, outlooks: [Outlook], request: Request) -> List<Advice>
   }
 
   advice
+}
+
+fn best_outcome(windows: [Window], outlooks: [Outlook], request: Request) -> Outcome {
+  claim result is not :unusable and answers(result, outlooks, request)
+  claim if deadline_of(result) is some(deadline) {
+    any window in windows {
+      window.deadline == deadline and fit_in(window, spans_of(result))
+    }
+  }
+
+  if request.loads.is_empty() {
+    :suggested(suggest(windows, outlooks, request) else return :no_wash_fits)
+  } else {
+    :planned(best_plan(windows, outlooks, request.loads) else return :no_load_fits)
+  }
 }
 
 fn Outcome.spans(self) -> List<Span> {
@@ -334,59 +328,45 @@ fn grace_counted_on(loads: [Span], room: Room, period: Period, request: Request)
   awaited_grace(room, period, request)
 }
 
-// All that `advise` claims of the laundry itself, which begins during `span`.
-spec fn is_sound(
-  outcome: Outcome,
-  span: Span,
-  periods: [Period],
-  taken: [Span],
-  outlooks: [Outlook],
-  request: Request,
-) -> Bool {
-  answers(outcome, outlooks, request)
-    and keeps_to_hours(outcome, span, periods, request)
-    and every booking in taken { avoids(spans_of(outcome), booking) }
+spec fn is_inside(suggestion: Suggestion, window: Window) -> Bool {
+  window.start <= suggestion.wash.span.start < window.period_end
+    and suggestion.deadline == window.deadline
+    and suggestion.wash.span.end <= window.deadline.time()
+    and if suggestion.dry is some(dry) { dry.span.end <= window.deadline.time() }
 }
 
-// Returns the best suggestion whose wash begins during `span`. It may run on into later periods.
-// A wash that runs during `grace` beats any other, since it keeps the resident their booking.
-fn suggest(
-  span: Span,
-  grace: Span?,
-  periods: [Period],
-  taken: [Span],
-  outlooks: [Outlook],
-  request: Request,
-) -> Suggestion? {
-  claim if request.loads.is_empty() and result is some(suggestion) {
-    is_sound(:suggested(suggestion), span, periods, taken, outlooks, request)
+// Returns the best suggestion in any of a period's windows. A wash that runs during the grace
+// period beats any other, since it keeps the resident their booking.
+fn suggest(windows: [Window], outlooks: [Outlook], request: Request) -> Suggestion? {
+  claim if result is some(suggestion) {
+    is_washed_first(suggestion)
+      and has_whole_loads(suggestion, outlooks, request)
+      and any window in windows { is_inside(suggestion, window) }
   }
 
-  var suggestions = List<Suggestion>()
-  for opening in openings(span, taken) {
-    invariant every found in suggestions {
-      if request.loads.is_empty() {
-        is_sound(:suggested(found), span, periods, taken, outlooks, request)
-      }
-    }
-
-    from = request.first_start(opening)
-    deadline = deadline_after(from, periods, taken)
+  var candidates = List<Candidate>()
+  for window in windows {
     for washer in outlooks {
       if washer.machine.kind is not :washer { continue }
 
-      wash = first_load(washer, from, deadline, request.wash_length) else continue
-      if wash.span.start >= span.end { continue }
-      dry = first_dry(wash, deadline, outlooks, request.dry_length)
-      suggestions.push(Suggestion { wash, dry, deadline })
+      wash = first_load(washer, window.start, window.deadline, request.wash_length) else continue
+      if wash.span.start >= window.period_end { continue }
+
+      misses_grace = window.grace is some(grace) and not wash.span.runs_during(grace)
+      dry = first_dry(wash, window.deadline, outlooks, request.dry_length)
+      suggestion = Suggestion { wash, dry, deadline: window.deadline }
+      candidates.push(Candidate { suggestion, misses_grace })
     }
   }
 
-  suggestions.min_by(suggestion => {
-    misses_grace = grace is some(awaited) and not suggestion.wash.span.runs_during(awaited)
-    (misses_grace, suggestion.dry is none, suggestion.end())
+  best = try candidates.min_by(each => {
+    (each.misses_grace, each.suggestion.dry is none, each.suggestion.end())
   })
+
+  best.suggestion
 }
+
+data Candidate { suggestion: Suggestion, misses_grace: Bool }
 
 fn Suggestion.end(self) -> Moment { @dry?.span.end else @wash.span.end }
 
@@ -394,35 +374,22 @@ fn Suggestion.spans(self) -> List<Span> {
   if @dry is some(dry) { [@wash.span, dry.span] } else { [@wash.span] }
 }
 
-// Returns the best plan that begins during `span`. It may run on into later periods.
-fn plan_loads(
-  span: Span,
-  grace: Span?,
-  periods: [Period],
-  taken: [Span],
-  outlooks: [Outlook],
-  request: Request,
-) -> Plan? {
-  claim if not request.loads.is_empty() and result is some(plan) {
-    is_sound(:planned(plan), span, periods, taken, outlooks, request)
+// Returns the best plan in any of a period's windows.
+fn best_plan(windows: [Window], outlooks: [Outlook], loads: AskedLoads) -> Plan? {
+  claim if result is some(plan) {
+    is_workable(plan, outlooks, loads) and any window in windows {
+      plan.deadline == window.deadline and fit_in(window, plan.turns.map(turn => turn.load.span))
+    }
   }
 
   var best: Plan? = none, best_rank: Rank? = none
-  for opening in openings(span, taken) {
-    from = request.first_start(opening)
-    deadline = deadline_after(from, periods, taken)
-    window = Window {
-      span: Span { start: from, end: deadline.time() },
-      period_end: span.end,
-      grace,
-    }
-
-    choice = best_order(request.loads, outlooks, window) else continue
+  for window in windows {
+    choice = best_order(loads, outlooks, window) else continue
     if best_rank is some(rank) and rank <= choice.rank { continue }
 
-    plan = lay_out(choice.order, request.loads, outlooks, from, deadline)
+    plan = lay_out(choice.order, loads, outlooks, window.start, window.deadline)
       else panic("the search chooses whole loads that fit")
-    if not plan.turns.any(turn => turn.load.span.start < span.end) {
+    if not plan.turns.any(turn => turn.load.span.start < window.period_end) {
       panic("the search chooses a plan that begins within its period")
     }
 
@@ -431,45 +398,6 @@ fn plan_loads(
   }
 
   best
-}
-
-// If the board lists a booking that overlaps the period, there's another chance when it ends.
-fn openings(period: Span, taken: [Span]) -> List<Moment> {
-  claim every opening in result { period.start <= opening }
-
-  var times: List<Moment> = [period.start]
-  for booking in taken {
-    if period.start < booking.end < period.end { times.push(booking.end) }
-  }
-
-  times
-}
-
-fn Request.first_start(self, opening: Moment) -> Moment {
-  max(opening, max(@now, @answered_at)).round_up(1m)
-}
-
-// `periods` are in order of their starts.
-fn deadline_after(from: Moment, periods: [Period], taken: [Span]) -> Deadline {
-  claim every booking in taken { booking.end <= from or result.time() <= booking.start }
-  claim is_open_throughout(periods, from, result.time())
-
-  var closing = from
-  for period in periods {
-    // Closing time moves on only through a period that has begun by then, so it skips no gap.
-    invariant is_open_throughout(periods, from, closing)
-
-    if period.span.start <= closing < period.span.end { closing = period.span.end }
-  }
-
-  var deadline: Deadline = :closing(closing)
-  for booking in taken {
-    if from < booking.end and booking.start <= deadline.time() {
-      deadline = :next_booking(booking.start)
-    }
-  }
-
-  deadline
 }
 
 // Returns the dry that's over soonest, if any is over by the deadline.

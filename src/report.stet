@@ -4,10 +4,11 @@ import tzdata
 import unicode
 import zone
 import ./outlooks { Outlook }
-import ./plan { Advice, Deadline, Load, Request, Suggestion }
+import ./plan { Advice, Load, Request, Suggestion }
 import ./recognition { Estimate }
 import ./room { Span }
 import ./schedule { Plan }
+import ./windows { Deadline }
 
 // Shows times as the clock in the laundry room does, wherever the resident is.
 data WallClock { zone: zone.Zone, now: Moment }

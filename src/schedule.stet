@@ -1,8 +1,9 @@
 // Gives times to several loads, once their machines and their order have been chosen.
 import ./asked { AskedLoad }
 import ./outlooks { Outlook }
-import ./plan { Deadline, Load, first_load, is_whole_load, moving_time }
+import ./plan { Load, first_load, is_whole_load, moving_time }
 import ./room { Kind, Span }
+import ./windows { Deadline }
 
 // A wash or a dry, as the positions of its load among those asked for and of its machine's outlook.
 pub data Step { load: Size, machine: Size }

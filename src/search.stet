@@ -8,13 +8,7 @@ import ./outlooks { Outlook }
 import ./plan { moving_time }
 import ./room { Kind, Length, Span }
 import ./schedule { Step, emptied_at, washed_at }
-
-// An unbroken time that the resident can use.
-pub data Window {
-  span: Span,
-  period_end: Moment,  // The first start has to be before this.
-  grace: Span?,        // Of the period, if it's the resident's booking and is waiting for a start.
-}
+import ./windows { Window }
 
 // The tests of a plan, in order. The lower rank is the better one.
 pub data Rank {
@@ -96,7 +90,7 @@ fn Search.stations(self, kind: Kind, outlooks: [Outlook]) -> List<Station> {
     is_repeat = outlooks[..position].any(earlier => earlier.machine.is_same_as(outlook.machine))
     if outlook.machine.kind != kind or is_repeat { continue }
 
-    free = max(@window.span.start, emptied_at(outlook, @loads, outlooks))
+    free = max(@window.start, emptied_at(outlook, @loads, outlooks))
     stations.push(Station { position, free, usual_length: outlook.usual_length })
   }
 
@@ -133,7 +127,7 @@ fn Search.is_sure_to_match(self, draft: Draft, other: Draft) -> Bool {
   if draft.keeps_booking < other.keeps_booking { return false }
 
   // If the grace period is still to come, a dry that's sooner could be over before it begins.
-  if @window.grace is some(grace) and grace.start > @window.span.start and not draft.keeps_booking {
+  if @window.grace is some(grace) and grace.start > @window.start and not draft.keeps_booking {
     return draft.stages == other.stages
   }
 
@@ -169,7 +163,7 @@ fn Search.add_dries(self, draft: Draft, dryers: [Station], edit best: Choice?) {
 // Ranks the draft as if each wet load had the dryers to itself, which no real plan can beat. With
 // no wet load, that's its own rank. Returns none if it can't be made into a plan.
 fn Search.best_hope(self, draft: Draft, dryers: [Station]) -> Rank? {
-  var done = [@window.span.start; max_loads]
+  var done = [@window.start; max_loads]
   var may_begin_in_period = draft.begins_in_period, may_keep_booking = draft.keeps_booking
   for index, stage in draft.stages {
     match stage {
@@ -205,7 +199,7 @@ fn Search.best_hope(self, draft: Draft, dryers: [Station]) -> Rank? {
 // No step that's added to the draft on these machines can end after this. It's as if each waited
 // for all of the others, and then took the slowest machine.
 fn Search.latest_end(self, draft: Draft, washers: [Station], dryers: [Station]) -> Moment {
-  var start = @window.span.start, length = 0m
+  var start = @window.start, length = 0m
   for station in washers { start = max(start, station.free) }
   for station in dryers { start = max(start, station.free) }
   for index, load in @loads {
@@ -219,7 +213,7 @@ fn Search.latest_end(self, draft: Draft, washers: [Station], dryers: [Station]) 
     }
   }
 
-  min(start + length, @window.span.end)
+  min(start + length, @window.deadline.time())
 }
 
 // It includes the time to move the load, and the wait for a whole minute.
@@ -238,7 +232,7 @@ fn Search.first_dry(self, index: Size, washed: Moment, dryer: Station) -> Span? 
 fn Search.first_span(self, station: Station, from: Moment, program: Program) -> Span? {
   start = from.round_up(1m)
   length = program.length else station.usual_length
-  if length > @window.span.end - start { return none }
+  if length > @window.deadline.time() - start { return none }
   Span { start, end: start + length }
 }
 

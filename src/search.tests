@@ -10,7 +10,7 @@ fn machine(id: Str, ready: Int = 0, usual_length: Length = 60m) -> Outlook {
 }
 
 fn until(end: Int) -> Window {
-  Window { span: minutes(0, end), period_end: minute(end), grace: none }
+  Window { start: minute(0), deadline: :closing(minute(end)), period_end: minute(end), grace: none }
 }
 
 // The minute at which each load is done in the best plan.
