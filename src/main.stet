@@ -11,9 +11,10 @@ import ./board { Minutes }
 import ./bookings { Room, are_logs_of }
 import ./meters
 import ./outlooks { outlook }
-import ./plan { Request, advise }
+import ./plan { advise }
 import ./power { PowerLog }
 import ./report { report }
+import ./request { Request }
 import ./room { Machine }
 
 // Says what the laundry room's machines are doing, and when you could start a wash.

@@ -1,33 +1,15 @@
 // Finds the periods that a resident can use, and the first wash and dry that fit in each, or the
 // best plan for the loads that they've asked for.
-import ./asked { AskedLoad, AskedLoads }
 import ./bookings { Room, Standing, grace_of, is_awaited, is_forfeited }
 import ./outlooks { Outlook }
-import ./room { Kind, Length, Period, Span }
-import ./schedule { Plan, accounts_for, are_kept_apart, is_as_asked, lay_out, waits_for_washers }
-import ./search { Rank, best_order }
+import ./request { Request }
+import ./room { Length, Period, Span }
+import ./schedule { Plan, is_workable }
+import ./search { best_plan }
+import ./turns { Turn, first_turn, is_whole_turn, moving_time }
 import ./windows { Deadline, Window, fit_in, is_open_throughout, windows_in }
 
-// For carrying the laundry from the washer to the dryer, or for changing a machine's load.
-pub const moving_time: Duration = 5m
-
-pub data Request {
-  apartment: Text?,     // Without one, every booking is someone else's.
-  now: Moment,          // The machines and the bookings are judged by the readings up to this time.
-  answered_at: Moment,  // When those readings had all come, which may be minutes later.
-  until: Moment,        // Periods that begin at this time or later aren't listed.
-  // Without these, each machine's usual length is allowed.
-  wash_length: Length? = none,
-  dry_length: Length? = none,
-  loads: AskedLoads = [],  // With any of these, a period gets a plan in place of a suggestion.
-}
-
-pub type Load { pub readonly on: Outlook, pub readonly span: Span }
-  claim @on.ready <= @span.start
-  // Seconds aren't printed, so any other start would be shown as earlier than it is.
-  claim @span.start.micros() % 60_000_000 == 0
-
-pub data Suggestion { wash: Load, dry: Load?, deadline: Deadline }
+pub data Suggestion { wash: Turn, dry: Turn?, deadline: Deadline }
 
 // What a period has to offer the resident.
 pub type Outcome = unusable | suggested(Suggestion) | no_wash_fits | planned(Plan) | no_load_fits
@@ -56,7 +38,7 @@ spec fn spans_of(outcome: Outcome) -> [Span] {
     } else {
       [suggestion.wash.span]
     }
-    :planned(plan) => plan.turns.map(turn => turn.load.span)
+    :planned(plan) => plan.steps.map(step => step.turn.span)
     :unusable | :no_wash_fits | :no_load_fits => []
   }
 }
@@ -78,16 +60,9 @@ spec fn is_washed_first(suggestion: Suggestion) -> Bool {
   if suggestion.dry is some(dry) { dry.span.start - suggestion.wash.span.end >= 5m }
 }
 
-// It's on one of these machines, of the right kind, and has all the time that it needs.
-pub spec fn is_whole_load(load: Load, kind: Kind, asked: Length?, outlooks: [Outlook]) -> Bool {
-  outlooks.has(load.on)
-    and load.on.machine.kind == kind
-    and load.span.end - load.span.start == (asked else load.on.usual_length)
-}
-
-spec fn has_whole_loads(suggestion: Suggestion, outlooks: [Outlook], request: Request) -> Bool {
-  is_whole_load(suggestion.wash, :washer, request.wash_length, outlooks)
-    and if suggestion.dry is some(dry) { is_whole_load(dry, :dryer, request.dry_length, outlooks) }
+spec fn has_whole_turns(suggestion: Suggestion, outlooks: [Outlook], request: Request) -> Bool {
+  is_whole_turn(suggestion.wash, :washer, request.wash_length, outlooks)
+    and if suggestion.dry is some(dry) { is_whole_turn(dry, :dryer, request.dry_length, outlooks) }
 }
 
 // The laundry is still to come and begins during `period`, and the room stays open until it's done.
@@ -108,12 +83,6 @@ spec fn keeps_to_hours(
   }
 }
 
-spec fn is_workable(plan: Plan, outlooks: [Outlook], loads: [AskedLoad]) -> Bool {
-  are_kept_apart(plan.turns) and accounts_for(plan, loads) and every turn in plan.turns {
-    is_as_asked(turn, loads, outlooks) and waits_for_washers(turn, loads, outlooks)
-  }
-}
-
 // It's the kind of answer that was asked for, and the machines can do all that it says.
 spec fn answers(outcome: Outcome, outlooks: [Outlook], request: Request) -> Bool {
   match outcome {
@@ -122,7 +91,7 @@ spec fn answers(outcome: Outcome, outlooks: [Outlook], request: Request) -> Bool
     :no_load_fits => not request.loads.is_empty()
     :suggested(suggestion) => request.loads.is_empty()
       and is_washed_first(suggestion)
-      and has_whole_loads(suggestion, outlooks, request)
+      and has_whole_turns(suggestion, outlooks, request)
     :planned(plan) => not request.loads.is_empty() and is_workable(plan, outlooks, request.loads)
   }
 }
@@ -340,7 +309,7 @@ spec fn is_inside(suggestion: Suggestion, window: Window) -> Bool {
 fn suggest(windows: [Window], outlooks: [Outlook], request: Request) -> Suggestion? {
   claim if result is some(suggestion) {
     is_washed_first(suggestion)
-      and has_whole_loads(suggestion, outlooks, request)
+      and has_whole_turns(suggestion, outlooks, request)
       and any window in windows { is_inside(suggestion, window) }
   }
 
@@ -349,7 +318,7 @@ fn suggest(windows: [Window], outlooks: [Outlook], request: Request) -> Suggesti
     for washer in outlooks {
       if washer.machine.kind is not :washer { continue }
 
-      wash = first_load(washer, window.start, window.deadline, request.wash_length) else continue
+      wash = first_turn(washer, window.start, window.deadline, request.wash_length) else continue
       if wash.span.start >= window.period_end { continue }
 
       misses_grace = window.grace is some(grace) and not wash.span.runs_during(grace)
@@ -374,53 +343,16 @@ fn Suggestion.spans(self) -> List<Span> {
   if @dry is some(dry) { [@wash.span, dry.span] } else { [@wash.span] }
 }
 
-// Returns the best plan in any of a period's windows.
-fn best_plan(windows: [Window], outlooks: [Outlook], loads: AskedLoads) -> Plan? {
-  claim if result is some(plan) {
-    is_workable(plan, outlooks, loads) and any window in windows {
-      plan.deadline == window.deadline and fit_in(window, plan.turns.map(turn => turn.load.span))
-    }
-  }
-
-  var best: Plan? = none, best_rank: Rank? = none
-  for window in windows {
-    choice = best_order(loads, outlooks, window) else continue
-    if best_rank is some(rank) and rank <= choice.rank { continue }
-
-    plan = lay_out(choice.order, loads, outlooks, window.start, window.deadline)
-      else panic("the search chooses whole loads that fit")
-    if not plan.turns.any(turn => turn.load.span.start < window.period_end) {
-      panic("the search chooses a plan that begins within its period")
-    }
-
-    best = plan
-    best_rank = choice.rank
-  }
-
-  best
-}
-
 // Returns the dry that's over soonest, if any is over by the deadline.
-fn first_dry(wash: Load, deadline: Deadline, outlooks: [Outlook], length: Length?) -> Load? {
+fn first_dry(wash: Turn, deadline: Deadline, outlooks: [Outlook], length: Length?) -> Turn? {
   claim if result is some(dry) {
     dry.span.start - wash.span.end >= 5m
       and dry.span.end <= deadline.time()
-      and is_whole_load(dry, :dryer, length, outlooks)
+      and is_whole_turn(dry, :dryer, length, outlooks)
   }
 
   outlooks
     .filter(outlook => outlook.machine.kind is :dryer)
-    .filter_map(dryer => first_load(dryer, wash.span.end + moving_time, deadline, length))
+    .filter_map(dryer => first_turn(dryer, wash.span.end + moving_time, deadline, length))
     .min_by(dry => dry.span.end)
-}
-
-// Returns none if it wouldn't be over by the deadline. Loads begin on whole minutes, since that's
-// how they're printed.
-pub fn first_load(on: Outlook, from: Moment, deadline: Deadline, asked: Length?) -> Load? {
-  claim if result is some(load) { from <= load.span.start and load.span.end <= deadline.time() }
-
-  start = max(from, on.ready).round_up(1m)
-  length = asked else on.usual_length
-  if length > deadline.time() - start { return none }
-  Load { on, span: Span { start, end: start + length } }
 }

@@ -382,11 +382,11 @@ fn expect_best_plans(
     expect advice.outcome is not :suggested(_)
       and (advice.outcome is :planned(_)) == (best is not none)
     :planned(plan) = advice.outcome else continue
-    turns = plan.turns.map(turn => ModelTurn {
-      load: turn.index,
-      machine: outlooks.find(turn.load.on) else panic("it's one of the machines"),
-      start: slot_of(turn.load.span.start),
-      end: slot_of(turn.load.span.end),
+    turns = plan.steps.map(step => ModelTurn {
+      load: step.load_index,
+      machine: outlooks.find(step.turn.on) else panic("it's one of the machines"),
+      start: slot_of(step.turn.span.start),
+      end: slot_of(step.turn.span.end),
     })
 
     expect plans.has(turns) and model.rank(turns) == best

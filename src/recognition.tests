@@ -1,7 +1,6 @@
 import random
 import ./loads { single_loads }
 import ./power { Reading }
-import ./room { Machine }
 import ./samples {
   Stretch, cotton_wash, dryer, log_of, minute, minutes, quick_wash, quiet, readings_of, rinse,
   tumble_dry, washer,

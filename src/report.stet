@@ -4,10 +4,12 @@ import tzdata
 import unicode
 import zone
 import ./outlooks { Outlook }
-import ./plan { Advice, Load, Request, Suggestion }
+import ./plan { Advice, Suggestion }
 import ./recognition { Estimate }
+import ./request { Request }
 import ./room { Span }
 import ./schedule { Plan }
+import ./turns { Turn }
 import ./windows { Deadline }
 
 // Shows times as the clock in the laundry room does, wherever the resident is.
@@ -107,16 +109,16 @@ fn describe_standing(advice: Advice, request: Request, clock: WallClock) -> Text
 // `heading_time` is the time whose date is in the line above.
 fn suggestion_lines(suggestion: Suggestion, heading_time: Moment, clock: WallClock) -> Text {
   deadline = describe_deadline(suggestion.deadline, heading_time, clock)
-  wash = "  Wash {describe_load(suggestion.wash, heading_time, clock)}\n"
+  wash = "  Wash {describe_turn(suggestion.wash, heading_time, clock)}\n"
   dry = suggestion.dry else return wash + "  A wash fits before {deadline}, but a dry doesn't.\n"
-  wash + "  Dry  {describe_load(dry, heading_time, clock)}\n  Both fit before {deadline}.\n"
+  wash + "  Dry  {describe_turn(dry, heading_time, clock)}\n  Both fit before {deadline}.\n"
 }
 
 fn plan_lines(plan: Plan, heading_time: Moment, clock: WallClock) -> Text {
   var lines = ""
-  for turn in plan.turns {
-    step = if turn.load.on.machine.kind is :washer { "Wash" } else { "Dry " }
-    lines += "  Load {turn.index + 1}  {step} {describe_load(turn.load, heading_time, clock)}\n"
+  for step in plan.steps {
+    verb = if step.turn.on.machine.kind is :washer { "Wash" } else { "Dry " }
+    lines += "  Load {step.load_index + 1}  {verb} {describe_turn(step.turn, heading_time, clock)}\n"
   }
 
   deadline = describe_deadline(plan.deadline, heading_time, clock)
@@ -134,10 +136,10 @@ fn describe_deadline(deadline: Deadline, heading_time: Moment, clock: WallClock)
   }
 }
 
-fn describe_load(load: Load, heading_time: Moment, clock: WallClock) -> Text {
-  start = clock.time_after(heading_time, load.span.start)
-  end = clock.time_after(load.span.start, load.span.end)
-  "{start}–{end}  {printf.replace_control_chars(load.on.machine.name)}"
+fn describe_turn(turn: Turn, heading_time: Moment, clock: WallClock) -> Text {
+  start = clock.time_after(heading_time, turn.span.start)
+  end = clock.time_after(turn.span.start, turn.span.end)
+  "{start}–{end}  {printf.replace_control_chars(turn.on.machine.name)}"
 }
 
 fn WallClock.date_and_time(self, time: Moment) -> Text {

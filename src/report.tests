@@ -4,7 +4,7 @@ import time
 import ./asked { parse_loads }
 import ./outlooks { Status }
 import ./plan { advise }
-import ./room { Machine, Period }
+import ./room { Period }
 import ./samples { dryer, minute, minutes, room_of, washer }
 
 fn utc(date_and_time: Str) -> Moment {

@@ -1,75 +1,75 @@
 // Gives times to several loads, once their machines and their order have been chosen.
 import ./asked { AskedLoad }
 import ./outlooks { Outlook }
-import ./plan { Load, first_load, is_whole_load, moving_time }
 import ./room { Kind, Span }
+import ./turns { Turn, first_turn, is_whole_turn, moving_time }
 import ./windows { Deadline }
 
-// A wash or a dry, as the positions of its load among those asked for and of its machine's outlook.
-pub data Step { load: Size, machine: Size }
+// Puts a load in a machine, at no time yet. They're positions among the loads and the outlooks.
+pub data Assignment { load_index: Size, machine_index: Size }
 
-// A wash or a dry for the load at `index`, which is one less than its number.
-pub data Turn { index: Size, load: Load }
+// A turn in a plan, and the load that it's for. A load's index is one less than its number.
+pub data Step { load_index: Size, turn: Turn }
 
 pub data Plan {
-  turns: List<Turn>,  // In order of start, and then of load.
+  steps: List<Step>,  // In order of start, and then of load.
   left_out: List<Size>,
   deadline: Deadline,
 }
 
-pub fn Plan.spans(self) -> List<Span> { @turns.map(turn => turn.load.span) }
+pub fn Plan.spans(self) -> List<Span> { @steps.map(step => step.turn.span) }
 
 spec fn share_machine(a: Outlook, b: Outlook) -> Bool {
   a.machine.id == b.machine.id and a.machine.kind == b.machine.kind
 }
 
-spec fn follows(later: Turn, earlier: Turn) -> Bool {
-  later.load.span.start - earlier.load.span.end >= 5m
+spec fn follows(later: Step, earlier: Step) -> Bool {
+  later.turn.span.start - earlier.turn.span.end >= 5m
 }
 
 // Two loads in one machine are at least five minutes apart, and so are a wash and its dry.
-pub spec fn are_kept_apart(turns: [Turn]) -> Bool {
-  every a in turns {
-    every b in turns {
-      if a.index != b.index {
-        if share_machine(a.load.on, b.load.on) { follows(a, b) or follows(b, a) }
+spec fn are_kept_apart(steps: [Step]) -> Bool {
+  every a in steps {
+    every b in steps {
+      if a.load_index != b.load_index {
+        if share_machine(a.turn.on, b.turn.on) { follows(a, b) or follows(b, a) }
       } else {
-        if a.load.on.machine.kind is :washer and b.load.on.machine.kind is :dryer { follows(b, a) }
+        if a.turn.on.machine.kind is :washer and b.turn.on.machine.kind is :dryer { follows(b, a) }
       }
     }
   }
 }
 
 // Likewise for laundry that's in a washer now, whether or not it's in the plan.
-pub spec fn waits_for_washers(turn: Turn, loads: [AskedLoad], outlooks: [Outlook]) -> Bool {
+spec fn waits_for_washers(step: Step, loads: [AskedLoad], outlooks: [Outlook]) -> Bool {
   every index, asked in loads {
     every washer in outlooks {
       is_in_it = asked is :in_washer(name, _)
         and washer.machine.kind is :washer
         and washer.machine.name == name
-      if is_in_it and (turn.index == index or share_machine(turn.load.on, washer)) {
-        turn.load.span.start - washer.ready >= 5m
+      if is_in_it and (step.load_index == index or share_machine(step.turn.on, washer)) {
+        step.turn.span.start - washer.ready >= 5m
       }
     }
   }
 }
 
 // It's a step that was asked for, on one of these machines, and has all the time that it needs.
-pub spec fn is_as_asked(turn: Turn, loads: [AskedLoad], outlooks: [Outlook]) -> Bool {
-  turn.index < loads.size and match loads[turn.index] {
-    :unwashed(wash, dry) => is_whole_load(turn.load, :washer, wash.length, outlooks)
-      or (dry is some(program) and is_whole_load(turn.load, :dryer, program.length, outlooks))
-    :in_washer(_, dry) => is_whole_load(turn.load, :dryer, dry.length, outlooks)
+spec fn is_as_asked(step: Step, loads: [AskedLoad], outlooks: [Outlook]) -> Bool {
+  step.load_index < loads.size and match loads[step.load_index] {
+    :unwashed(wash, dry) => is_whole_turn(step.turn, :washer, wash.length, outlooks)
+      or (dry is some(program) and is_whole_turn(step.turn, :dryer, program.length, outlooks))
+    :in_washer(_, dry) => is_whole_turn(step.turn, :dryer, dry.length, outlooks)
   }
 }
 
-spec fn turns_on(kind: Kind, index: Int, turns: [Turn]) -> Int {
-  turns.count(turn => turn.index == index and turn.load.on.machine.kind == kind)
+spec fn steps_on(kind: Kind, index: Int, steps: [Step]) -> Int {
+  steps.count(step => step.load_index == index and step.turn.on.machine.kind == kind)
 }
 
-// The load either has one turn for each of its steps, or has none and is listed as left out.
-spec fn is_accounted_for(index: Int, asked: AskedLoad, turns: [Turn], left_out: [Size]) -> Bool {
-  (washes, dries) = (turns_on(:washer, index, turns), turns_on(:dryer, index, turns))
+// The load either has each of the steps that it needs, or has none and is listed as left out.
+spec fn is_accounted_for(index: Int, asked: AskedLoad, steps: [Step], left_out: [Size]) -> Bool {
+  (washes, dries) = (steps_on(:washer, index, steps), steps_on(:dryer, index, steps))
   if left_out.any(listed => listed == index) {
     washes == 0 and dries == 0
   } else {
@@ -80,93 +80,99 @@ spec fn is_accounted_for(index: Int, asked: AskedLoad, turns: [Turn], left_out: 
   }
 }
 
-pub spec fn accounts_for(plan: Plan, loads: [AskedLoad]) -> Bool {
-  every index, asked in loads { is_accounted_for(index, asked, plan.turns, plan.left_out) }
+spec fn accounts_for(plan: Plan, loads: [AskedLoad]) -> Bool {
+  every index, asked in loads { is_accounted_for(index, asked, plan.steps, plan.left_out) }
+}
+
+pub spec fn is_workable(plan: Plan, outlooks: [Outlook], loads: [AskedLoad]) -> Bool {
+  are_kept_apart(plan.steps) and accounts_for(plan, loads) and every step in plan.steps {
+    is_as_asked(step, loads, outlooks) and waits_for_washers(step, loads, outlooks)
+  }
 }
 
 spec fn is_placed(
-  turn: Turn,
+  step: Step,
   loads: [AskedLoad],
   outlooks: [Outlook],
   from: Moment,
   deadline: Deadline,
 ) -> Bool {
-  is_as_asked(turn, loads, outlooks)
-    and waits_for_washers(turn, loads, outlooks)
-    and from <= turn.load.span.start
-    and turn.load.span.end <= deadline.time()
+  is_as_asked(step, loads, outlooks)
+    and waits_for_washers(step, loads, outlooks)
+    and from <= step.turn.span.start
+    and step.turn.span.end <= deadline.time()
 }
 
 // Begins each step as soon as `from`, its machine and the steps before it allow. Returns none
 // unless the order holds whole loads, with each wash before its dry, and fits before the deadline.
 pub fn lay_out(
-  order: [Step],
+  order: [Assignment],
   loads: [AskedLoad],
   outlooks: [Outlook],
   from: Moment,
   deadline: Deadline,
 ) -> Plan? {
   claim if result is some(plan) {
-    are_kept_apart(plan.turns) and accounts_for(plan, loads) and plan.deadline == deadline
+    are_kept_apart(plan.steps) and accounts_for(plan, loads) and plan.deadline == deadline
   }
 
   claim if result is some(plan) {
-    every turn in plan.turns { is_placed(turn, loads, outlooks, from, deadline) }
+    every step in plan.steps { is_placed(step, loads, outlooks, from, deadline) }
   }
 
-  var turns = List<Turn>()
-  for step in order {
-    turns.push(try next_turn(step, turns, loads, outlooks, from, deadline))
+  var steps = List<Step>()
+  for assignment in order {
+    steps.push(try next_step(assignment, steps, loads, outlooks, from, deadline))
   }
 
-  turns.sort_by(turn => (turn.load.span.start, turn.index))
-  left_out = try left_out_of(turns, loads)
-  Plan { turns, left_out, deadline }
+  steps.sort_by(step => (step.turn.span.start, step.load_index))
+  left_out = try left_out_of(steps, loads)
+  Plan { steps, left_out, deadline }
 }
 
-fn next_turn(
-  step: Step,
-  turns: [Turn],
+fn next_step(
+  assignment: Assignment,
+  steps: [Step],
   loads: [AskedLoad],
   outlooks: [Outlook],
   from: Moment,
   deadline: Deadline,
-) -> Turn? {
+) -> Step? {
   claim if result is some(next) { is_placed(next, loads, outlooks, from, deadline) }
   claim if result is some(next) {
-    every turn in turns {
-      if turn.index == next.index {
-        next.load.on.machine.kind is :dryer and follows(next, turn)
+    every step in steps {
+      if step.load_index == next.load_index {
+        next.turn.on.machine.kind is :dryer and follows(next, step)
       } else {
-        if share_machine(turn.load.on, next.load.on) { follows(next, turn) }
+        if share_machine(step.turn.on, next.turn.on) { follows(next, step) }
       }
     }
   }
 
-  on = outlooks[step.machine]
-  program = try loads[step.load].program(on.machine.kind)
-  if on.machine.kind is :washer and turns.any(turn => turn.index == step.load) { return none }
+  (load_index, on) = (assignment.load_index, outlooks[assignment.machine_index])
+  program = try loads[load_index].program(on.machine.kind)
+  if on.machine.kind is :washer and steps.any(step => step.load_index == load_index) { return none }
 
   var start = max(from, emptied_at(on, loads, outlooks))
-  if washed_at(loads[step.load], outlooks) is some(washed) {
+  if washed_at(loads[load_index], outlooks) is some(washed) {
     start = max(start, washed + moving_time)
   }
 
   spec earliest = start
-  for at, turn in turns {
+  for at, step in steps {
     invariant earliest <= start
-    invariant every before in turns[..at] {
-      if before.index == step.load or share_machine(before.load.on, on) {
-        before.load.span.end + 5m <= start
+    invariant every before in steps[..at] {
+      if before.load_index == load_index or share_machine(before.turn.on, on) {
+        before.turn.span.end + 5m <= start
       }
     }
 
-    if turn.index == step.load or turn.load.on.machine.is_same_as(on.machine) {
-      start = max(start, turn.load.span.end + moving_time)
+    if step.load_index == load_index or step.turn.on.machine.is_same_as(on.machine) {
+      start = max(start, step.turn.span.end + moving_time)
     }
   }
 
-  Turn { index: step.load, load: try first_load(on, start, deadline, program.length) }
+  Step { load_index, turn: try first_turn(on, start, deadline, program.length) }
 }
 
 // If the load is in a washer already, returns when its wash is taken to end.
@@ -196,22 +202,22 @@ pub fn emptied_at(on: Outlook, loads: [AskedLoad], outlooks: [Outlook]) -> Momen
   time
 }
 
-// Lists the loads that have no turn. Returns none if any other hasn't just the turns that it needs.
-fn left_out_of(turns: [Turn], loads: [AskedLoad]) -> List<Size>? {
+// Lists the loads that have no step. Returns none if any other hasn't just the steps that it needs.
+fn left_out_of(steps: [Step], loads: [AskedLoad]) -> List<Size>? {
   claim if result is some(left_out) {
-    every index, asked in loads { is_accounted_for(index, asked, turns, left_out) }
+    every index, asked in loads { is_accounted_for(index, asked, steps, left_out) }
   }
 
   var left_out = List<Size>()
   for index, load in loads {
-    invariant every done in 0..index { is_accounted_for(done, loads[done], turns, left_out) }
+    invariant every done in 0..index { is_accounted_for(done, loads[done], steps, left_out) }
     invariant every listed in left_out { listed < index }
 
-    washes = turns.count(turn => turn.index == index and turn.load.on.machine.kind == :washer)
-    dries = turns.count(turn => turn.index == index and turn.load.on.machine.kind == :dryer)
+    washes = steps.count(step => step.load_index == index and step.turn.on.machine.kind == :washer)
+    dries = steps.count(step => step.load_index == index and step.turn.on.machine.kind == :dryer)
     if washes + dries == 0 {
       left_out.push(index)
-    } else if washes != turns_needed(load, :washer) or dries != turns_needed(load, :dryer) {
+    } else if washes != steps_needed(load, :washer) or dries != steps_needed(load, :dryer) {
       return none
     }
   }
@@ -219,6 +225,6 @@ fn left_out_of(turns: [Turn], loads: [AskedLoad]) -> List<Size>? {
   left_out
 }
 
-fn turns_needed(load: AskedLoad, kind: Kind) -> Int {
+fn steps_needed(load: AskedLoad, kind: Kind) -> Int {
   if load.program(kind) is none { 0 } else { 1 }
 }

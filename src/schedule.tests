@@ -10,16 +10,16 @@ fn machines() -> List<Outlook> {
   )
 }
 
-// Each step is a load's position and a machine's. The plan may run from minute 10 to minute 300.
+// Each pair is a load's position and a machine's. The plan may run from minute 10 to minute 300.
 fn plan_of(loads: [Text], order: [(Size, Size)], outlooks: [Outlook] = machines()) -> Plan? {
-  steps = order.map(((load, machine)) => Step { load, machine })
-  lay_out(steps, parse_loads(loads), outlooks, minute(10), :closing(minute(300)))
+  assignments = order.map(((load_index, machine_index)) => Assignment { load_index, machine_index })
+  lay_out(assignments, parse_loads(loads), outlooks, minute(10), :closing(minute(300)))
 }
 
 fn Plan.lines(self) -> List<Text> {
-  @turns.map(turn => {
-    (start, end) = ((turn.load.span.start - minute(0)) / 1m, (turn.load.span.end - minute(0)) / 1m)
-    "{turn.index} {turn.load.on.machine.id} {start}-{end}"
+  @steps.map(step => {
+    (start, end) = ((step.turn.span.start - minute(0)) / 1m, (step.turn.span.end - minute(0)) / 1m)
+    "{step.load_index} {step.turn.on.machine.id} {start}-{end}"
   })
 }
 

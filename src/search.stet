@@ -5,22 +5,22 @@
 // each, but only for as long as they could still beat the best plan so far.
 import ./asked { AskedLoads, Program, max_loads }
 import ./outlooks { Outlook }
-import ./plan { moving_time }
 import ./room { Kind, Length, Span }
-import ./schedule { Step, emptied_at, washed_at }
-import ./windows { Window }
+import ./schedule { Plan, Assignment, emptied_at, is_workable, lay_out, washed_at }
+import ./turns { moving_time }
+import ./windows { Window, fit_in }
 
 // The tests of a plan, in order. The lower rank is the better one.
-pub data Rank {
+data Rank {
   misses_grace: Bool,
   is_left_out: [Bool; max_loads],
   end: Moment,
   done: [Moment; max_loads],
 }
 
-pub Rank is Ordered
+Rank is Ordered
 
-pub data Choice { order: List<Step>, rank: Rank }
+data Choice { order: List<Assignment>, rank: Rank }
 
 // A machine, and the first time at which it can take one of the loads.
 data Station { position: Size, free: Moment, usual_length: Length }
@@ -37,7 +37,7 @@ fn Stage.time(self) -> Moment? {
 
 // A part of a plan.
 data Draft {
-  order: List<Step> = [],
+  order: List<Assignment> = [],
   stages: [Stage; max_loads] = [:left_out; max_loads],
   begins_in_period: Bool = false,
   keeps_booking: Bool = false,
@@ -45,8 +45,34 @@ data Draft {
 
 data Search { loads: AskedLoads, window: Window }
 
+// Returns the best plan in any of a period's windows.
+pub fn best_plan(windows: [Window], outlooks: [Outlook], loads: AskedLoads) -> Plan? {
+  claim if result is some(plan) {
+    is_workable(plan, outlooks, loads) and any window in windows {
+      plan.deadline == window.deadline and fit_in(window, plan.steps.map(step => step.turn.span))
+    }
+  }
+
+  var best: Plan? = none, best_rank: Rank? = none
+  for window in windows {
+    choice = best_order(loads, outlooks, window) else continue
+    if best_rank is some(rank) and rank <= choice.rank { continue }
+
+    plan = lay_out(choice.order, loads, outlooks, window.start, window.deadline)
+      else panic("the search chooses whole loads that fit")
+    if not plan.steps.any(step => step.turn.span.start < window.period_end) {
+      panic("the search chooses a plan that begins within its period")
+    }
+
+    best = plan
+    best_rank = choice.rank
+  }
+
+  best
+}
+
 // Returns none if no load fits.
-pub fn best_order(loads: AskedLoads, outlooks: [Outlook], window: Window) -> Choice? {
+fn best_order(loads: AskedLoads, outlooks: [Outlook], window: Window) -> Choice? {
   var search = Search { loads, window }
   (washers, dryers) = (search.stations(:washer, outlooks), search.stations(:dryer, outlooks))
   var drafts = search.first_drafts(outlooks)
@@ -244,7 +270,7 @@ fn Search.with_step(
   span: Span,
   stage: Stage,
 ) -> Draft {
-  draft.order.push(Step { load: index, machine: station.position })
+  draft.order.push(Assignment { load_index: index, machine_index: station.position })
   draft.stages[index] = stage
   if span.start < @window.period_end { draft.begins_in_period = true }
   if @window.grace is some(grace) and span.runs_during(grace) { draft.keeps_booking = true }
