@@ -1,5 +1,6 @@
 // Decides whether a booking still stands.
 import ./power { PowerLog, show_quiet }
+import ./request { Request }
 import ./room { Board, Machine, Period, Span }
 import ./touches { is_work }
 
@@ -104,6 +105,13 @@ pub fn Room.standing(self, period: Period, now: Moment) -> Standing {
 
   is_shown_quiet = not @logs.is_empty() and @logs.all(log => log.is_quiet_throughout(grace))
   if is_shown_quiet { :released } else { :unverified }
+}
+
+// If it's the resident's booking and is waiting for a start, returns its grace period.
+pub fn awaited_grace(room: Room, period: Period, request: Request) -> Span? {
+  if period.booked_by != request.apartment { return none }
+  if room.standing(period, request.now) is not :awaited(_) { return none }
+  room.board.grace_period(period)
 }
 
 fn is_active_during(log: PowerLog, span: Span) -> Bool {

@@ -6,12 +6,12 @@ import io
 import settings
 import tasks
 import web
+import ./advice { advise }
 import ./asked { LoadError, check_washers, parse_loads }
 import ./board { Minutes }
 import ./bookings { Room, are_logs_of }
 import ./meters
 import ./outlooks { outlook }
-import ./plan { advise }
 import ./power { PowerLog }
 import ./report { report }
 import ./request { Request }

@@ -3,13 +3,15 @@ import printf
 import tzdata
 import unicode
 import zone
+import ./advice { Advice }
 import ./outlooks { Outlook }
-import ./plan { Advice, Suggestion }
 import ./recognition { Estimate }
 import ./request { Request }
 import ./room { Span }
 import ./schedule { Plan }
+import ./suggestion { Suggestion }
 import ./turns { Turn }
+import ./warnings { Warnings }
 import ./windows { Deadline }
 
 // Shows times as the clock in the laundry room does, wherever the resident is.
@@ -64,17 +66,17 @@ fn period_lines(advice: Advice, request: Request, clock: WallClock) -> Text {
     :no_load_fits => "  No load fits.\n"
   }
 
-  heading + lines + warnings(advice, span.start, clock)
+  heading + lines + warning_lines(advice.warnings, span.start, clock)
 }
 
-fn warnings(advice: Advice, heading_time: Moment, clock: WallClock) -> Text {
+fn warning_lines(warnings: Warnings, heading_time: Moment, clock: WallClock) -> Text {
   var lines = ""
-  if advice.missed_start is some(release) {
+  if warnings.missed_start is some(release) {
     lines += "  But your booking will be released at {clock.time_after(heading_time, release)} "
       + "unless something is started by then.\n"
   }
 
-  if advice.uncertain_grace is some(grace) {
+  if warnings.uncertain_grace is some(grace) {
     start = clock.time_after(heading_time, grace.start)
     end = clock.time_after(heading_time, grace.end)
     lines += "  To keep your booking, a machine has to work between {start} and {end}. "

@@ -1,9 +1,9 @@
 // In 2027, Sweden's clocks go forward at 01:00 UTC on 28 March, and back at 01:00 UTC on 31
 // October.
 import time
+import ./advice { advise }
 import ./asked { parse_loads }
 import ./outlooks { Status }
-import ./plan { advise }
 import ./room { Period }
 import ./samples { dryer, minute, minutes, room_of, washer }
 

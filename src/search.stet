@@ -6,7 +6,7 @@
 import ./asked { AskedLoads, Program, max_loads }
 import ./outlooks { Outlook }
 import ./room { Kind, Length, Span }
-import ./schedule { Plan, Assignment, emptied_at, is_workable, lay_out, washed_at }
+import ./schedule { Assignment, Plan, emptied_at, is_workable, lay_out, washed_at }
 import ./turns { moving_time }
 import ./windows { Window, fit_in }
 
@@ -49,7 +49,7 @@ data Search { loads: AskedLoads, window: Window }
 pub fn best_plan(windows: [Window], outlooks: [Outlook], loads: AskedLoads) -> Plan? {
   claim if result is some(plan) {
     is_workable(plan, outlooks, loads) and any window in windows {
-      plan.deadline == window.deadline and fit_in(window, plan.steps.map(step => step.turn.span))
+      plan.deadline == window.deadline and fit_in(window, plan.spans())
     }
   }
 

@@ -1,6 +1,6 @@
 import random
 import ./asked { parse_loads }
-import ./room { Machine }
+import ./room { Length, Machine }
 import ./samples { dryer, log_of, minute, minutes, quiet, room_of, washer }
 
 fn ready_at(ready: Int, take machine: Machine, usual_length: Length = 60m) -> Outlook {
@@ -226,7 +226,7 @@ test "the resident's booking is kept, or they're warned, by the grace period sin
   expect advice.suggestion()?.end() == best.map(slots => minute(5 * (slots[0] + slots.size))).min()
 
   is_lost = keeping.is_empty() and not washes.is_empty()
-  expect advice.missed_start == if is_lost { some(minute(5 * first + 15)) } else { none }
+  expect advice.warnings.missed_start == if is_lost { some(minute(5 * first + 15)) } else { none }
 }
 
 // The model below tries every plan. It's written from the rules in NOTES.md, and counts in slots.
