@@ -1,17 +1,7 @@
 import random
 import ./asked { parse_loads }
-import ./room { Length, Machine }
-import ./samples { dryer, log_of, minute, minutes, quiet, room_of, washer }
-
-fn ready_at(ready: Int, take machine: Machine, usual_length: Length = 60m) -> Outlook {
-  Outlook { machine, status: :free, ready: minute(ready), usual_length }
-}
-
-fn open(start: Int, end: Int) -> Period { Period { span: minutes(start, end), booked_by: none } }
-
-fn booked(start: Int, end: Int, apartment: Str = "1101") -> Period {
-  Period { span: minutes(start, end), booked_by: apartment }
-}
+import ./room { Machine }
+import ./samples { booked, dryer, log_of, minute, minutes, open, quiet, ready_at, room_of, washer }
 
 fn at_minute_30() -> Request {
   Request { apartment: "1203", now: minute(30), answered_at: minute(30), until: minute(600) }
@@ -407,7 +397,7 @@ test "a plan is the best of all that could be made" (
 }
 
 // Drawn inputs are mostly small, so these have four or five loads, and time for most of them.
-test "so is a plan for many loads" {
+test "a plan for four or five loads is the best of all that could be made" {
   var rng = random.new(each(0..30))
   holders: [Holder] = [:nobody, :me]
   board: List<(Hour, Hours, Holder)> = [

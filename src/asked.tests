@@ -18,7 +18,7 @@ test "minutes are written as for --wash" {
   expect parse_loads(["+60+045"]) == [:unwashed(lasting(60), lasting(45))]
 }
 
-test "any other form is refused" {
+test "a load that isn't WASH+DRY is refused" {
   value = each<Text>(
     "",
     "60",

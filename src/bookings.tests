@@ -1,10 +1,10 @@
 import ./power { Reading }
 import ./room { Watts }
-import ./samples { Stretch, log_of, minute, minutes, quiet, readings_of, room_of, washer }
+import ./samples { Stretch, booked, log_of, minute, quiet, readings_of, room_of, washer }
 
 // The standing of a booking whose grace period is from minute 10 to minute 25.
 fn standing_at(now: Int, take logs: List<PowerLog>) -> Standing {
-  booking = Period { span: minutes(10, 190), booked_by: "1101" }
+  booking = booked(10, 190)
   room_of([booking], logs).standing(booking, minute(now))
 }
 
@@ -53,7 +53,7 @@ test "a grace period that falls between two readings is released only if both ar
     Reading { at: minute(10) - 15s, watts: Watts(before) },
     Reading { at: minute(11) + 15s, watts: Watts(after) },
   ]
-  booking = Period { span: minutes(10, 190), booked_by: "1101" }
+  booking = booked(10, 190)
   room = room_of([booking], [PowerLog(washer(), readings, minute(12))], grace: 1m)
   expect room.standing(booking, minute(12))
     == if before == 3 and after == 3 { :released } else { :unverified }
@@ -66,7 +66,7 @@ test "a booking is judged by the 15 minutes after both it and its period began, 
   odd_minute: Minute,
   is_missed: Bool,
 ) {
-  booking = Period { span: minutes(10, 40), booked_by: "1101", booked_at: minute(booked_at) }
+  booking = Period { ..booked(10, 40), booked_at: minute(booked_at) }
   odd: Stretch = if is_missed { :silent(1) } else { :draws(150, 1) }
   readings = readings_of([quiet(odd_minute), odd, quiet(80)])
   first = max(booked_at, 10)

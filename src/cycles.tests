@@ -1,10 +1,8 @@
-import ./samples { Stretch, log_of, minute, minutes, quiet, washer }
+import ./samples { Stretch, length_of, log_of, minute, minutes, quiet, washer, with_rests }
 
 // The state at the last minute that the stretches cover.
 fn state_after(stretches: [Stretch]) -> State {
-  length = stretches.sum(stretch => stretch.length())
-
-  state(log_of(stretches), minute(length - 1))
+  state(log_of(stretches), minute(length_of(stretches) - 1))
 }
 
 test "a machine is free once it's been quiet for the allowed pause, and no sooner" {
@@ -44,7 +42,7 @@ test "only whole, unbroken cycles of a plausible length are learned from" {
 }
 
 fn is_learned_from(cycle: [Stretch]) -> Bool {
-  earlier_cycles(log_of([quiet(20)] + cycle + [quiet(20)])).size == 1
+  earlier_cycles(log_of(with_rests([cycle]))).size == 1
 }
 
 test is_learned_from {

@@ -1,11 +1,9 @@
 import ./samples {
-  Stretch, cotton_wash, dryer, log_of, minutes, quick_wash, quiet, rinse, tumble_dry,
+  Stretch, cotton_wash, dryer, log_of, minutes, quick_wash, quiet, rinse, tumble_dry, with_rests,
 }
 
 fn single_lengths(earlier: [List<Stretch>]) -> List<Int> {
-  var history: List<Stretch> = [quiet(20)]
-  for cycle in earlier { history += cycle + [quiet(20)] }
-  single_loads(log_of(history)).map(single => single.steps.size)
+  single_loads(log_of(with_rests(earlier))).map(single => single.steps.size)
 }
 
 test "cycles that held several loads aren't learned from" {
@@ -21,14 +19,14 @@ test "a program that goes on after a soak is a single load" {
 
 test "a dryer that's reloaded after its cool tumble held two loads" {
   two = tumble_dry() + [quiet(4)] + tumble_dry()
-  log = log_of([quiet(20)] + two + [quiet(20)] + tumble_dry() + [quiet(20)], dryer())
+  log = log_of(with_rests([two, tumble_dry()]), dryer())
   expect single_loads(log).map(single => single.steps.size) == [50]
 }
 
 test "a second load's washing isn't taken for a spin because the first load was gentler" {
   gentle: List<Stretch> = [:draws(70, 30), :draws(300, 4)]
   until_soak = cotton_wash()[..3]
-  history = [quiet(20)] + gentle + [quiet(20)] + until_soak + [quiet(20)] + rinse() + [quiet(20)]
+  history = with_rests([gentle, until_soak, rinse()])
   log = log_of(gentle + [quiet(4)] + cotton_wash())
 
   // The cotton wash goes on at minute 76, after its soak.

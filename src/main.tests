@@ -6,7 +6,9 @@ import server/scenarios {
   Behavior, CommandResult, FakeResponse, PeerRequest, Peers, checkpoint, move_clock, peer_address,
   run_command, set_peer, set_peer_behavior,
 }
-import ./samples { Stretch, cotton_wash, minute, quick_wash, quiet, readings_of, rinse, tumble_dry }
+import ./samples {
+  Stretch, cotton_wash, length_of, minute, quick_wash, quiet, readings_of, rinse, tumble_dry,
+}
 
 with scenarios
 
@@ -30,7 +32,7 @@ fn Laundry.list(edit self, start: Int, end: Int, booked_by: Str?, booked_at: Str
 
 // The stretches end with the reading at 10:00.
 fn Laundry.meter(edit self, id: Str, stretches: [Stretch]) {
-  shift = at(0) - minute(stretches.sum(stretch => stretch.length()) - 1)
+  shift = at(0) - minute(length_of(stretches) - 1)
   @meters[id] = Map.of(readings_of(stretches), reading => (reading.at + shift, "{reading.watts}"))
 }
 

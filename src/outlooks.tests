@@ -1,7 +1,7 @@
 import ./power { Reading }
 import ./samples {
-  Stretch, cotton_wash, dryer, log_of, minute, quick_wash, quiet, readings_of, rinse, tumble_dry,
-  washer,
+  Stretch, cotton_wash, dryer, length_of, log_of, minute, quick_wash, quiet, readings_of, rinse,
+  tumble_dry, washer, with_rests,
 }
 
 fn outlook_at(now: Int, stretches: [Stretch]) -> Outlook {
@@ -49,9 +49,7 @@ test "a machine that nothing is known about may have just begun its longest prog
 }
 
 fn usual_length_after(lengths: [Int]) -> Duration {
-  var stretches: List<Stretch> = [quiet(20)]
-  for length in lengths { stretches += [:draws(150, length), quiet(20)] }
-  outlook_at(1000, stretches).usual_length
+  outlook_at(1000, with_rests(lengths.map(length => [:draws(150, length)]))).usual_length
 }
 
 test usual_length_after {
@@ -181,7 +179,7 @@ fn Visit.stretches(self, is_dryer: Bool, door: Stretch) -> List<Stretch> {
 
 fn latest_outlook(stretches: [Stretch], is_dryer: Bool) -> Outlook {
   log = log_of(stretches, if is_dryer { dryer() } else { washer() })
-  outlook(log, minute(stretches.sum(stretch => stretch.length()) - 1))
+  outlook(log, minute(length_of(stretches) - 1))
 }
 
 test "once the machine has worked again or is free, no touch after a spin makes any difference" (
@@ -256,7 +254,7 @@ test "however long a familiar load and the touches after it, it's free a pause a
 
   var stretches = [quiet(20)] + load + [quiet(20)] + load
   for soak in soaks.first_items(20) {
-    since = minute(stretches.sum(stretch => stretch.length()))
+    since = minute(length_of(stretches))
     stretches.push(quiet(soak))
 
     // In the first minutes it may still be said to be finishing.

@@ -2,8 +2,8 @@ import random
 import ./loads { single_loads }
 import ./power { Reading }
 import ./samples {
-  Stretch, cotton_wash, dryer, log_of, minute, minutes, quick_wash, quiet, readings_of, rinse,
-  tumble_dry, washer,
+  Stretch, cotton_wash, dryer, length_of, log_of, minute, minutes, quick_wash, quiet, readings_of,
+  rinse, tumble_dry, washer, with_rests,
 }
 
 // Runs the earlier cycles with rests between them, and starts the current one at minute 0. Returns
@@ -15,9 +15,7 @@ fn forecast_at(
   take machine: Machine = washer(),
   seed: u64? = none,
 ) -> Forecast {
-  var history: List<Stretch> = [quiet(20)]
-  for cycle in earlier { history += cycle + [quiet(20)] }
-
+  history = with_rests(earlier)
   history_length = 1m * readings_of(history).size
   var readings = readings_of(history + current + [quiet(20)]), rng = random.new(seed else 0)
   for edit reading in readings {
@@ -154,8 +152,6 @@ fn Interrupted.second_half(self) -> List<Stretch> {
 
 fn Interrupted.whole(self) -> List<Stretch> { @first_half() + [quiet(@pause)] + @second_half() }
 
-fn length_of(stretches: [Stretch]) -> Int { stretches.sum(stretch => stretch.length()) }
-
 // What else the machine ran that week. The halves are what's seen of a run that was stopped for
 // longer than the allowed pause.
 type Other = short_program | cold_program | first_half | second_half
@@ -175,8 +171,7 @@ test "a program that soaks is learned and timed whole, whatever else the machine
   others: Others,
 ) {
   earlier = others.map(other => program.other(other)) + [program.whole()]
-  history = [quiet(20)] + earlier.flat_map(cycle => cycle + [quiet(20)])
-  expect single_loads(log_of(history, program.machine())).size == earlier.size
+  expect single_loads(log_of(with_rests(earlier), program.machine())).size == earlier.size
 
   (soak_start, end) = (length_of(program.first_half()), length_of(program.whole()))
   for now in soak_start..=soak_start + program.pause {
@@ -208,7 +203,7 @@ test "a quiet ends a load just when it comes within a minute of a spin or a cool
   first = works_on_after_spin(minutes_more, is_dry)
   second: List<Stretch> = if is_dry { [:draws(2400, 15), :draws(200, 3)] } else { rinse() }
   whole = first + [quiet(7)] + second
-  history = [quiet(20)] + [first, second, whole].flat_map(cycle => cycle + [quiet(20)])
+  history = with_rests([first, second, whole])
   learned = single_loads(log_of(history, machine)).map(single => single.steps.size)
   is_reload = minutes_more <= 1
   expect learned.has(length_of(whole)) == not is_reload
@@ -268,7 +263,7 @@ test "a lit display doesn't change what the rest of a cycle is called" (
 ) {
   lit = display.stretches()
   phases = [program.whole(), program.whole() + lit, lit[1..] + program.whole()].map(cycle => {
-    learned = single_loads(log_of([quiet(20)] + cycle + [quiet(20)], program.machine()))
+    learned = single_loads(log_of(with_rests([cycle]), program.machine()))
     learned[0].steps.map(step => step.phase)
   })
 
@@ -332,7 +327,7 @@ test "the quiet after a load doesn't make it too long to be like an earlier one"
   expect forecast_at(53, slow, [quick_wash()]) == :quiet_at_end(minute(45))
 }
 
-test "nor is what came before a short quiet like a cycle that it outlasted by more than half" {
+test "what came before a short quiet isn't like a cycle that it outlasted by more than half" {
   (washing, is_like) = each((26, true), (27, false))
   slow: List<Stretch> = [:draws(120, 3), :draws(2000, 10), :draws(150, washing), :draws(500, 7)]
   found = forecast_at(60, slow + [quiet(4)] + quick_wash(), [quick_wash()])

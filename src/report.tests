@@ -5,7 +5,7 @@ import ./advice { advise }
 import ./asked { parse_loads }
 import ./outlooks { Status }
 import ./room { Period }
-import ./samples { dryer, minute, minutes, room_of, washer }
+import ./samples { booked, dryer, minutes, open, ready_at, room_of, washer }
 
 fn utc(date_and_time: Str) -> Moment {
   time.parse("2027-{date_and_time}:00Z") else panic("it's a date and a time")
@@ -22,10 +22,7 @@ fn request_at(now: Str) -> Request {
 // Both machines are free, and each takes an hour.
 fn report_at(now: Str, take periods: List<Period>) -> Text {
   request = request_at(now)
-  outlooks = [washer(), dryer()].map(machine => {
-    Outlook { machine, status: :free, ready: request.now, usual_length: 1h }
-  })
-
+  outlooks = [washer(), dryer()].map(machine => ready_at(0, machine))
   report(outlooks, advise(room_of(periods, []), outlooks, request), request)
 }
 
@@ -112,13 +109,10 @@ test "it warns just when a suggestion counts on a booking that it would let go" 
 ) {
   start = 5 * booking + 5
   periods: List<Period> = [
-    Period { span: minutes(0, start), booked_by: none },
-    Period { span: minutes(start, 600), booked_by: if is_own { "1203" } else { none } },
+    open(0, start),
+    if is_own { booked(start, 600, "1203") } else { open(start, 600) },
   ]
-  outlooks = [(washer(), washer_ready), (dryer(), dryer_ready)].map(((machine, ready)) => {
-    Outlook { machine, status: :free, ready: minute(5 * ready), usual_length: 30m }
-  })
-
+  outlooks = [ready_at(5 * washer_ready, washer(), 30m), ready_at(5 * dryer_ready, dryer(), 30m)]
   request = request_at("03-01T00:00")
   for advice in advise(room_of(periods, []), outlooks, request) {
     :suggested(suggestion) = advice.outcome else continue
@@ -135,11 +129,8 @@ test "it warns just when a suggestion counts on a booking that it would let go" 
 test "the warning names the first of the bookings in a row that would be let go" {
   (washer_ready, release) = each((0, "02:00"), (15, "02:00"), (16, "01:15"), (40, "01:15"))
   starts = each([0, 45, 90, 135], [135, 90, 45, 0], [90, 0, 135, 45])
-  periods = starts.map(start => Period { span: minutes(start, start + 45), booked_by: "1203" })
-  outlooks = [(washer(), washer_ready), (dryer(), 150)].map(((machine, ready)) => {
-    Outlook { machine, status: :free, ready: minute(ready), usual_length: 30m }
-  })
-
+  periods = starts.map(start => booked(start, start + 45, "1203"))
+  outlooks = [ready_at(washer_ready, washer(), 30m), ready_at(150, dryer(), 30m)]
   request = request_at("03-01T00:00")
   first = advise(room_of(periods, []), outlooks, request)[..1]
   var ending =
@@ -163,12 +154,8 @@ test "the last lines give the first booking that has no load, and the first that
   dryer_ready: Slot,
   is_plan: Bool,
 ) {
-  periods = [Period { span: minutes(0, 600), booked_by: none }]
-    + own.map(n => Period { span: minutes(20 * n, 20 * n + 20), booked_by: "1203" })
-  outlooks = [(washer(), washer_ready), (dryer(), dryer_ready)].map(((machine, ready)) => {
-    Outlook { machine, status: :free, ready: minute(5 * ready), usual_length: 30m }
-  })
-
+  periods = [open(0, 600)] + own.map(n => booked(20 * n, 20 * n + 20, "1203"))
+  outlooks = [ready_at(5 * washer_ready, washer(), 30m), ready_at(5 * dryer_ready, dryer(), 30m)]
   request = Request {
     ..request_at("03-01T00:00"),
     loads: parse_loads(if is_plan { ["usual+usual"] } else { [] }),

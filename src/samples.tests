@@ -1,5 +1,6 @@
 // Machines and readings for the other tests. Times are in minutes after an arbitrary midnight.
 import ./bookings { Room }
+import ./outlooks { Outlook }
 import ./power { PowerLog, Reading }
 import ./room { Board, Length, Machine, Period, Span, Watts }
 
@@ -25,13 +26,18 @@ pub fn dryer() -> Machine {
 // What a meter reports for a number of minutes.
 pub type Stretch = draws(Watts, Int) | silent(Int)
 
-pub fn Stretch.length(self) -> Int {
-  match self {
-    :draws(_, n) | :silent(n) => n
-  }
+pub fn length_of(stretches: [Stretch]) -> Int {
+  stretches.sum(stretch => match stretch {
+    :draws(_, length) | :silent(length) => length
+  })
 }
 
 pub fn quiet(length: Int) -> Stretch { :draws(3, length) }
+
+// The cycles in turn, with a rest of 20 minutes before, between and after them.
+pub fn with_rests(cycles: [List<Stretch>]) -> List<Stretch> {
+  [quiet(20)] + cycles.flat_map(cycle => cycle + [quiet(20)])
+}
 
 // Returns a reading for each minute that isn't silent, starting at minute 0.
 pub fn readings_of(stretches: [Stretch]) -> List<Reading> {
@@ -56,6 +62,19 @@ pub fn log_of(stretches: [Stretch], take machine: Machine = washer()) -> PowerLo
 pub fn room_of(take periods: List<Period>, take logs: List<PowerLog>, grace: Length = 15m) -> Room {
   machines = logs.map(log => log.machine)
   Room(Board { grace, machines, periods }, logs)
+}
+
+// It's free at minute `ready`.
+pub fn ready_at(ready: Int, take machine: Machine, usual_length: Length = 60m) -> Outlook {
+  Outlook { machine, status: :free, ready: minute(ready), usual_length }
+}
+
+pub fn open(start: Int, end: Int) -> Period {
+  Period { span: minutes(start, end), booked_by: none }
+}
+
+pub fn booked(start: Int, end: Int, apartment: Str = "1101") -> Period {
+  Period { span: minutes(start, end), booked_by: apartment }
 }
 
 // Takes 63 minutes when it heats for 15.

@@ -1,13 +1,15 @@
 import ./asked { parse_loads }
 import ./room { Machine }
-import ./samples { dryer, minute, washer }
+import ./samples { dryer, minute, ready_at, washer }
 
 // Washer 1, Washer 2 and Dryer. Washer 2 is expected to be free in the middle of minute 40.
 fn machines() -> List<Outlook> {
   second = Machine { ..washer(), id: "w2", name: "Washer 2", allowed_pause: 1m }
-  [(washer(), minute(0)), (second, minute(40) + 30s), (dryer(), minute(0))].map(
-    ((machine, ready)) => { Outlook { machine, status: :free, ready, usual_length: 50m } }
-  )
+  [
+    ready_at(0, washer(), 50m),
+    Outlook { ..ready_at(40, second, 50m), ready: minute(40) + 30s },
+    ready_at(0, dryer(), 50m),
+  ]
 }
 
 // Each pair is a load's position and a machine's. The plan may run from minute 10 to minute 300.

@@ -1,12 +1,11 @@
 import ./asked { parse_loads }
 import ./room { Machine }
-import ./samples { dryer, minute, minutes, washer }
+import ./samples { dryer, minute, minutes, ready_at, washer }
 
 // It's called by its id, and is free from `ready`.
 fn machine(id: Str, ready: Int = 0, usual_length: Length = 60m) -> Outlook {
   like = if id.starts_with("w") { washer() } else { dryer() }
-  machine = Machine { ..like, id, name: id }
-  Outlook { machine, status: :free, ready: minute(ready), usual_length }
+  ready_at(ready, Machine { ..like, id, name: id }, usual_length)
 }
 
 fn until(end: Int) -> Window {
