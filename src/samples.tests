@@ -2,6 +2,7 @@
 import ./bookings { Room }
 import ./outlooks { Outlook }
 import ./power { PowerLog, Reading }
+import ./request { Request }
 import ./room { Board, Length, Machine, Period, Span, Watts }
 
 pub fn minute(n: Int) -> Moment { Moment.from_seconds(1_803_859_200) + 1m * n }
@@ -75,6 +76,11 @@ pub fn open(start: Int, end: Int) -> Period {
 
 pub fn booked(start: Int, end: Int, apartment: Str = "1101") -> Period {
   Period { span: minutes(start, end), booked_by: apartment }
+}
+
+// Apartment 1203 asks about the periods that begin before minute 600.
+pub fn asked_at(now: Int) -> Request {
+  Request { apartment: "1203", now: minute(now), answered_at: minute(now), until: minute(600) }
 }
 
 // Takes 63 minutes when it heats for 15.
