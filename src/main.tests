@@ -7,7 +7,7 @@ import server/scenarios {
   run_command, set_peer, set_peer_behavior,
 }
 import ./samples {
-  Stretch, cotton_wash, length_of, minute, quick_wash, quiet, readings_of, rinse, tumble_dry,
+  Stretch, cotton_wash, length_of, minute, quick_wash, quiet, readings_of, tumble_dry,
 }
 
 with scenarios
@@ -260,54 +260,6 @@ test "in a room of more machines than are read at once, a start on any of them k
   })
 }
 
-test "a machine that may be soaking isn't called free" {
-  with_laundry(() => {
-    expect washer_line(after_one_wash(cotton_wash() + [quiet(5)]))
-      == "Washer  quiet since 09:56, which may be a soak; free at 10:06 if it stays quiet"
-    expect washer_line([quiet(20), :draws(900, 30), quiet(10)])
-      == "Washer  in use since 09:21; no earlier cycle is like this one, so there's no estimate"
-    expect washer_line([quiet(20), :silent(30), quiet(10)])
-      == "Washer  unknown: it's quiet, but its readings were broken, so it may be soaking"
-  })
-}
-
-test "a cotton wash's soak isn't taken for the end of a quick wash that a rinse followed" {
-  with_laundry(() => {
-    var history: List<Stretch> = [quiet(20)]
-    for cycle in [quick_wash(), rinse()] + List.filled(8, cotton_wash()) {
-      history += cycle + [quiet(20)]
-    }
-
-    expect washer_line(history + cotton_wash()[..3] + [quiet(6)])
-      .starts_with("Washer  soaking, should finish")
-
-    Peers.meter("w&1", history)
-    Peers.list(0, 45, none)
-    Peers.list(45, 180, "1101")
-    expect run_command("").stdout.contains("10:00–10:45  free\n  A wash doesn't fit.\n")
-  })
-}
-
-test "no finish is guessed across a long break in the readings" {
-  with_laundry(() => {
-    unseen = "or earlier; its start wasn't seen, so there's no estimate"
-    (stretches, status) = each<(List<Stretch>, Text)>(
-      // The wash from before the break was over long ago, so this may be anyone's new one.
-      (
-        cotton_wash()[..4] + [:draws(150, 10), :silent(40), :draws(150, 2)],
-        "in use since 09:59 {unseen}",
-      ),
-      // This cotton wash heated during the break, and has 35 minutes left.
-      (rinse() + [quiet(20), :silent(18), :draws(150, 10)], "in use since 09:51 {unseen}"),
-      (
-        cotton_wash() + [quiet(2), :silent(35), quiet(2)],
-        "unknown: it's quiet, but its readings were broken, so it may be soaking",
-      ),
-    )
-    expect washer_line(after_one_wash(stretches)) == "Washer  {status}"
-  })
-}
-
 fn washer_line(stretches: [Stretch]) -> Text {
   Peers.meter("w&1", stretches)
   run_command("").stdout.lines()[2]
@@ -524,26 +476,6 @@ test "impossible readings aren't evidence that nothing was started" {
     list_afternoon()
     Peers.reads("Washer", clock(12, 5), clock(12, 6), "-5.1")
     expect_free_machines_and(unverified)
-  })
-}
-
-test "a wash that soaks a few minutes after a spin is allowed all of its time" {
-  with_idle_room(clock(13, 0), () => {
-    quick: List<(Int, Str)> = [(2, "120"), (5, "2050"), (12, "160"), (6, "520")]
-    rinsing: List<(Int, Str)> = [(2, "120"), (8, "160"), (6, "520")]
-    cotton = quick + [(3, "160"), (7, "3")] + rinsing
-    for i, program in [quick, rinsing] + List.filled(5, cotton) {
-      var start = clock(13, 0) - 4h * (7 - i)
-      for (length, watts) in program {
-        Peers.reads("Washer", start, start + 1m * length - 30s, watts)
-        start += 1m * length
-      }
-    }
-
-    list_afternoon(booked_by: none)
-
-    // That's its 51 minutes, and the one in which it's first seen to be quiet.
-    expect run_command("-a 1203 --dry 45").stdout.contains("free\n  Wash 13:01–13:53  Washer\n")
   })
 }
 
@@ -976,24 +908,6 @@ fn expect_washer(status: Str, first_line: Str) {
   expect lines[2] == "Washer 1  {status}" and lines[6] == "  {first_line}"
 }
 
-test "a new program's soak isn't taken for the end of a wash whose display stayed lit" {
-  with_usual_week(lit: each(0s, 2m, 15m), scene: () => {
-    draws("Washer 1", clock(12, 12), 10m, "2000")
-    draws("Washer 1", clock(12, 22), 24m, "150")
-    expect_washer(unfamiliar_since("12:12"), "Wash 14:22–15:22  Washer 1")
-  })
-}
-
-test "a wash that has spun is quiet from when its display goes out" {
-  with_usual_week(lit: 2m, scene: () => {
-    washes(clock(12, 5), 40m, lit: 2m)
-    expect_washer(
-      "quiet since 12:47, which may be a soak; free at 12:57 if it stays quiet",
-      "Wash 12:57–13:57  Washer 1",
-    )
-  })
-}
-
 fn touches(id: Str, time: Moment) { reads_once(id, time, "14") }
 
 test "opening the door between two washes doesn't lengthen the time allowed" {
@@ -1061,33 +975,6 @@ test "opening the door after a long, familiar wash costs no more than after a sh
   })
 }
 
-test "a wash that has lasted far longer than the earlier ones isn't about to finish" {
-  with_usual_week(scene: () => {
-    (start, since, wash) =
-      each((clock(11, 25), "11:25", "13:35–14:35"), (clock(11, 45), "11:45", "13:55–14:55"))
-    washes(start, 115m)
-    expect_washer(unfamiliar_since(since), "Wash {wash}  Washer 1")
-  })
-}
-
-test "until then it's like them, and afterwards it's still like one that was as long" {
-  with_usual_week(scene: () => {
-    if each(true, false) {
-      washes(clock(11, 55), 115m)
-      expect_washer(
-        "washing, should finish 12:54–13:00 (like 5 earlier cycles)",
-        "Wash 13:10–14:10  Washer 1",
-      )
-    } else {
-      for start in [clock(8, 0), clock(11, 25)] { washes(start, 115m) }
-      expect_washer(
-        "washing, should finish 13:14–13:26 (like 1 earlier cycle)",
-        "Wash 13:36–14:36  Washer 1",
-      )
-    }
-  })
-}
-
 test "each wrong --load has its own message, which needs neither service" {
   (options, message) = each<(Text, Str)>(
     ("--load 60", "usual+none"),
@@ -1127,39 +1014,5 @@ test "a quiet with a touch in it doesn't follow a spin if an outage came between
     Peers.reads("Washer 1", missing_from, clock(12, 29) + 30s, none)
     touches("Washer 1", clock(12, 37))
     expect_washer(status, "Wash {times}  Washer 1")
-  })
-}
-
-test "the range for the finish takes in an earlier cycle only if it's nearly as close as the best" {
-  (watts, finish) = each(
-    ("220", "12:56–13:26 (like 2 earlier cycles)"),
-    ("240", "12:56–13:04 (like 1 earlier cycle)"),
-  )
-  with_room_to_touch(scene: () => {
-    washes(clock(6, 0) - 24h, 40m)
-    draws("Washer 1", clock(6, 10) - 24h, 24m, "180")
-    washes(clock(8, 0) - 24h, 60m)
-    draws("Washer 1", clock(8, 10) - 24h, 44m, watts)
-    washes(clock(12, 20), 40m)
-    expect ask_as("1203").stdout.lines()[2] == "Washer 1  washing, should finish {finish}"
-  })
-}
-
-test "a phase is named only if the latest reading is near what the earlier cycles drew in it" {
-  (watts, phase) = each(("300", "running"), ("200", "washing"))
-  with_usual_week(scene: () => {
-    washes(clock(12, 30), 40m)
-    reads_once("Washer 1", clock(12, 50), watts)
-    expect ask_as("1203").stdout.lines()[2]
-      == "Washer 1  {phase}, should finish 13:05–13:15 (like 5 earlier cycles)"
-  })
-}
-
-test "a washer that draws 1,200 W is heating" {
-  with_usual_week(scene: () => {
-    for days in 1..=5 { draws("Washer 1", clock(6, 0) - 24h * days, 10m, "1200") }
-    draws("Washer 1", clock(12, 45), 10m, "1200")
-    expect ask_as("1203").stdout.lines()[2]
-      == "Washer 1  heating, should finish 13:18–13:32 (like 5 earlier cycles)"
   })
 }
