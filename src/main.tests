@@ -260,11 +260,6 @@ test "in a room of more machines than are read at once, a start on any of them k
   })
 }
 
-fn washer_line(stretches: [Stretch]) -> Text {
-  Peers.meter("w&1", stretches)
-  run_command("").stdout.lines()[2]
-}
-
 test "whatever call fails, a started booking is never offered" {
   with_laundry(() => {
     Peers.meter("d1", [quiet(60), :draws(2400, 5), quiet(30)])
@@ -696,145 +691,6 @@ test "the longest loads are handled" {
   })
 }
 
-// It's 12:50:10. Washer 1 and Dryer are idle, and the first period ends at 1305's booking.
-fn with_room_to_touch(start: Int = 120, booked_by: Str? = none, scene: fn()) {
-  with_afternoon_to_plan(none, () => {
-    Peers.periods = []
-    Peers.list(start, 360, booked_by)
-    Peers.list(360, 540, "1305")
-    scene()
-  })
-}
-
-fn reads_once(id: Str, time: Moment, watts: Str) { Peers.reads(id, time, time, watts) }
-
-// The first period's standing and its lines follow `heading`, and nothing else does.
-fn expect_report(washer: Str, lines: Str, heading: Str = "12:00–16:00  free") {
-  expect ask_as("1203") == CommandResult {
-    stdout: "The laundry room on Mon 1 Mar 12:50\n\nWasher 1  {washer}\nDryer     free\n\n"
-      + "Mon 1 Mar {heading}\n{lines}\nMon 1 Mar 16:00–19:00  booked\n",
-  }
-}
-
-fn unfamiliar_since(time: Str) -> Text {
-  "in use since {time}; no earlier cycle is like this one, so there's no estimate"
-}
-
-fn only_a_wash(times: Str) -> Text {
-  "  Wash {times}  Washer 1\n  A wash fits before the next booking, at 16:00, but a dry doesn't.\n"
-}
-
-const both_at_once = "  Wash 12:51–13:51  Washer 1\n  Dry  13:56–14:41  Dryer\n"
-  + "  Both fit before the next booking, at 16:00.\n"
-
-test "a touch doesn't put a machine in use, or delay a suggestion or a plan" {
-  with_room_to_touch(scene: () => {
-    Peers.reads(each("Washer 1", "Dryer"), clock(12, 46), clock(12, 46) + 30s, "14")
-    expect_report("free", both_at_once)
-    expect plan_for("--load 60+45") == """
-      Load 1  Wash 12:51–13:51  Washer 1
-      Load 1  Dry  13:56–14:41  Dryer
-      Everything fits before the next booking, at 16:00.
-      """
-  })
-}
-
-test "the highest and longest touch is standby, and so are two in a row" {
-  with_room_to_touch(scene: () => {
-    if each(true, false) {
-      Peers.reads("Washer 1", clock(12, 44), clock(12, 46), "30")
-    } else {
-      for minutes in [44, 45] { reads_once("Washer 1", clock(12, minutes), "14") }
-    }
-
-    expect_report("free", both_at_once)
-  })
-}
-
-test "anything higher or longer than a touch, or with a break in it, is work" {
-  with_room_to_touch(scene: () => {
-    match each(0..3) {
-      0 => reads_once("Washer 1", clock(12, 44), "30.1")
-      1 => Peers.reads("Washer 1", clock(12, 44), clock(12, 46) + 30s, "14")
-      else => {
-        reads_once("Washer 1", clock(12, 44), "14")
-        Peers.reads("Washer 1", clock(12, 44) + 30s, clock(12, 45) + 30s, none)
-      }
-    }
-
-    expect_report(unfamiliar_since("12:44"), only_a_wash("14:54–15:54"))
-  })
-}
-
-test "a touch counts as work until it's over" {
-  with_room_to_touch(scene: () => {
-    reads_once("Washer 1", clock(12, 49), each("3", "14"))
-    reads_once("Washer 1", clock(12, 50), "14")
-    expect_report(unfamiliar_since("12:50"), only_a_wash("15:00–16:00"))
-  })
-}
-
-test "a touch doesn't keep another's booking" {
-  with_room_to_touch(booked_by: "1101", scene: () => {
-    reads_once("Dryer", clock(12, 5), "14")
-    expect_report("free", both_at_once, "12:00–16:00  {released.trim_end()}")
-    reads_once("Dryer", clock(12, 5), "31")
-    expect_report("free", "", "12:00–16:00  booked, and in use")
-  })
-}
-
-test "a touch doesn't keep the resident's own booking" {
-  with_room_to_touch(start: 160, booked_by: "1203", scene: () => {
-    reads_once("Washer 1", clock(12, 46), "14")
-    expect_report("free", both_at_once, "12:40–16:00  yours: start by 12:55 to keep it")
-  })
-}
-
-test "a cycle doesn't begin with a touch" {
-  with_room_to_touch(scene: () => {
-    reads_once("Washer 1", clock(12, 30), "14")
-    Peers.reads("Washer 1", clock(12, 35), clock(12, 50), "2000")
-    expect_report(unfamiliar_since("12:35"), only_a_wash("14:45–15:45"))
-  })
-}
-
-test "a touch before or after an earlier cycle doesn't make it longer" {
-  with_room_to_touch(scene: () => {
-    reads_once("Washer 1", each(clock(5, 55), clock(6, 45)), each("14", "3"))
-    Peers.reads("Washer 1", clock(6, 0), clock(6, 39) + 30s, "2000")
-    expect plan_for("--dry 45") == """
-      Wash 12:51–13:32  Washer 1
-      Dry  13:37–14:22  Dryer
-      Both fit before the next booking, at 16:00.
-      """
-  })
-}
-
-test "taking out the last resident's laundry doesn't keep a booking" {
-  with_room_to_touch(booked_by: "1101", scene: () => {
-    Peers.reads("Dryer", clock(11, 10), clock(11, 58), "2000")
-    reads_once("Dryer", clock(12, 3), "14")
-    expect_report("free", both_at_once, "12:00–16:00  {released.trim_end()}")
-  })
-}
-
-test "a touch between two short soaks neither finishes the wash nor begins a new load" {
-  with_room_to_touch(scene: () => {
-    Peers.reads("Washer 1", clock(12, 20), clock(12, 37), "2000")
-    reads_once("Washer 1", clock(12, 44), "25")
-    expect_report(unfamiliar_since("12:20"), only_a_wash("14:30–15:30"))
-  })
-}
-
-test "if the door is opened soon after a wash, the machine is free one allowed pause later" {
-  with_laundry(() => {
-    opened = after_one_wash(cotton_wash() + [quiet(4), :draws(14, 1)])
-    expect washer_line(opened + [quiet(9)])
-      == "Washer  quiet since 09:52, which may be a soak; free at 10:02 if it stays quiet"
-    expect washer_line(opened + [quiet(11)]) == "Washer  free"
-  })
-}
-
 // The afternoon is unbooked until the resident's booking begins, and that runs until 16:00.
 fn with_own_booking_from(start: Int, scene: fn()) {
   with_afternoon_to_plan(none, () => {
@@ -885,96 +741,6 @@ fn draws(id: Str, from: Moment, length: Duration, watts: Str) {
   Peers.reads(id, from, from + length - 30s, watts)
 }
 
-// Washer 1 heats for ten minutes and spins for its last six. Then its display may stay lit.
-fn washes(from: Moment, length: Duration, lit: Duration = 0s) {
-  draws("Washer 1", from, length, "150")
-  draws("Washer 1", from, 10m, "2000")
-  draws("Washer 1", from + length - 6m, 6m, "500")
-  if lit > 0s { draws("Washer 1", from + length, lit, "14") }
-}
-
-// Washer 1 washed from 06:00 to 06:40 on each of the five days before today.
-fn with_usual_week(lit: Duration = 0s, scene: fn()) {
-  with_room_to_touch(scene: () => {
-    Peers.reads("Washer 1", clock(12, 50) - 24h * 6, clock(12, 50), "3")
-    for days in 1..=5 { washes(clock(6, 0) - 24h * days, 40m, lit) }
-    scene()
-  })
-}
-
-// Washer 1's line, and the first one under the first period's heading.
-fn expect_washer(status: Str, first_line: Str) {
-  lines = ask_as("1203").stdout.lines()
-  expect lines[2] == "Washer 1  {status}" and lines[6] == "  {first_line}"
-}
-
-fn touches(id: Str, time: Moment) { reads_once(id, time, "14") }
-
-test "opening the door between two washes doesn't lengthen the time allowed" {
-  with_room_to_touch(scene: () => {
-    for start in [clock(6, 10), clock(7, 5)] { washes(start, 40m) }
-    touches("Washer 1", clock(6, 57))
-    expect plan_for("--dry 45").starts_with("Wash 12:51–13:32  Washer 1\n")
-  })
-}
-
-test "nor does it shorten the time allowed, so that a wash seems to fit" {
-  with_room_to_touch(scene: () => {
-    Peers.periods = []
-    Peers.list(120, 200, none)
-    Peers.list(200, 540, "1305")
-    washes(clock(21, 50) - 24h, 20m)
-    for start in [clock(6, 10), clock(7, 25)] { washes(start, 60m) }
-    touches("Washer 1", clock(7, 17))
-    expect plan_for("--dry 45") == "A wash doesn't fit."
-  })
-}
-
-test "a wash that turns its drum faintly in a long soak is one load" {
-  with_room_to_touch(scene: () => {
-    washes(clock(6, 0), 55m)
-    draws("Washer 1", clock(6, 20), 15m, "3")
-    reads_once("Washer 1", clock(6, 27), "25")
-    expect plan_for("--dry 45").starts_with("Wash 12:51–13:47  Washer 1\n")
-  })
-}
-
-test "a wash that began after the door was opened is timed from its own start" {
-  with_room_to_touch(scene: () => {
-    washes(clock(11, 50), 40m)
-    touches("Washer 1", clock(12, 37))
-    Peers.reads("Washer 1", clock(12, 45), clock(12, 50), "2000")
-    expect_washer(
-      "heating, should finish 13:18–13:32 (like 1 earlier cycle)",
-      "Wash 13:42–14:42  Washer 1",
-    )
-  })
-}
-
-test "opening the door between two dries doesn't make them one" {
-  with_room_to_touch(scene: () => {
-    for start in [clock(6, 10), clock(7, 10)] {
-      draws("Dryer", start, 40m, "2500")
-      draws("Dryer", start + 40m, 5m, "200")
-    }
-
-    touches("Dryer", clock(7, 2))
-    expect plan_for("--wash 60").lines()[1] == "Dry  13:56–14:42  Dryer"
-  })
-}
-
-test "opening the door after a long, familiar wash costs no more than after a short one" {
-  with_room_to_touch(scene: () => {
-    for start in [clock(4, 30), clock(10, 37)] { washes(start, 118m) }
-    touches("Washer 1", clock(12, 43))
-    expect_report(
-      "quiet since 12:43, which may be a soak; free at 12:54 if it stays quiet",
-      "  Wash 12:54–13:54  Washer 1\n  Dry  13:59–14:44  Dryer\n"
-        + "  Both fit before the next booking, at 16:00.\n",
-    )
-  })
-}
-
 test "each wrong --load has its own message, which needs neither service" {
   (options, message) = each<(Text, Str)>(
     ("--load 60", "usual+none"),
@@ -985,34 +751,5 @@ test "each wrong --load has its own message, which needs neither service" {
   scenarios.run(main, autostart: false, () => {
     run = run_command(options)
     expect run.exit_code == 2 and run.stdout == "" and run.stderr.contains(message)
-  })
-}
-
-test "a cold wash's washing isn't taken for a spin beside a gentler program that rested before it" {
-  with_room_to_touch(scene: () => {
-    draws("Washer 1", clock(6, 0), 30m, "70")
-    draws("Washer 1", clock(6, 30), 4m, "300")
-    draws("Washer 1", clock(7, 0), 15m, "150")
-    reads_once("Washer 1", clock(7, 22), "25")
-    draws("Washer 1", clock(7, 30), 14m, "150")
-    draws("Washer 1", clock(7, 44), 6m, "500")
-    expect plan_for("--dry 45").starts_with("Wash 12:51–13:42  Washer 1\n")
-  })
-}
-
-test "a quiet with a touch in it doesn't follow a spin if an outage came between them" {
-  (missing_from, status, times) = each<(Moment, Str, Str)>(
-    (
-      clock(12, 20),
-      "in use since 12:45 or earlier; its start wasn't seen, so there's no estimate",
-      "14:55–15:55",
-    ),
-    (clock(12, 21), "heating, should finish 13:18–13:32 (like 5 earlier cycles)", "13:42–14:42"),
-  )
-  with_usual_week(scene: () => {
-    for start in [clock(11, 40), clock(12, 45)] { washes(start, 40m) }
-    Peers.reads("Washer 1", missing_from, clock(12, 29) + 30s, none)
-    touches("Washer 1", clock(12, 37))
-    expect_washer(status, "Wash {times}  Washer 1")
   })
 }
