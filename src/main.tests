@@ -183,21 +183,6 @@ test "the resident isn't told to wait for a quicker washer until their booking h
   })
 }
 
-test "if no washer is expected to be free in time to keep the resident's booking, it says so" {
-  with_laundry(() => {
-    Peers.meter("w&1", after_one_wash([:silent(5)]))
-    Peers.list(110, 400, "1203")
-    expect run_command("-a 1203").stdout.ends_with("""
-      yours: start by 12:05 to keep it
-        Wash 12:11–13:14  Washer
-        Dry  13:19–14:09  Dryer
-        Both fit before closing time, at 16:40.
-        But your booking will be released at 12:05 unless something is started by then.
-
-      """)
-  })
-}
-
 test "only the periods that begin within the hours asked for are listed" {
   with_laundry(() => {
     Peers.list(90, 200, "1101")
@@ -474,25 +459,6 @@ test "impossible readings aren't evidence that nothing was started" {
   })
 }
 
-test "if a suggestion would lose several bookings, the warning gives the earliest release" {
-  with_idle_room(clock(12, 0), () => {
-    Peers.machines[0] = listing("Washer", "washer", longest_program: 15)
-    for id in ["Washer", "Dryer"] { Peers.meter(id, []) }
-    for (start, end) in each([(125, 215), (215, 425)], [(215, 425), (125, 215)]) {
-      Peers.list(start, end, "1203")
-    }
-
-    expect ask_as("1203").stdout.contains("""
-      12:05–13:35  yours: start by 12:20 to keep it
-        Wash 12:26–13:26  Washer
-        Dry  14:11–14:56  Dryer
-        Both fit before closing time, at 17:05.
-        But your booking will be released at 12:20 unless something is started by then.
-
-      """)
-  })
-}
-
 // It's 12:50:10. Washer 1 and Dryer are idle, and 13:00–16:00 is followed by 1305's booking.
 fn with_afternoon_to_plan(booked_by: Str?, scene: fn()) {
   with_idle_room(clock(12, 50), () => {
@@ -504,122 +470,12 @@ fn with_afternoon_to_plan(booked_by: Str?, scene: fn()) {
   })
 }
 
-// It's then expected to be free at 13:40.
-fn make_busy(id: Str) { Peers.reads(id, clock(11, 30), clock(12, 50), "2000") }
-
-fn add_busy_washer_2() {
-  Peers.machines.push(listing("Washer 2", "washer"))
-  Peers.reads("Washer 2", clock(12, 50) - 48h, clock(12, 50), "3")
-  make_busy("Washer 2")
-}
-
 // The lines under a period's heading, without the two spaces that each begins with.
 fn plan_for(options: Str, period: Size = 0) -> Text {
   run = run_command("-a 1203 {options}")
   expect run.exit_code == 0 and run.stderr == ""
   lines = run.stdout.split_text("\n\n").list()[2 + period].lines()
   lines[1..].map(line => line.strip_prefix("  ") else panic("it's indented")).join("\n")
-}
-
-test "the short wash goes first" {
-  with_afternoon_to_plan(none, () => {
-    expect plan_for("--load 60+45 --load 30+60") == """
-      Load 2  Wash 13:00–13:30  Washer 1
-      Load 1  Wash 13:35–14:35  Washer 1
-      Load 2  Dry  13:35–14:35  Dryer
-      Load 1  Dry  14:40–15:25  Dryer
-      Everything fits before the next booking, at 16:00.
-      """
-  })
-}
-
-test "a busy washer is used once it's expected to be free" {
-  with_afternoon_to_plan(none, () => {
-    add_busy_washer_2()
-    expect plan_for("--load 60+45 --load 30+45 --load 70+none") == """
-      Load 2  Wash 13:00–13:30  Washer 1
-      Load 1  Wash 13:35–14:35  Washer 1
-      Load 2  Dry  13:35–14:20  Dryer
-      Load 3  Wash 13:40–14:50  Washer 2
-      Load 1  Dry  14:40–15:25  Dryer
-      Everything fits before the next booking, at 16:00.
-      """
-  })
-}
-
-test "the loads that there's no room for are named" {
-  with_afternoon_to_plan(none, () => {
-    expect plan_for("--load 60+60 --load 60+60 --load 30+none --load 200+none") == """
-      Load 1  Wash 13:00–14:00  Washer 1
-      Load 1  Dry  14:05–15:05  Dryer
-      Load 3  Wash 14:05–14:35  Washer 1
-      No room for load 2, load 4 before the next booking, at 16:00.
-      """
-  })
-}
-
-test "a load fits to the minute, or is left out whole" {
-  with_afternoon_to_plan(none, () => {
-    expect plan_for("--load 60+55 --load 60+50") == """
-      Load 1  Wash 13:00–14:00  Washer 1
-      Load 1  Dry  14:05–15:00  Dryer
-      Load 2  Wash 14:05–15:05  Washer 1
-      Load 2  Dry  15:10–16:00  Dryer
-      Everything fits before the next booking, at 16:00.
-      """
-    expect plan_for("--load 60+55 --load 60+51") == """
-      Load 1  Wash 13:00–14:00  Washer 1
-      Load 1  Dry  14:05–15:00  Dryer
-      No room for load 2 before the next booking, at 16:00.
-      """
-    expect plan_for("--load 120+60") == "No load fits."
-  })
-}
-
-test "laundry that's in a washer is dried when that's free" {
-  with_afternoon_to_plan(none, () => {
-    make_busy("Washer 1")
-    expect plan_for(`--load "@Washer 1+45" --load 40+45`) == """
-      Load 1  Dry  13:45–14:30  Dryer
-      Load 2  Wash 13:45–14:25  Washer 1
-      Load 2  Dry  14:35–15:20  Dryer
-      Everything fits before the next booking, at 16:00.
-      """
-  })
-}
-
-test "keeping the booking comes before load 1, and a plan that can't keep it says so" {
-  with_afternoon_to_plan("1203", () => {
-    add_busy_washer_2()
-    expect plan_for(`--load "@Washer 2+130" --load 30+45`) == """
-      Load 2  Wash 13:00–13:30  Washer 1
-      Load 2  Dry  13:35–14:20  Dryer
-      No room for load 1 before the next booking, at 16:00.
-      """
-    expect plan_for(`--load "@Washer 2+130"`) == """
-      Load 1  Dry  13:45–15:55  Dryer
-      Everything fits before the next booking, at 16:00.
-      But your booking will be released at 13:15 unless something is started by then.
-      """
-  })
-}
-
-test "each period has its own plan, which may run on into the next" {
-  with_afternoon_to_plan(none, () => {
-    Peers.periods = []
-    Peers.list(180, 240, none)
-    Peers.list(240, 480, none)
-    expect plan_for("--load usual+usual --load 20+none") == """
-      Load 1  Wash 13:00–15:00  Washer 1
-      Load 1  Dry  15:05–17:05  Dryer
-      Load 2  Wash 15:05–15:25  Washer 1
-      Everything fits before closing time, at 18:00.
-      """
-    expect plan_for("--load usual+usual --load 20+none", period: 1) == """
-      Load 2  Wash 14:00–14:20  Washer 1
-      No room for load 1 before closing time, at 18:00.
-      """
-  })
 }
 
 test "wrong loads are refused" {
@@ -643,22 +499,6 @@ test "wrong loads are refused" {
   })
 }
 
-test "a plan warns of a later booking that it runs into between two of its steps" {
-  with_afternoon_to_plan(none, () => {
-    make_busy("Dryer")
-    Peers.periods = []
-    Peers.list(180, 200, none)
-    Peers.list(200, 360, "1203")
-    expect plan_for("--load 20+30") == """
-      Load 1  Wash 13:00–13:20  Washer 1
-      Load 1  Dry  13:40–14:10  Dryer
-      Everything fits before closing time, at 16:00.
-      But your booking will be released at 13:35 unless something is started by then.
-      """
-    for load in ["21+30", "20+none"] { expect not plan_for("--load {load}").contains("released") }
-  })
-}
-
 test "if the meters are slow to answer, a plan doesn't begin at a time that has passed" {
   with_afternoon_to_plan(none, () => {
     Peers.list(0, 180, none)
@@ -667,78 +507,6 @@ test "if the meters are slow to answer, a plan doesn't begin at a time that has 
     expect clock(12, 51) < Moment.from_ms(checkpoint().at) < clock(12, 52)
     expect lines.starts_with("Load 1  Wash 12:52–13:22  Washer 1\n")
   })
-}
-
-test "a plan's lines after midnight give their day" {
-  with_afternoon_to_plan(none, () => {
-    Peers.periods = []
-    Peers.list(780, 1080, none)
-    expect plan_for("--load 60+60") == """
-      Load 1  Wash 23:00–Tue 2 Mar 00:00  Washer 1
-      Load 1  Dry  Tue 2 Mar 00:05–01:05  Dryer
-      Everything fits before closing time, at Tue 2 Mar 04:00.
-      """
-  })
-}
-
-test "the longest loads are handled" {
-  with_afternoon_to_plan(none, () => {
-    most = Int.max_value()
-    expect plan_for("--load {most}+5 --load 5+{most} --load 1+none") == """
-      Load 3  Wash 13:00–13:01  Washer 1
-      No room for load 1, load 2 before the next booking, at 16:00.
-      """
-  })
-}
-
-// The afternoon is unbooked until the resident's booking begins, and that runs until 16:00.
-fn with_own_booking_from(start: Int, scene: fn()) {
-  with_afternoon_to_plan(none, () => {
-    Peers.periods = []
-    Peers.list(120, start, none)
-    Peers.list(start, 360, "1203")
-    Peers.list(360, 540, "1305")
-    scene()
-  })
-}
-
-fn has_to_work(times: Str) -> Text {
-  "To keep your booking, a machine has to work between {times}. A soak doesn't count."
-}
-
-const both_fit = "Wash 12:51–13:51  Washer 1\nDry  13:56–14:41  Dryer\n"
-  + "Both fit before the next booking, at 16:00."
-
-test "if a wash that begins before the grace period is all that keeps the booking, it says so" {
-  with_own_booking_from(180, () => {
-    Peers.grace_minutes = 10
-    Peers.machines[0] = listing("Washer 1", "washer", pause: 15)
-    last_line = "\n" + has_to_work("13:00 and 13:10")
-    expect plan_for("--wash 60 --dry 45") == both_fit + last_line
-    expect plan_for("--load 60+45").ends_with("at 16:00." + last_line)
-    expect plan_for("--wash 60 --dry 45", period: 1) == """
-      Wash 13:00–14:00  Washer 1
-      Dry  14:05–14:50  Dryer
-      Both fit before the next booking, at 16:00.
-      """
-  })
-}
-
-test "a dry that begins in the grace period keeps the booking, and one that begins before may not" {
-  (minutes_after_13, last_line) = each<(Int, Text)>(
-    (40, "\n" + has_to_work("13:40 and 13:55")),
-    (41, ""),
-    (56, ""),
-    (57, "\n" + has_to_work("13:57 and 14:12")),
-    (101, ""),
-  )
-  with_own_booking_from(180 + minutes_after_13, () => {
-    expect plan_for("--wash 60 --dry 45") == both_fit + last_line
-  })
-}
-
-fn draws(id: Str, from: Moment, length: Duration, watts: Str) {
-  Peers.reads(id, from, from + length - 30s, watts)
 }
 
 test "each wrong --load has its own message, which needs neither service" {

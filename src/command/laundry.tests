@@ -139,6 +139,9 @@ pub fn runs_daily(program: [Stretch]) {
   for days in 1..=5 { runs("Washer 1", clock(6, 0) - 24h * days, program) }
 }
 
+// It began an unfamiliar cycle at 11:30, and so is allowed its longest program and its pause.
+pub fn busy_until_13_40(name: Str) { reads(name, "2000", clock(11, 30), clock(12, 50)) }
+
 pub const own_lengths = "--wash 60 --dry 45"
 
 // Returns the report for apartment 1203, which has to come with no error or warning.
