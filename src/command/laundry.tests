@@ -1,5 +1,5 @@
-// A fake board and fake meters, for the tests in this folder, which run the real main. Every test
-// is on Monday 2027-03-01, and gives its times as the room's clock shows them.
+// A fake board and fake meters, for the tests that run the real main. Every test is on
+// Monday 2027-03-01, and gives its times as the room's clock shows them.
 import json
 import time
 import server/scenarios {
@@ -9,7 +9,6 @@ import ../main
 import ../room { Kind, Span }
 import ../samples { Stretch, length_of, minute }
 
-// An hour from 24 on is on the next day.
 pub fn clock(hour: Int, minutes: Int, seconds: Int = 0) -> Moment {
   minute(60 * (hour - 1) + minutes) + 1s * seconds
 }
@@ -21,6 +20,7 @@ pub shared data Laundry {
   periods: List<Text> = [],
   meters: Map<Text, Map<Moment, Text>> = Map(),  // By name. Any other machine's meter fails.
   pace: Duration = 30s,                          // From one reading to the next.
+  // When a machine reads 3 W, unless a test says otherwise.
   idle: Span = Span { start: clock(0, 0), end: clock(0, 0) },
 }
 

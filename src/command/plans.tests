@@ -117,7 +117,7 @@ test "each period has its own plan, which may run on into the next" {
 
 test "a plan's lines after midnight give their day" {
   with_room(scene: () => {
-    list_period(clock(23, 0), clock(28, 0))
+    list_period(clock(23, 0), clock(4, 0) + 24h)
     expect advice_for("--load 60+60") == """
       Load 1  Wash 23:00–Tue 2 Mar 00:00  Washer 1
       Load 1  Dry  Tue 2 Mar 00:05–01:05  Dryer
