@@ -16,21 +16,21 @@ pub fn difference(a: Watts, b: Watts) -> F64 { (level(a) - level(b)).abs() }
 // take up, and is one more than it has if they run on into the quiet after it.
 pub data Fit { done: Size, cost: F64 }
 
-// Stretching costs so little that a load could otherwise seem about to finish for hours.
+// Stretching costs so little that a run could otherwise seem about to finish for hours.
 fn has_outlasted(worked: Duration, example: Example) -> Bool { worked * 2 > example.length * 3 }
 
-// Returns a Fit for each minute of a load, which covers that minute and all before it. It stops
-// early once no later minute could be close, or the load has lasted too long to be like the
+// Returns a Fit for each minute of a run, which covers that minute and all before it. It stops
+// early once no later minute could be close, or the run has lasted too long to be like the
 // example.
-pub fn align(load: [Minute], example: Example, standby: Watts) -> List<Fit> {
-  var levels = example.steps.map(step => level(step.minute.watts))
+pub fn align(run: [Minute], example: Example, standby: Watts) -> List<Fit> {
+  var levels = example.minutes.map(minute => level(minute.watts))
   levels.push(level(standby / 2))
 
   // costs[n] is the least cost of a line-up that takes up n of the levels.
   var costs = List.filled(levels.size + 1, F64.infinity()), fits = List<Fit>()
   costs[0] = 0.0
-  began = first_work(load)
-  for minute in load {
+  began = first_work(run)
+  for minute in run {
     if minute.work is some(work) and has_outlasted(work.end - began, example) { break }
 
     seen = level(minute.watts)
@@ -45,7 +45,7 @@ pub fn align(load: [Minute], example: Example, standby: Watts) -> List<Fit> {
     costs[0] = F64.infinity()
     done = costs.find_min_by(cost => cost) else panic("there's always a level")
     fit = Fit { done, cost: costs[done] }
-    if not fit.is_close(load.size) { break }
+    if not fit.is_close(run.size) { break }
     fits.push(fit)
   }
 
@@ -55,7 +55,7 @@ pub fn align(load: [Minute], example: Example, standby: Watts) -> List<Fit> {
 // Whether this many minutes are like enough to the example to be the same program.
 pub fn Fit.is_close(self, minutes: Size) -> Bool { @cost <= 1.0 + 0.25 * F64(minutes) }
 
-pub fn Fit.is_past_end(self, example: Example) -> Bool { @done > example.steps.size }
+pub fn Fit.is_past_end(self, example: Example) -> Bool { @done > example.minutes.size }
 
 // A long, good match would hide a poor ending, so the last three minutes are judged by themselves.
 pub fn is_still_close(fits: [Fit]) -> Bool {

@@ -59,11 +59,11 @@ test "a grace period that falls between two readings is released only if both ar
     == if before == 3 and after == 3 { :released } else { :unverified }
 }
 
-type Minute = Int where 0 <= it <= 60
+type MinuteNumber = Int where 0 <= it <= 60
 
 test "a booking is judged by the 15 minutes after both it and its period began, and no others" (
-  booked_at: Minute,
-  odd_minute: Minute,
+  booked_at: MinuteNumber,
+  odd_minute: MinuteNumber,
   is_missed: Bool,
 ) {
   booking = Period { ..booked(10, 40), booked_at: minute(booked_at) }

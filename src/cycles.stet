@@ -5,11 +5,11 @@
 // A cycle ends at a lull. That's a rest, or a quiet after a spin or a cool tumble that would have
 // been one but for its touches, once the machine has worked again or rested.
 import ./power { PowerLog, Reading, max_gap, show_quiet }
-import ./profiles { has_last_load_wound_down, profile }
+import ./profiles { has_last_run_wound_down, profile }
 import ./room { Span }
 import ./touches { is_work }
 
-// Anything shorter isn't a load, even if it's more than a touch.
+// Anything shorter isn't a run, even if it's more than a touch.
 const shortest_cycle: Duration = 5m
 
 pub type State =
@@ -30,10 +30,10 @@ spec fn is_rest(log: PowerLog, span: Span) -> Bool {
     and any pause: Span { span.covers(pause) and is_whole_pause(log, pause) }
 }
 
-// The load begins with work, and there's none from its end until this time.
-spec fn is_last_before(log: PowerLog, load: Span, time: Moment) -> Bool {
-  begins_with_work(log, load) and load.start < load.end <= time and every reading in log.readings {
-    if load.end <= reading.at <= time { reading.watts <= log.machine.standby_watts }
+// The run begins with work, and there's none from its end until this time.
+spec fn is_last_before(log: PowerLog, run: Span, time: Moment) -> Bool {
+  begins_with_work(log, run) and run.start < run.end <= time and every reading in log.readings {
+    if run.end <= reading.at <= time { reading.watts <= log.machine.standby_watts }
   }
 }
 
@@ -41,8 +41,8 @@ spec fn is_lull(log: PowerLog, span: Span) -> Bool {
   is_rest(log, span)
     or (span.end - span.start >= log.machine.allowed_pause
       and show_quiet(log.readings, log.machine.standby_watts, span)
-      and any load: Span {
-        is_last_before(log, load, span.start) and winds_down(log, load)
+      and any run: Span {
+        is_last_before(log, run, span.start) and winds_down(log, run)
       })
 }
 
@@ -76,8 +76,8 @@ pub spec fn is_watched_since_a_lull(log: PowerLog) -> Bool {
 }
 
 // The machine is working, and no reading in the 90 seconds before says that it already was. That's
-// how a new load would look, if the last one was taken out within the allowed pause.
-pub spec fn may_begin_load(log: PowerLog, reading: Reading) -> Bool {
+// how a new run would look, if the machine was reloaded within the allowed pause.
+pub spec fn may_begin_run(log: PowerLog, reading: Reading) -> Bool {
   reading.watts > log.machine.standby_watts and every earlier in log.readings {
     if earlier.at < reading.at and earlier.watts > log.machine.standby_watts {
       reading.at - earlier.at > 90s
@@ -136,7 +136,7 @@ fn lulls(log: PowerLog) -> List<Span> {
     is_over = (last_work is some(work) and spell.end < work.at)
       or (all_rests.last() is some(rest) and spell.end < rest.start)
     if all_rests.has(spell)
-        or (is_over and load_before(log, spell, found) is some(load) and winds_down(log, load)) {
+        or (is_over and run_before(log, spell, found) is some(run) and winds_down(log, run)) {
       found.push(spell)
     }
   }
@@ -145,9 +145,9 @@ fn lulls(log: PowerLog) -> List<Span> {
 }
 
 // Returns the last stretch of work before a quiet spell, which reaches back past none of the lulls
-// before it and no outage. Returns none if an outage has come since, which may hide another load.
-fn load_before(log: PowerLog, quiet: Span, earlier_lulls: [Span]) -> Span? {
-  claim if result is some(load) { is_last_before(log, load, quiet.start) }
+// before it and no outage. Returns none if an outage has come since, which may hide another run.
+fn run_before(log: PowerLog, quiet: Span, earlier_lulls: [Span]) -> Span? {
+  claim if result is some(run) { is_last_before(log, run, quiet.start) }
 
   standby = log.machine.standby_watts
   readings = log.readings[..log.readings.partition_point(reading => reading.at <= quiet.start)]
@@ -168,8 +168,8 @@ fn load_before(log: PowerLog, quiet: Span, earlier_lulls: [Span]) -> Span? {
   Span { start: try first, end: readings[last + 1].at }
 }
 
-fn winds_down(log: PowerLog, load: Span) -> Bool {
-  has_last_load_wound_down(log.machine, profile(log, load))
+fn winds_down(log: PowerLog, run: Span) -> Bool {
+  has_last_run_wound_down(log.machine, profile(log, run))
 }
 
 // Returns the time of the first reading since the last outage, which is a break that's long enough
@@ -247,15 +247,15 @@ pub fn state(log: PowerLog, now: Moment) -> State {
   :in_cycle(Span { start: first_active.at, end: latest.at })
 }
 
-// Returns the latest time at which the load that's in the machine may have begun.
+// Returns the latest time at which the current run may have begun.
 pub fn latest_possible_start(log: PowerLog, cycle_start: Moment) -> Moment {
   claim cycle_start <= result
   claim every reading in log.readings {
-    if may_begin_load(log, reading) { reading.at <= result }
+    if may_begin_run(log, reading) { reading.at <= result }
   }
 
   claim result == cycle_start
-    or any reading in log.readings { reading.at == result and may_begin_load(log, reading) }
+    or any reading in log.readings { reading.at == result and may_begin_run(log, reading) }
 
   var start = cycle_start, last_active: Moment? = none
   for i, reading in log.readings {

@@ -59,19 +59,19 @@ test "a cycle is learned from if its meter reports only every 90 seconds" {
   expect earlier_cycles(PowerLog(washer(), readings, minute(60))) == [minutes(15, 30)]
 }
 
-type Length = Int where 1 <= it <= 13
-type Step = works(Length) | idles(Length) | drops_out(Length)
+type Reports = Int where 1 <= it <= 13
+type Activity = works(Reports) | idles(Reports) | drops_out(Reports)
 
-test "a machine is free just when its last eleven reports were quiet" (steps: List<Step>) {
+test "a machine is free just when its last eleven reports were quiet" (activities: List<Activity>) {
   var stretches = List<Stretch>(), quiet_reports = 0
-  for step in steps {
-    stretches.push(match step {
+  for activity in activities {
+    stretches.push(match activity {
       :works(n) => :draws(150, n)
       :idles(n) => quiet(n)
       :drops_out(n) => :silent(n + 1)
     })
 
-    quiet_reports = if step is :idles(n) { quiet_reports + n } else { 0 }
+    quiet_reports = if activity is :idles(n) { quiet_reports + n } else { 0 }
     expect (state_after(stretches) is :free) == (quiet_reports >= 11)
     expect earlier_cycles(log_of(stretches)).all(cycle => cycle.start < cycle.end)
   }

@@ -15,7 +15,7 @@ test "wrong options are refused" {
 test "wrong loads are refused" {
   with_room(scene: () => {
     list_afternoon(clock(13, 0))
-    run = run_command(
+    answer = run_command(
       each<Text>(
         "--load 60",
         "--load 0+45",
@@ -30,7 +30,7 @@ test "wrong loads are refused" {
         "--load",
       )
     )
-    expect run.exit_code == 2 and run.stdout == "" and run.stderr.contains("--load")
+    expect answer.exit_code == 2 and answer.stdout == "" and answer.stderr.contains("--load")
   })
 }
 
@@ -42,8 +42,8 @@ test "each wrong --load has its own message, which needs neither service" {
     ("--load 60+45 ".repeat(6), "five"),
   )
   scenarios.run(main, autostart: false, () => {
-    run = run_command(options)
-    expect run.exit_code == 2 and run.stdout == "" and run.stderr.contains(message)
+    answer = run_command(options)
+    expect answer.exit_code == 2 and answer.stdout == "" and answer.stderr.contains(message)
   })
 }
 

@@ -1,10 +1,10 @@
-// When each machine can next be used, and how long to allow for a load in it.
+// When each machine can next be used, and how long to allow for a wash or a dry in it.
 import ./cycles
-import ./loads { single_loads }
 import ./power { PowerLog }
 import ./profiles { Example }
 import ./recognition { Forecast, forecast }
 import ./room { Length, Machine }
+import ./runs { single_runs }
 
 pub type Status = free | busy(since: Moment, Forecast) | unconfirmed | silent
 
@@ -49,10 +49,10 @@ pub fn outlook(log: PowerLog, now: Moment) -> Outlook {
     :unconfirmed | :silent => result.ready == now + longest + pause
   }
 
-  // Without an estimate, nobody is sent to a machine while any load in it could still be going.
+  // Without an estimate, nobody is sent to a machine while any run in it could still be going.
   claim if result.status is :busy(_, :unfamiliar | :start_unseen) {
     every reading in log.readings {
-      if reading.at <= now and cycles.may_begin_load(log, reading) {
+      if reading.at <= now and cycles.may_begin_run(log, reading) {
         result.ready >= reading.at + longest + pause
       }
     }
@@ -72,7 +72,7 @@ pub fn outlook(log: PowerLog, now: Moment) -> Outlook {
     }
   }
 
-  examples = single_loads(log)
+  examples = single_runs(log)
   status: Status = match cycles.state(log, now) {
     :free => :free
     :in_cycle(cycle) => :busy(cycle.start, forecast(log, cycle, examples))
@@ -101,10 +101,10 @@ fn ready_time(log: PowerLog, status: Status, now: Moment) -> Moment {
   max(latest_finish + log.machine.allowed_pause, now + 1m)
 }
 
-// The time that was enough for four in five earlier loads, so that one slow eco wash doesn't set
+// The time that was enough for four in five earlier runs, so that one slow eco wash doesn't set
 // the pace for everyone.
 fn usual_length(machine: Machine, examples: [Example]) -> Length {
-  minutes = examples.map(example => example.steps.size).sorted()
+  minutes = examples.map(example => example.minutes.size).sorted()
   if minutes.is_empty() { return machine.longest_program }
 
   1m * minutes[(4 * minutes.size).ceil_div(5) - 1]

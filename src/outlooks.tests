@@ -30,12 +30,12 @@ test "an unfamiliar cycle is allowed the longest program, and then another" {
   expect outlook_at(140, [quiet(20), :draws(900, 300)]).ready == minute(270)
 }
 
-test "an unfamiliar load that followed another without a rest is allowed its own program" {
+test "an unfamiliar run that followed another without a rest is allowed its own program" {
   reloaded: [Stretch] = [quiet(20), :draws(150, 105), quiet(5), :draws(2000, 60)]
   expect outlook_at(134, reloaded).ready == minute(260)
 }
 
-test "a drum that stops for a few seconds doesn't begin a new load" {
+test "a drum that stops for a few seconds doesn't begin a new run" {
   readings = List.filled_by(240, n => {
     Reading { at: minute(0) + 15s * n, watts: if n < 80 or n % 4 == 3 { 3 } else { 150 } }
   })
@@ -148,17 +148,17 @@ test "however uneven the readings, a machine is free just after an unbroken paus
   }
 }
 
-// A load that winds down, and the quiet after it, in which the door may be opened several times.
-data Visit { program: Program, lit: Few, lost: Lost, waits: Waits }
+// A run that winds down, and the quiet after it, in which the door may be opened several times.
+data Visit { program: Sample, lit: Few, lost: Lost, waits: Waits }
 type Visits = List<Visit> where 1 <= it.size <= 4
-type Program = long | short | cold
+type Sample = long | short | cold
 type Few = Int where 0 <= it <= 3
 type Waits = List<Count> where 1 <= it.size <= 3
 
-// Where the meter drops out: for ten minutes early in the load, or for one in the quiet.
+// Where the meter drops out: for ten minutes early in the run, or for one in the quiet.
 type Lost = nothing | start | before_door | after_door
 
-table stretches_of(program: Program, is_dryer: Bool) -> List<Stretch> {
+table stretches_of(program: Sample, is_dryer: Bool) -> List<Stretch> {
   :long  | false => cotton_wash()
   :short | false => quick_wash()
   :cold  | false => rinse()
@@ -185,7 +185,7 @@ fn latest_outlook(stretches: [Stretch], is_dryer: Bool) -> Outlook {
 test "once the machine has worked again or is free, no touch after a spin makes any difference" (
   visits: Visits,
   is_dryer: Bool,
-  next: Program?,
+  next: Sample?,
   stages: Few,
 ) {
   since: List<Stretch> = match next {
@@ -203,8 +203,8 @@ test "once the machine has worked again or is free, no touch after a spin makes 
 
 type Soak = Int where 1 <= it <= 10
 
-test "a touch after other work never parts a load, whatever went just before it" (
-  before: Program?,
+test "a touch after other work never parts a run, whatever went just before it" (
+  before: Sample?,
   is_gentle: Bool,
   washing: Count,
   soak: Soak,
@@ -227,7 +227,7 @@ test "a touch after other work never parts a load, whatever went just before it"
 }
 
 test "a quiet with a touch in it never makes the machine free, even after a spin" (
-  program: Program,
+  program: Sample,
   soaks: List<Soak>,
   is_dryer: Bool,
 ) {
@@ -241,18 +241,18 @@ test "a quiet with a touch in it never makes the machine free, even after a spin
 
 type Spare = Int where 0 <= it <= 90  // Minutes short of the longest program.
 
-test "however long a familiar load and the touches after it, it's free a pause after the last" (
+test "however long a familiar run and the touches after it, it's free a pause after the last" (
   spare: Spare,
   soaks: List<Soak>,
   is_dryer: Bool,
 ) {
-  load: List<Stretch> = if is_dryer {
+  run: List<Stretch> = if is_dryer {
     [:draws(2400, 115 - spare), :draws(200, 5)]
   } else {
     [:draws(2000, 10), :draws(150, 104 - spare), :draws(500, 6)]
   }
 
-  var stretches = [quiet(20)] + load + [quiet(20)] + load
+  var stretches = [quiet(20)] + run + [quiet(20)] + run
   for soak in soaks.first_items(20) {
     since = minute(length_of(stretches))
     stretches.push(quiet(soak))

@@ -64,7 +64,7 @@ pub type PowerLog {
   pub readonly machine: Machine,
   pub readonly metered: ProofOnly<List<Reading>>,  // What the meter sent.
   pub readonly readings: List<Reading>,            // The same, with each touch taken for standby.
-  // Each longest run of unbroken readings at standby, from its first reading to its last.
+  // Each longest series of unbroken readings at standby, from its first reading to its last.
   pub readonly quiet_spells: List<Span>,
   pub readonly untouched_spells: List<Span>,  // The same, but a touch ends one too.
 }

@@ -21,10 +21,10 @@ test "readings are sorted, the highest wins a tie, and those from the future are
   expect log.readings.map(reading => Int(reading.watts)) == [0, 900, 0]
 }
 
-type Minute = Int where 0 <= it <= 5
+type MinuteNumber = Int where 0 <= it <= 5
 
 test "a span is quiet just when each of its minutes was reported as quiet, or is in a touch" (
-  sent: List<(Minute, Bool)>,
+  sent: List<(MinuteNumber, Bool)>,
 ) {
   readings =
     sent.map(((n, is_active)) => Reading { at: minute(n), watts: if is_active { 11 } else { 10 } })

@@ -15,12 +15,10 @@ pub data Minute {
   end: Moment,
 }
 
-pub data Step { minute: Minute, phase: Phase }
-
-// An earlier cycle, with a step for each minute up to its last active one. Those from
+// An earlier cycle, with each minute up to its last active one and that minute's phase. Those from
 // `program_end` on drew no more than a lit display does.
-pub data Example { steps: List<Step>, program_end: Size, length: Duration }
-  where steps.size > 0 and program_end <= steps.size
+pub data Example { minutes: List<Minute>, phases: List<Phase>, program_end: Size, length: Duration }
+  where minutes.size > 0 and phases.size == minutes.size and program_end <= minutes.size
 
 // Returns each minute of a span that begins and ends with a reading. They're counted back from the
 // end, so that the last is a whole one.
@@ -46,7 +44,7 @@ pub fn profile(log: PowerLog, span: Span) -> List<Minute> {
 }
 
 pub fn first_work(minutes: [Minute]) -> Moment {
-  minutes[0].work?.start else panic("a load begins with work")
+  minutes[0].work?.start else panic("a run begins with work")
 }
 
 // Names each minute of a finished cycle. This needs hindsight, since a spin only stands out against
@@ -66,31 +64,31 @@ pub fn example(machine: Machine, minutes: [Minute]) -> Example {
     :dryer => dryer_phases(cycle, machine.standby_watts)
   }
 
-  steps = List.filled_by(cycle.size, i => Step { minute: minutes[i], phase: phases[i] })
-  Example { steps, program_end, length: minutes[minutes.size - 1].end - first_work(minutes) }
+  length = minutes[minutes.size - 1].end - first_work(minutes)
+  Example { minutes: minutes[..cycle.size], phases, program_end, length }
 }
 
 pub fn Example.without_display(self) -> Example {
   require @program_end > 0
 
-  Example { ..self, steps: @steps[..@program_end] }
+  Example { ..self, minutes: @minutes[..@program_end], phases: @phases[..@program_end] }
 }
 
-// Whether the program ended as a finished load's does, with a spin or a dryer's cool tumble. A
+// Whether the program ended as a finished run's does, with a spin or a dryer's cool tumble. A
 // soak has water in the drum, so it doesn't follow a spin. The last minute may be just the drum
 // slowing.
 pub fn Example.has_wound_down(self) -> Bool {
-  claim result == any i, step in @steps {
+  claim result == any i, phase in @phases {
     minutes_since = @program_end - 1 - i
-    step.phase is :spinning | :tumbling and 0 <= minutes_since <= 1
+    phase is :spinning | :tumbling and 0 <= minutes_since <= 1
   }
 
-  @steps[..@program_end].last_items(2).any(step => step.phase is :spinning | :tumbling)
+  @phases[..@program_end].last_items(2).any(phase => phase is :spinning | :tumbling)
 }
 
-// Likewise, for minutes that may hold several loads. One that heats after another has wound down
+// Likewise, for minutes that may hold several runs. One that heats after another has wound down
 // is judged by itself, or its washing could pass for a spin beside the other's.
-pub fn has_last_load_wound_down(machine: Machine, minutes: [Minute]) -> Bool {
+pub fn has_last_run_wound_down(machine: Machine, minutes: [Minute]) -> Bool {
   standby = machine.standby_watts
   heated = minutes.find_last_where(
     each => each.watts > standby and each.watts >= least_heater_watts

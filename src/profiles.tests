@@ -16,8 +16,8 @@ test "a minute with no reading repeats the one before" {
 
 fn phases(machine: Machine, peaks: [Watts]) -> Text {
   log = log_of(peaks.map(watts => Stretch.draws(watts, 1)), machine)
-  example(machine, profile(log, minutes(0, peaks.size - 1))).steps
-    .map(step => "{step.phase}")
+  example(machine, profile(log, minutes(0, peaks.size - 1))).phases
+    .map(phase => "{phase}")
     .join(" ")
 }
 

@@ -1,10 +1,10 @@
 // Works out what a running machine is doing, and when it will finish, from its earlier cycles.
 import ./alignment { Fit, align, difference, is_still_close }
 import ./cycles
-import ./loads { last_load_start }
 import ./power { PowerLog, show_quiet }
 import ./profiles { Example, Minute, Phase, profile }
 import ./room { Machine, Span, Watts }
+import ./runs { last_run_start }
 
 pub type Forecast =
   | recognized(Estimate)
@@ -35,9 +35,9 @@ pub fn forecast(log: PowerLog, cycle: Span, examples: [Example]) -> Forecast {
   if not cycles.is_start_seen(log) { return :start_unseen }
 
   whole = profile(log, cycle)
-  load_start = last_load_start(whole, examples, log.machine) else return :unfamiliar
-  load = whole[load_start..]
-  matches = best_matches(load, examples, log.machine)
+  run_start = last_run_start(whole, examples, log.machine) else return :unfamiliar
+  run = whole[run_start..]
+  matches = best_matches(run, examples, log.machine)
   if matches.is_empty() { return :unfamiliar }
 
   if matches.all(each => each.has_ended())
@@ -46,7 +46,7 @@ pub fn forecast(log: PowerLog, cycle: Span, examples: [Example]) -> Forecast {
     return :quiet_at_end(spell.start)
   }
 
-  latest_watts = load[load.size - 1].watts
+  latest_watts = run[run.size - 1].watts
   :recognized(Estimate {
     phase: matches.filter_map(each => each.phase(latest_watts)).first(),
     finish: finish_range(cycle.end, matches.map(each => each.minutes_left())),
@@ -56,16 +56,16 @@ pub fn forecast(log: PowerLog, cycle: Span, examples: [Example]) -> Forecast {
 
 // Returns the closest earlier cycle, followed by all those that are nearly as close. Programs often
 // begin alike, so there may be several kinds among them.
-fn best_matches(load: [Minute], examples: [Example], machine: Machine) -> List<Match> {
-  has_wound_down = profiles.example(machine, load).has_wound_down()
+fn best_matches(run: [Minute], examples: [Example], machine: Machine) -> List<Match> {
+  has_wound_down = profiles.example(machine, run).has_wound_down()
   var matches = List<Match>()
   for example in examples {
     // A missing spin costs little in a long line-up, but it's what tells a soak from the end, and
     // from the display that's lit after it.
     lacks_spin = example.has_wound_down() and not has_wound_down
     compared = if lacks_spin { example.without_display() } else { example }
-    fits = align(load, compared, machine.standby_watts)
-    if fits.get(load.size - 1) is some(fit) and is_still_close(fits) {
+    fits = align(run, compared, machine.standby_watts)
+    if fits.get(run.size - 1) is some(fit) and is_still_close(fits) {
       if lacks_spin and fit.is_past_end(compared) { continue }
       matches.push(Match { example, fit })
     }
@@ -80,13 +80,13 @@ fn best_matches(load: [Minute], examples: [Example], machine: Machine) -> List<M
 fn Match.has_ended(self) -> Bool { @fit.is_past_end(@example) }
 
 fn Match.minutes_left(self) -> Int {
-  if @has_ended() { 0 } else { @example.steps.size - @fit.done }
+  if @has_ended() { 0 } else { @example.minutes.size - @fit.done }
 }
 
 // The phase at this point of the example, if it drew roughly the same power there.
 fn Match.phase(self, watts: Watts) -> Phase? {
-  step = try @example.steps.get(@fit.done - 1)
-  if difference(step.minute.watts, watts) <= 0.5 { step.phase } else { none }
+  minute = try @example.minutes.get(@fit.done - 1)
+  if difference(minute.watts, watts) <= 0.5 { @example.phases[@fit.done - 1] } else { none }
 }
 
 // Spans what the similar cycles had left, with a margin that narrows as the end gets near.

@@ -1,6 +1,6 @@
 import random
-import ./loads { single_loads }
 import ./power { Reading }
+import ./runs { single_runs }
 import ./samples {
   Stretch, cotton_wash, dryer, length_of, log_of, minute, minutes, quick_wash, quiet, readings_of,
   rinse, tumble_dry, washer, with_rests,
@@ -25,7 +25,7 @@ fn forecast_at(
 
   log = PowerLog(machine, readings, minute(now))
   :in_cycle(cycle) = cycles.state(log, minute(now)) else panic("the machine should be in a cycle")
-  forecast(log, cycle, single_loads(log))
+  forecast(log, cycle, single_runs(log))
 }
 
 fn estimate(forecast: Forecast) -> Estimate {
@@ -76,24 +76,24 @@ test "nothing is guessed about a cycle that's unlike all the earlier ones" {
   expect forecast_at(170, [:draws(120, 3), :draws(2000, 180)], [cotton_wash()]) == :unfamiliar
 }
 
-test "a machine that's reloaded within the allowed pause is timed from its last load" {
-  loads = cotton_wash() + [quiet(4)] + quick_wash() + [quiet(3)] + cotton_wash()
+test "a machine that's reloaded within the allowed pause is timed from its last run" {
+  runs = cotton_wash() + [quiet(4)] + quick_wash() + [quiet(3)] + cotton_wash()
   earlier = [cotton_wash(), quick_wash()]
   elapsed = each(1, 5, 35, 55, 68)
-  found = forecast_after_reload(100, elapsed, loads, earlier)
+  found = forecast_after_reload(100, elapsed, runs, earlier)
   alone = forecast_at(elapsed, cotton_wash(), earlier)
   expect found == alone
 }
 
-// Returns the forecast as it would read if the load that began at `start` had begun at minute 0.
+// Returns the forecast as it would read if the run that began at `start` had begun at minute 0.
 fn forecast_after_reload(
   start: Int,
   elapsed: Int,
-  loads: [Stretch],
+  runs: [Stretch],
   earlier: [List<Stretch>],
 ) -> Forecast {
   shift = 1m * start
-  match forecast_at(start + elapsed, loads, earlier) {
+  match forecast_at(start + elapsed, runs, earlier) {
     :recognized(found) => :recognized(Estimate {
       ..found,
       finish: Span { start: found.finish.start - shift, end: found.finish.end - shift },
@@ -104,7 +104,7 @@ fn forecast_after_reload(
   }
 }
 
-test "an earlier pair of loads doesn't decide what the second load is this time" {
+test "an earlier pair of runs doesn't decide what the second run is this time" {
   two_quick = quick_wash() + [quiet(4)] + quick_wash()
   current = quick_wash() + [quiet(4)] + cotton_wash()
   earlier = [two_quick, quick_wash(), cotton_wash()]
@@ -112,9 +112,9 @@ test "an earlier pair of loads doesn't decide what the second load is this time"
   expect forecast_at(32, current, earlier) == :quiet_at_end(minute(30))
 }
 
-test "an unfamiliar second load isn't taken for the end of the first" {
-  loads = cotton_wash() + [quiet(4), :draws(9000, 60)]
-  expect forecast_at(each(70, 75, 90), loads, [cotton_wash()]) == :unfamiliar
+test "an unfamiliar second run isn't taken for the end of the first" {
+  runs = cotton_wash() + [quiet(4), :draws(9000, 60)]
+  expect forecast_at(each(70, 75, 90), runs, [cotton_wash()]) == :unfamiliar
 }
 
 type Heating = Int where 11 <= it <= 19
@@ -132,8 +132,15 @@ test "with noisy readings, the range holds the real finish" (
 }
 
 // A wash that soaks, or a dry that pauses, before its work is done.
-data Interrupted { is_dry: Bool, heating: Stage, before: Stage, pause: Pause, after: Stage }
-type Stage = Int where 4 <= it <= 20
+data Interrupted {
+  is_dry: Bool,
+  heating: PartLength,
+  before: PartLength,
+  pause: Pause,
+  after: PartLength,
+}
+
+type PartLength = Int where 4 <= it <= 20
 type Pause = Int where 1 <= it <= 9
 
 fn Interrupted.machine(self) -> Machine {
@@ -171,7 +178,7 @@ test "a program that soaks is learned and timed whole, whatever else the machine
   others: Others,
 ) {
   earlier = others.map(other => program.other(other)) + [program.whole()]
-  expect single_loads(log_of(with_rests(earlier), program.machine())).size == earlier.size
+  expect single_runs(log_of(with_rests(earlier), program.machine())).size == earlier.size
 
   (soak_start, end) = (length_of(program.first_half()), length_of(program.whole()))
   for now in soak_start..=soak_start + program.pause {
@@ -197,14 +204,14 @@ fn works_on_after_spin(minutes_more: Int, is_dry: Bool) -> List<Stretch> {
 }
 
 // The earlier programs are just like the two sides of the quiet, so only the spin can tell.
-test "a quiet ends a load just when it comes within a minute of a spin or a cool tumble" {
+test "a quiet ends a run just when it comes within a minute of a spin or a cool tumble" {
   (minutes_more, is_dry) = (each(0..=14), each(false, true))
   machine = if is_dry { dryer() } else { washer() }
   first = works_on_after_spin(minutes_more, is_dry)
   second: List<Stretch> = if is_dry { [:draws(2400, 15), :draws(200, 3)] } else { rinse() }
   whole = first + [quiet(7)] + second
   history = with_rests([first, second, whole])
-  learned = single_loads(log_of(history, machine)).map(single => single.steps.size)
+  learned = single_runs(log_of(history, machine)).map(single => single.minutes.size)
   is_reload = minutes_more <= 1
   expect learned.has(length_of(whole)) == not is_reload
 
@@ -246,7 +253,7 @@ test "a lit display after the earlier cycles gives no end, and no estimate, to a
   }
 }
 
-test "whatever the display does before a quiet, that ends a load just if the machine wound down" (
+test "whatever the display does before a quiet, that ends a run just if the machine wound down" (
   program: Interrupted,
   display: Display,
   is_finished: Bool,
@@ -263,8 +270,8 @@ test "a lit display doesn't change what the rest of a cycle is called" (
 ) {
   lit = display.stretches()
   phases = [program.whole(), program.whole() + lit, lit[1..] + program.whole()].map(cycle => {
-    learned = single_loads(log_of(with_rests([cycle]), program.machine()))
-    learned[0].steps.map(step => step.phase)
+    learned = single_runs(log_of(with_rests([cycle]), program.machine()))
+    learned[0].phases
   })
 
   expect phases[1].first_items(phases[0].size) == phases[0]
@@ -292,8 +299,8 @@ table Meter | seconds: Int {
 type Usual = Int where 10 <= it <= 25   // In threes of minutes.
 type Overrun = Int where -4 <= it <= 4  // In readings.
 
-// Each stage of the load is drawn out, so it has just the shape of the earlier one.
-test "a load is like an earlier cycle until it has lasted one and a half times as long" (
+// Each stage of the run is drawn out, so it has just the shape of the earlier one.
+test "a run is like an earlier cycle until it has lasted one and a half times as long" (
   usual: Usual,
   overrun: Overrun,
   meter: Meter,
@@ -319,10 +326,10 @@ test "a load is like an earlier cycle until it has lasted one and a half times a
   now = minute(0) + 1s * (start + lasted)
   log = PowerLog(if is_dry { dryer() } else { washer() }, readings, now)
   :in_cycle(cycle) = cycles.state(log, now) else panic("the machine should be in a cycle")
-  expect (forecast(log, cycle, single_loads(log)) is :unfamiliar) == (2 * lasted > 3 * length)
+  expect (forecast(log, cycle, single_runs(log)) is :unfamiliar) == (2 * lasted > 3 * length)
 }
 
-test "the quiet after a load doesn't make it too long to be like an earlier one" {
+test "the quiet after a run doesn't make it too long to be like an earlier one" {
   slow: List<Stretch> = [:draws(120, 3), :draws(2000, 10), :draws(150, 25), :draws(500, 7)]
   expect forecast_at(53, slow, [quick_wash()]) == :quiet_at_end(minute(45))
 }

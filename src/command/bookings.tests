@@ -143,8 +143,8 @@ test "an unbooked period is free, whenever it was last booked" {
 test "if the time of a booking isn't a time, nothing is reported" {
   with_room(clock(13, 0), scene: () => {
     list_booking(booked_at: `"soon"`)
-    run = run_command("-a 1203 {own_lengths}")
-    expect run.exit_code == 1 and run.stdout == ""
+    answer = run_command("-a 1203 {own_lengths}")
+    expect answer.exit_code == 1 and answer.stdout == ""
   })
 }
 

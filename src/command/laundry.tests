@@ -146,9 +146,9 @@ pub const own_lengths = "--wash 60 --dry 45"
 
 // Returns the report for apartment 1203, which has to come with no error or warning.
 pub fn report_for(options: Str = own_lengths) -> Text {
-  run = run_command("-a 1203 {options}")
-  expect run.exit_code == 0 and run.stderr == ""
-  run.stdout
+  answer = run_command("-a 1203 {options}")
+  expect answer.exit_code == 0 and answer.stderr == ""
+  answer.stdout
 }
 
 // What the report says of Washer 1.

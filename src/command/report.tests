@@ -68,7 +68,7 @@ test "periods at both ends of the calendar are handled" {
       `{"start": "0000-01-01T00:00:00Z", "end": "9999-12-31T23:59:59Z", "booked_by": "1101"}`
     )
     list_period(clock(10, 0), clock(13, 0))
-    run = run_command("")
-    expect run.exit_code == 0 and run.stdout.ends_with("free\n  A wash doesn't fit.\n")
+    answer = run_command("")
+    expect answer.exit_code == 0 and answer.stdout.ends_with("free\n  A wash doesn't fit.\n")
   })
 }

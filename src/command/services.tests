@@ -13,9 +13,9 @@ with Peers = Laundry {}
 test "without the board, nothing is reported" {
   with_room(scene: () => {
     set_peer_behavior("board", each(Behavior { response: :status(503) }, Behavior { body: "[]" }))
-    run = run_command("")
-    expect run.exit_code == 1 and run.stdout == ""
-    expect run.stderr.contains("can't read the booking board")
+    answer = run_command("")
+    expect answer.exit_code == 1 and answer.stdout == ""
+    expect answer.stderr.contains("can't read the booking board")
   })
 }
 
@@ -23,12 +23,12 @@ test "if one meter can't be read, its machine is unknown and nothing is released
   with_room(scene: () => {
     Peers.meters.swap_remove("Dryer")
     list_period(clock(12, 0), clock(16, 0), "1101")
-    run = run_command("")
-    expect run.exit_code == 0 and run.stderr.contains("some readings of Dryer are missing")
-    expect run.stdout.contains(
+    answer = run_command("")
+    expect answer.exit_code == 0 and answer.stderr.contains("some readings of Dryer are missing")
+    expect answer.stdout.contains(
       "Washer 1  free\nDryer     unknown: its meter has no recent readings\n"
     )
-    expect run.stdout.ends_with("{unverified}\n")
+    expect answer.stdout.ends_with("{unverified}\n")
   })
 }
 
@@ -36,8 +36,8 @@ test "whatever call fails, a started booking is never offered" {
   with_room(clock(10, 0), idle_for: 2h, pace: 1m, scene: () => {
     runs("Dryer", clock(9, 26), [:draws(2400, 5)])
     list_period(clock(9, 20), clock(12, 40), "1101")
-    run = simulate(() => run_command(""))
-    expect not run.stdout.contains("released") and not run.stdout.contains("Wash ")
+    answer = simulate(() => run_command(""))
+    expect not answer.stdout.contains("released") and not answer.stdout.contains("Wash ")
     expect run_command("").stdout.ends_with("booked, and in use\n")
   })
 }
@@ -58,10 +58,10 @@ test "if the meters are slow to answer, the wash still isn't suggested for a tim
   with_room(scene: () => {
     list_afternoon()
     set_peer("meters", :slow(9s))
-    run = run_command("--wash 30")
+    answer = run_command("--wash 30")
     expect clock(12, 51) < Moment.from_ms(checkpoint().at) < clock(12, 52)
-    expect run.stdout.contains("Washer 1  free\n")
-    expect run.stdout.contains("Wash 12:52–13:22")
+    expect answer.stdout.contains("Washer 1  free\n")
+    expect answer.stdout.contains("Wash 12:52–13:22")
   })
 }
 

@@ -3,33 +3,33 @@ import ./samples {
 }
 
 fn single_lengths(earlier: [List<Stretch>]) -> List<Int> {
-  single_loads(log_of(with_rests(earlier))).map(single => single.steps.size)
+  single_runs(log_of(with_rests(earlier))).map(single => single.minutes.size)
 }
 
-test "cycles that held several loads aren't learned from" {
+test "cycles that held several runs aren't learned from" {
   two = quick_wash() + [quiet(4)] + cotton_wash()
   three = quick_wash() + [quiet(2)] + quick_wash() + [quiet(9)] + quick_wash()
   expect single_lengths([two, cotton_wash(), three, quick_wash()]) == [30, 63]
 }
 
-test "a program that goes on after a soak is a single load" {
+test "a program that goes on after a soak is a single run" {
   with_rinse = quick_wash() + [quiet(8), :draws(150, each(3, 20))]
   expect single_lengths([with_rinse, quick_wash()]).size == 2
 }
 
-test "a dryer that's reloaded after its cool tumble held two loads" {
+test "a dryer that's reloaded after its cool tumble held two runs" {
   two = tumble_dry() + [quiet(4)] + tumble_dry()
   log = log_of(with_rests([two, tumble_dry()]), dryer())
-  expect single_loads(log).map(single => single.steps.size) == [50]
+  expect single_runs(log).map(single => single.minutes.size) == [50]
 }
 
-test "a second load's washing isn't taken for a spin because the first load was gentler" {
+test "a second run's washing isn't taken for a spin because the first run was gentler" {
   gentle: List<Stretch> = [:draws(70, 30), :draws(300, 4)]
   until_soak = cotton_wash()[..3]
   history = with_rests([gentle, until_soak, rinse()])
   log = log_of(gentle + [quiet(4)] + cotton_wash())
 
   // The cotton wash goes on at minute 76, after its soak.
-  start = last_load_start(profile(log, minutes(0, 80)), single_loads(log_of(history)), log.machine)
+  start = last_run_start(profile(log, minutes(0, 80)), single_runs(log_of(history)), log.machine)
   expect start == 38
 }
