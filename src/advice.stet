@@ -1,9 +1,9 @@
 // Says which periods a resident can use, and gives each a suggestion or a plan.
 import ./bookings { Room, Standing, awaited_grace, is_forfeited }
 import ./outlooks { Outlook }
+import ./plan { Plan, is_workable }
 import ./request { Request }
 import ./room { Period, Span }
-import ./schedule { Plan, is_workable }
 import ./search { best_plan }
 import ./suggestion { Suggestion, is_wash_then_dry, suggest }
 import ./warnings { Warnings, are_right_for, warnings_for }

@@ -1,5 +1,5 @@
 // Decides whether a booking still stands.
-import ./power { PowerLog, show_quiet }
+import ./power { PowerLog, is_shown_quiet }
 import ./request { Request }
 import ./room { Board, Machine, Period, Span }
 import ./touches { is_work }
@@ -39,7 +39,7 @@ pub spec fn grace_of(room: Room, period: Period) -> Span {
 pub spec fn is_forfeited(room: Room, period: Period, now: Moment) -> Bool {
   grace = grace_of(room, period)
   grace.end <= now and room.board.machines.size > 0 and every i, machine in room.board.machines {
-    show_quiet(room.logs[i].readings, machine.standby_watts, grace)
+    is_shown_quiet(room.logs[i].readings, machine.standby_watts, grace)
   }
 }
 

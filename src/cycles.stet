@@ -4,7 +4,7 @@
 //
 // A cycle ends at a lull. That's a rest, or a quiet after a spin or a cool tumble that would have
 // been one but for its touches, once the machine has worked again or rested.
-import ./power { PowerLog, Reading, max_gap, show_quiet }
+import ./power { PowerLog, Reading, is_shown_quiet, max_gap }
 import ./profiles { has_last_run_wound_down, profile }
 import ./room { Span }
 import ./touches { is_work }
@@ -21,12 +21,12 @@ pub type State =
 // The meter showed nothing above standby, not even a touch, for at least the allowed pause.
 pub spec fn is_whole_pause(log: PowerLog, pause: Span) -> Bool {
   pause.end - pause.start >= log.machine.allowed_pause
-    and show_quiet(log.metered, log.machine.standby_watts, pause)
+    and is_shown_quiet(log.metered, log.machine.standby_watts, pause)
 }
 
 // The span has a whole pause in it, and apart from that only quiet and touches.
 spec fn is_rest(log: PowerLog, span: Span) -> Bool {
-  show_quiet(log.readings, log.machine.standby_watts, span)
+  is_shown_quiet(log.readings, log.machine.standby_watts, span)
     and any pause: Span { span.covers(pause) and is_whole_pause(log, pause) }
 }
 
@@ -40,7 +40,7 @@ spec fn is_last_before(log: PowerLog, run: Span, time: Moment) -> Bool {
 spec fn is_lull(log: PowerLog, span: Span) -> Bool {
   is_rest(log, span)
     or (span.end - span.start >= log.machine.allowed_pause
-      and show_quiet(log.readings, log.machine.standby_watts, span)
+      and is_shown_quiet(log.readings, log.machine.standby_watts, span)
       and any run: Span {
         is_last_before(log, run, span.start) and winds_down(log, run)
       })
@@ -103,7 +103,8 @@ fn rests(log: PowerLog) -> List<Span> {
   }
 
   prove every whole in pauses {
-    show_quiet(log.readings, log.machine.standby_watts, whole) and log.is_quiet_throughout(whole)
+    is_shown_quiet(log.readings, log.machine.standby_watts, whole)
+      and log.is_quiet_throughout(whole)
   }
 
   prove every span: Span {
@@ -226,7 +227,8 @@ pub fn state(log: PowerLog, now: Moment) -> State {
   // A cycle never reaches back past a rest, or its longest program would be over too soon.
   claim if result is :in_cycle(cycle) {
     log.readings.last() is some(latest) and cycle.end == latest.at and every quiet: Span {
-      if cycle.start <= quiet.start and show_quiet(log.metered, log.machine.standby_watts, quiet) {
+      if cycle.start <= quiet.start
+          and is_shown_quiet(log.metered, log.machine.standby_watts, quiet) {
         quiet.end - quiet.start < log.machine.allowed_pause
       }
     }

@@ -7,9 +7,9 @@ import settings
 import tasks
 import web
 import ./advice { advise }
-import ./asked { LoadError, check_washers, parse_loads }
 import ./board { Minutes }
 import ./bookings { Room, are_logs_of }
+import ./loads { LoadError, check_washers, parse_loads }
 import ./meters
 import ./outlooks { outlook }
 import ./power { PowerLog }

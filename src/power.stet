@@ -20,7 +20,7 @@ pub spec fn is_kept(sent: Reading, readings: [Reading]) -> Bool {
 // The readings reach both ends of the span, no break touches it, and none in it is above standby.
 // Where an end falls between two readings, the one outside the span has to be quiet too, since the
 // machine may have been working at any time between them.
-pub spec fn show_quiet(readings: [Reading], standby: Int, span: Span) -> Bool {
+pub spec fn is_shown_quiet(readings: [Reading], standby: Int, span: Span) -> Bool {
   readings.size > 0
     and readings[0].at <= span.start
     and span.end <= readings[readings.size - 1].at
@@ -71,10 +71,10 @@ pub type PowerLog {
   claim is_in_order(@metered)
   claim is_in_order(@readings)
   claim differ_by_touches(@readings, @metered, @machine.standby_watts)
-  claim every spell in @quiet_spells { show_quiet(@readings, @machine.standby_watts, spell) }
+  claim every spell in @quiet_spells { is_shown_quiet(@readings, @machine.standby_watts, spell) }
   claim misses_no_quiet(@quiet_spells, @readings, @machine.standby_watts)
   claim end_in_order(@quiet_spells)
-  claim every spell in @untouched_spells { show_quiet(@metered, @machine.standby_watts, spell) }
+  claim every spell in @untouched_spells { is_shown_quiet(@metered, @machine.standby_watts, spell) }
   claim misses_no_quiet(@untouched_spells, @metered, @machine.standby_watts)
   claim end_in_order(@untouched_spells)
 
@@ -118,7 +118,7 @@ fn in_order(received: [Reading]) -> List<Reading> {
 
 fn find_quiet_spells(readings: [Reading], standby: Watts) -> List<Span> {
   proved require is_in_order(readings)
-  claim every spell in result { show_quiet(readings, standby, spell) }
+  claim every spell in result { is_shown_quiet(readings, standby, spell) }
   claim misses_no_quiet(result, readings, standby)
   claim end_in_order(result)
 
@@ -155,8 +155,10 @@ fn stays_quiet_after(readings: [Reading], i: Size, standby: Watts) -> Bool {
 }
 
 pub fn PowerLog.is_quiet_throughout(self, span: Span) -> Bool {
-  claim if result { show_quiet(@readings, @machine.standby_watts, span) }
-  claim if span.start <= span.end and show_quiet(@readings, @machine.standby_watts, span) { result }
+  claim if result { is_shown_quiet(@readings, @machine.standby_watts, span) }
+  claim if span.start <= span.end and is_shown_quiet(@readings, @machine.standby_watts, span) {
+    result
+  }
 
   @quiet_spells.any(spell => spell.covers(span))
 }

@@ -1,7 +1,7 @@
 // Works out what a running machine is doing, and when it will finish, from its earlier cycles.
 import ./alignment { Fit, align, difference, is_still_close }
 import ./cycles
-import ./power { PowerLog, show_quiet }
+import ./power { PowerLog, is_shown_quiet }
 import ./profiles { Example, Minute, Phase, profile }
 import ./room { Machine, Span, Watts }
 import ./runs { last_run_start }
@@ -29,7 +29,7 @@ pub fn forecast(log: PowerLog, cycle: Span, examples: [Example]) -> Forecast {
   }
 
   claim if result is :quiet_at_end(since) {
-    show_quiet(log.metered, log.machine.standby_watts, Span { start: since, end: cycle.end })
+    is_shown_quiet(log.metered, log.machine.standby_watts, Span { start: since, end: cycle.end })
   }
 
   if not cycles.is_start_seen(log) { return :start_unseen }

@@ -5,10 +5,10 @@ import unicode
 import zone
 import ./advice { Advice }
 import ./outlooks { Outlook }
+import ./plan { Plan }
 import ./recognition { Estimate }
 import ./request { Request }
 import ./room { Span }
-import ./schedule { Plan }
 import ./suggestion { Suggestion }
 import ./turns { Turn }
 import ./warnings { Warnings }

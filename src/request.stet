@@ -1,5 +1,5 @@
 // What a resident asks, and when.
-import ./asked { AskedLoads }
+import ./loads { Loads }
 import ./room { Length }
 
 pub data Request {
@@ -10,5 +10,5 @@ pub data Request {
   // Without these, each machine's usual length is allowed.
   wash_length: Length? = none,
   dry_length: Length? = none,
-  loads: AskedLoads = [],  // With any of these, a period gets a plan in place of a suggestion.
+  loads: Loads = [],  // With any of these, a period gets a plan in place of a suggestion.
 }

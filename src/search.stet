@@ -3,10 +3,10 @@
 // Five loads can be put on four washers and three dryers in 17 million ways. So it first lists the
 // ways to do the washes, less those that another is sure to match. It then tries the dries after
 // each, but only for as long as they could still beat the best plan so far.
-import ./asked { AskedLoads, Program, max_loads }
+import ./loads { Loads, Program, max_loads }
 import ./outlooks { Outlook }
+import ./plan { Assignment, Plan, emptied_at, is_workable, lay_out, washed_at }
 import ./room { Kind, Length, Span }
-import ./schedule { Assignment, Plan, emptied_at, is_workable, lay_out, washed_at }
 import ./turns { moving_time }
 import ./windows { Window, fit_in }
 
@@ -23,7 +23,7 @@ Rank is Ordered
 data Choice { order: List<Assignment>, rank: Rank }
 
 // A machine, and the first time at which it can take one of the loads.
-data Station { position: Size, free: Moment, usual_length: Length }
+data Station { machine_index: Size, free: Moment, usual_length: Length }
 
 // How far a load has got, and when.
 type Stage = left_out | wet(Moment) | done(Moment)
@@ -43,10 +43,10 @@ data Draft {
   keeps_booking: Bool = false,
 }
 
-data Search { loads: AskedLoads, window: Window }
+data Search { loads: Loads, window: Window }
 
 // Returns the best plan in any of a period's windows.
-pub fn best_plan(windows: [Window], outlooks: [Outlook], loads: AskedLoads) -> Plan? {
+pub fn best_plan(windows: [Window], outlooks: [Outlook], loads: Loads) -> Plan? {
   claim if result is some(plan) {
     is_workable(plan, outlooks, loads) and any window in windows {
       plan.deadline == window.deadline and fit_in(window, plan.spans())
@@ -72,7 +72,7 @@ pub fn best_plan(windows: [Window], outlooks: [Outlook], loads: AskedLoads) -> P
 }
 
 // Returns none if no load fits.
-fn best_order(loads: AskedLoads, outlooks: [Outlook], window: Window) -> Choice? {
+fn best_order(loads: Loads, outlooks: [Outlook], window: Window) -> Choice? {
   var search = Search { loads, window }
   (washers, dryers) = (search.stations(:washer, outlooks), search.stations(:dryer, outlooks))
   var drafts = search.first_drafts(outlooks)
@@ -117,7 +117,7 @@ fn Search.stations(self, kind: Kind, outlooks: [Outlook]) -> List<Station> {
     if outlook.machine.kind != kind or is_repeat { continue }
 
     free = max(@window.start, emptied_at(outlook, @loads, outlooks))
-    stations.push(Station { position, free, usual_length: outlook.usual_length })
+    stations.push(Station { machine_index: position, free, usual_length: outlook.usual_length })
   }
 
   stations
@@ -270,7 +270,7 @@ fn Search.with_step(
   span: Span,
   stage: Stage,
 ) -> Draft {
-  draft.order.push(Assignment { load_index: index, machine_index: station.position })
+  draft.order.push(Assignment { load_index: index, machine_index: station.machine_index })
   draft.stages[index] = stage
   if span.start < @window.period_end { draft.begins_in_period = true }
   if @window.grace is some(grace) and span.runs_during(grace) { draft.keeps_booking = true }

@@ -1,4 +1,4 @@
-import ./asked { parse_loads }
+import ./loads { parse_loads }
 import ./room { Machine }
 import ./samples { dryer, minute, minutes, ready_at, washer }
 

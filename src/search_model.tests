@@ -2,10 +2,10 @@
 // NOTES.md.
 import random
 import ./advice { advise }
-import ./asked { parse_loads }
 import ./drawn {
   Holder, ModelBoard, ModelMachine, ModelPeriod, Slot, Slots, periods_of, usable_slots,
 }
+import ./loads { parse_loads }
 import ./request { Request }
 import ./room { Machine, Period }
 import ./samples { asked_at, dryer, minute, room_of, washer }
@@ -27,7 +27,7 @@ data Model {
   grace_start: Int?,
 }
 
-data ModelTurn { load: Int, machine: Int, start: Int, end: Int }
+data ModelStep { load_index: Int, machine_index: Int, start: Int, end: Int }
 type ModelRank = (Bool, List<Bool>, Int, List<Int>)
 
 fn Model.time_of(self, load: Int, is_wash: Bool) -> ModelTime? {
@@ -38,16 +38,16 @@ fn Model.time_of(self, load: Int, is_wash: Bool) -> ModelTime? {
   }
 }
 
-// The turn that the load would get on the machine after these ones, in a plan that opens at `from`.
-fn Model.next_turn(self, turns: [ModelTurn], load: Int, machine: Int, from: Int) -> ModelTurn? {
+// The step that the load would get on the machine after these ones, in a plan that opens at `from`.
+fn Model.next_step(self, steps: [ModelStep], load: Int, machine: Int, from: Int) -> ModelStep? {
   is_wash = machine < @washer_count
   time = try @time_of(load, is_wash)
   steps_before = if not is_wash and @loads[load] is :wash_and_dry(_, _) { 1 } else { 0 }
-  if turns.count(turn => turn.load == load) != steps_before { return none }
+  if steps.count(step => step.load_index == load) != steps_before { return none }
 
   var limits: List<Int> = [from, @machines[machine].ready]
-  for turn in turns {
-    if turn.load == load or turn.machine == machine { limits.push(turn.end + 1) }
+  for step in steps {
+    if step.load_index == load or step.machine_index == machine { limits.push(step.end + 1) }
   }
 
   for position in [load, machine] {
@@ -57,37 +57,39 @@ fn Model.next_turn(self, turns: [ModelTurn], load: Int, machine: Int, from: Int)
   start = try limits.max()
   end = start + if time is :lasts(slots) { slots } else { @machines[machine].usual }
   if end > @is_mine.size or @is_mine[from..end].has(false) { return none }
-  ModelTurn { load, machine, start, end }
+  ModelStep { load_index: load, machine_index: machine, start, end }
 }
 
-// Adds these turns and every way to go on from them, in order of start and then of load.
-fn Model.add_plans(self, turns: [ModelTurn], from: Int, edit plans: List<List<ModelTurn>>) {
-  plans.push(turns)
+// Adds these steps and every way to go on from them, in order of start and then of load.
+fn Model.add_plans(self, steps: [ModelStep], from: Int, edit plans: List<List<ModelStep>>) {
+  plans.push(steps)
   for load in 0..@loads.size {
     for machine in 0..@machines.size {
-      turn = @next_turn(turns, load, machine, from) else continue
-      if turns.last() is some(last) and (turn.start, turn.load) < (last.start, last.load) {
+      step = @next_step(steps, load, machine, from) else continue
+      if steps.last() is some(last)
+          and (step.start, step.load_index) < (last.start, last.load_index) {
         continue
       }
 
-      @add_plans(turns + [turn], from, edit plans)
+      @add_plans(steps + [step], from, edit plans)
     }
   }
 }
 
-// Returns none if the turns aren't a plan for the period.
-fn Model.rank(self, turns: [ModelTurn]) -> ModelRank? {
-  if (try turns.first()).start >= @end { return none }
+// Returns none if the steps aren't a plan for the period.
+fn Model.rank(self, steps: [ModelStep]) -> ModelRank? {
+  if (try steps.first()).start >= @end { return none }
 
   var done = List.filled(@loads.size, 0)
-  for turn in turns { done[turn.load] = turn.end }
+  for step in steps { done[step.load_index] = step.end }
   for load, asked in @loads {
-    is_half_done = asked is :wash_and_dry(_, _) and turns.count(turn => turn.load == load) == 1
+    is_half_done =
+      asked is :wash_and_dry(_, _) and steps.count(step => step.load_index == load) == 1
     if is_half_done { return none }
   }
 
   misses_grace =
-    @grace_start is some(first) and turns.all(turn => turn.end <= first or turn.start > first + 3)
+    @grace_start is some(first) and steps.all(step => step.end <= first or step.start > first + 3)
   (misses_grace, done.map(slot => slot == 0), try done.max(), done)
 }
 
@@ -143,27 +145,27 @@ fn expect_best_plans(
     grace_start = if is_awaited { some(first) } else { none }
     model = Model { loads, machines, washer_count: washers.size, is_mine, start, end, grace_start }
 
-    var plans = List<List<ModelTurn>>()
+    var plans = List<List<ModelStep>>()
     for from in start..end {
       if is_mine[from] and (from == start or not is_mine[from - 1]) {
         model.add_plans([], from, edit plans)
       }
     }
 
-    best = plans.filter_map(turns => model.rank(turns)).min()
+    best = plans.filter_map(steps => model.rank(steps)).min()
     expect advice.outcome is not :suggested(_)
       and (advice.outcome is :planned(_)) == (best is not none)
     :planned(plan) = advice.outcome else continue
-    turns = plan.steps.map(step => ModelTurn {
-      load: step.load_index,
-      machine: outlooks.find(step.turn.on) else panic("it's one of the machines"),
+    steps = plan.steps.map(step => ModelStep {
+      load_index: step.load_index,
+      machine_index: outlooks.find(step.turn.on) else panic("it's one of the machines"),
       start: slot_of(step.turn.span.start),
       end: slot_of(step.turn.span.end),
     })
 
-    expect plans.has(turns) and model.rank(turns) == best
+    expect plans.has(steps) and model.rank(steps) == best
     for load in 0..loads.size {
-      expect plan.left_out.has(load) == turns.all(turn => turn.load != load)
+      expect plan.left_out.has(load) == steps.all(step => step.load_index != load)
     }
   }
 }

@@ -69,7 +69,7 @@ test "it waits for busy machines, and picks those that finish first" {
   expect times(advice_on([open(0, 50), open(50, 400)], machines[1..])[0]) is none
 }
 
-test "a load isn't cut short to fit before the last time that a clock can hold" {
+test "a wash isn't cut short to fit before the last time that a clock can hold" {
   last = minute(0) + Duration.from_seconds(Int.max_value())
   endless = Period { span: Span { start: minute(0), end: last }, booked_by: none }
   machines = [ready_at(30, washer(), usual_length: last - minute(0))]
@@ -124,17 +124,17 @@ test "a wash that leaves room for a dry after a booking beats one that's over be
 
 type ModelMachines = List<ModelMachine> where it.size <= 3
 
-// Tries every start on every machine, and lists the loads that fit as (start, end).
-fn every_load(machines: [ModelMachine], asked: Slots?, is_mine: [Bool]) -> List<(Int, Int)> {
-  var loads = List<(Int, Int)>()
+// Tries every start on every machine, and lists the turns that fit as (start, end).
+fn every_turn(machines: [ModelMachine], asked: Slots?, is_mine: [Bool]) -> List<(Int, Int)> {
+  var turns = List<(Int, Int)>()
   for machine in machines {
     length = asked else machine.usual
     for start in machine.ready..is_mine.size - length {
-      if not is_mine[start..start + length].has(false) { loads.push((start, start + length)) }
+      if not is_mine[start..start + length].has(false) { turns.push((start, start + length)) }
     }
   }
 
-  loads
+  turns
 }
 
 test "with several machines, the suggestion is the best of all that could be made" (
@@ -153,9 +153,9 @@ test "with several machines, the suggestion is the best of all that could be mad
     dry_length: dry.map(slots => 5m * slots),
   }
 
-  dries = every_load(dryers, dry, is_mine)
+  dries = every_turn(dryers, dry, is_mine)
   for advice in advise(room_of(periods, []), outlooks, request) {
-    var washes = every_load(washers, wash, is_mine)
+    var washes = every_turn(washers, wash, is_mine)
       .filter(((start, _)) => advice.period.span.covers(minutes(5 * start, 5 * start + 1)))
 
     // If any wash would keep the resident's booking, no other will do.
@@ -167,7 +167,7 @@ test "with several machines, the suggestion is the best of all that could be mad
     })
 
     best = if after_a_wash.is_empty() { washes } else { after_a_wash }
-    expect advice.suggestion()?.end() == best.map(load => minute(5 * load.1)).min()
+    expect advice.suggestion()?.end() == best.map(turn => minute(5 * turn.1)).min()
     expect (advice.suggestion()?.dry is none) == after_a_wash.is_empty()
   }
 }

@@ -1,6 +1,6 @@
 // These tests read the warnings in the report, which shows minute 0 as 01:00.
 import ./advice { advise }
-import ./asked { parse_loads }
+import ./loads { parse_loads }
 import ./report { report }
 import ./samples { asked_at, booked, dryer, minutes, open, ready_at, room_of, washer }
 
@@ -21,8 +21,8 @@ test "it warns just when a suggestion counts on a booking that it would let go" 
   request = asked_at(0)
   for advice in advise(room_of(periods, []), outlooks, request) {
     :suggested(suggestion) = advice.outcome else continue
-    loads = [suggestion.wash.span, suggestion.dry?.span else panic("there's time for a dry")]
-    is_running = List.filled_by(600, n => loads.any(load => load.covers(minutes(n, n + 1))))
+    spans = [suggestion.wash.span, suggestion.dry?.span else panic("there's time for a dry")]
+    is_running = List.filled_by(600, n => spans.any(span => span.covers(minutes(n, n + 1))))
     lets_go =
       is_own and not is_running[start..=start + 15].has(true) and is_running[start..].has(true)
     expect report(outlooks, [advice], request).contains("your booking will be released") == lets_go
@@ -53,7 +53,7 @@ test "the warning names the first of the bookings in a row that would be let go"
 type Booking = Int where 0 <= it <= 11  // Each is 20 minutes, and the first begins at 01:00.
 
 // The claims stop at the wording, so this reads the lines that the resident gets.
-test "the last lines give the first booking that has no load, and the first that has an early one" (
+test "the last lines give the first booking that has no turn, and the first that has an early one" (
   own: List<Booking>,
   washer_ready: Ticks,
   dryer_ready: Ticks,
@@ -71,7 +71,7 @@ test "the last lines give the first booking that has no load, and the first that
   unstarted = own.map(n => 20 * n).sorted().filter(start => {
     wash < start + 20
       and start < dry + 30
-      and [wash, dry].all(load => not start <= load <= start + 15)
+      and [wash, dry].all(begun => not start <= begun <= start + 15)
   })
 
   var ending = "before closing time, at 11:00.\n"

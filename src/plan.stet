@@ -1,5 +1,5 @@
-// Gives times to several loads, once their machines and their order have been chosen.
-import ./asked { AskedLoad }
+// A plan for several loads, and the times that it gives them once their order has been chosen.
+import ./loads { Load }
 import ./outlooks { Outlook }
 import ./room { Kind, Span }
 import ./turns { Turn, first_turn, is_whole_turn, moving_time }
@@ -41,10 +41,10 @@ spec fn are_kept_apart(steps: [Step]) -> Bool {
 }
 
 // Likewise for laundry that's in a washer now, whether or not it's in the plan.
-spec fn waits_for_washers(step: Step, loads: [AskedLoad], outlooks: [Outlook]) -> Bool {
-  every index, asked in loads {
+spec fn waits_for_washers(step: Step, loads: [Load], outlooks: [Outlook]) -> Bool {
+  every index, load in loads {
     every washer in outlooks {
-      is_in_it = asked is :in_washer(name, _)
+      is_in_it = load is :in_washer(name, _)
         and washer.machine.kind is :washer
         and washer.machine.name == name
       if is_in_it and (step.load_index == index or share_machine(step.turn.on, washer)) {
@@ -55,7 +55,7 @@ spec fn waits_for_washers(step: Step, loads: [AskedLoad], outlooks: [Outlook]) -
 }
 
 // It's a step that was asked for, on one of these machines, and has all the time that it needs.
-spec fn is_as_asked(step: Step, loads: [AskedLoad], outlooks: [Outlook]) -> Bool {
+spec fn is_as_asked(step: Step, loads: [Load], outlooks: [Outlook]) -> Bool {
   step.load_index < loads.size and match loads[step.load_index] {
     :unwashed(wash, dry) => is_whole_turn(step.turn, :washer, wash.length, outlooks)
       or (dry is some(program) and is_whole_turn(step.turn, :dryer, program.length, outlooks))
@@ -68,23 +68,23 @@ spec fn steps_on(kind: Kind, index: Int, steps: [Step]) -> Int {
 }
 
 // The load either has each of the steps that it needs, or has none and is listed as left out.
-spec fn is_accounted_for(index: Int, asked: AskedLoad, steps: [Step], left_out: [Size]) -> Bool {
+spec fn is_accounted_for(index: Int, load: Load, steps: [Step], left_out: [Size]) -> Bool {
   (washes, dries) = (steps_on(:washer, index, steps), steps_on(:dryer, index, steps))
   if left_out.any(listed => listed == index) {
     washes == 0 and dries == 0
   } else {
-    match asked {
+    match load {
       :unwashed(_, dry) => washes == 1 and dries == if dry is none { 0 } else { 1 }
       :in_washer(_, _) => washes == 0 and dries == 1
     }
   }
 }
 
-spec fn accounts_for(plan: Plan, loads: [AskedLoad]) -> Bool {
-  every index, asked in loads { is_accounted_for(index, asked, plan.steps, plan.left_out) }
+spec fn accounts_for(plan: Plan, loads: [Load]) -> Bool {
+  every index, load in loads { is_accounted_for(index, load, plan.steps, plan.left_out) }
 }
 
-pub spec fn is_workable(plan: Plan, outlooks: [Outlook], loads: [AskedLoad]) -> Bool {
+pub spec fn is_workable(plan: Plan, outlooks: [Outlook], loads: [Load]) -> Bool {
   are_kept_apart(plan.steps) and accounts_for(plan, loads) and every step in plan.steps {
     is_as_asked(step, loads, outlooks) and waits_for_washers(step, loads, outlooks)
   }
@@ -92,7 +92,7 @@ pub spec fn is_workable(plan: Plan, outlooks: [Outlook], loads: [AskedLoad]) -> 
 
 spec fn is_placed(
   step: Step,
-  loads: [AskedLoad],
+  loads: [Load],
   outlooks: [Outlook],
   from: Moment,
   deadline: Deadline,
@@ -107,7 +107,7 @@ spec fn is_placed(
 // unless the order holds whole loads, with each wash before its dry, and fits before the deadline.
 pub fn lay_out(
   order: [Assignment],
-  loads: [AskedLoad],
+  loads: [Load],
   outlooks: [Outlook],
   from: Moment,
   deadline: Deadline,
@@ -133,7 +133,7 @@ pub fn lay_out(
 fn next_step(
   assignment: Assignment,
   steps: [Step],
-  loads: [AskedLoad],
+  loads: [Load],
   outlooks: [Outlook],
   from: Moment,
   deadline: Deadline,
@@ -176,7 +176,7 @@ fn next_step(
 }
 
 // If the load is in a washer already, returns when its wash is taken to end.
-pub fn washed_at(load: AskedLoad, outlooks: [Outlook]) -> Moment? {
+pub fn washed_at(load: Load, outlooks: [Outlook]) -> Moment? {
   claim every washer in outlooks {
     if load.is_in(washer.machine) { result is some(time) and washer.ready <= time }
   }
@@ -185,7 +185,7 @@ pub fn washed_at(load: AskedLoad, outlooks: [Outlook]) -> Moment? {
 }
 
 // When the machine is free, and any laundry of the resident's that's in it now has been taken out.
-pub fn emptied_at(on: Outlook, loads: [AskedLoad], outlooks: [Outlook]) -> Moment {
+pub fn emptied_at(on: Outlook, loads: [Load], outlooks: [Outlook]) -> Moment {
   claim every washer in outlooks {
     every load in loads {
       if share_machine(on, washer) and load.is_in(washer.machine) { washer.ready + 5m <= result }
@@ -203,9 +203,9 @@ pub fn emptied_at(on: Outlook, loads: [AskedLoad], outlooks: [Outlook]) -> Momen
 }
 
 // Lists the loads that have no step. Returns none if any other hasn't just the steps that it needs.
-fn left_out_of(steps: [Step], loads: [AskedLoad]) -> List<Size>? {
+fn left_out_of(steps: [Step], loads: [Load]) -> List<Size>? {
   claim if result is some(left_out) {
-    every index, asked in loads { is_accounted_for(index, asked, steps, left_out) }
+    every index, load in loads { is_accounted_for(index, load, steps, left_out) }
   }
 
   var left_out = List<Size>()
@@ -225,6 +225,6 @@ fn left_out_of(steps: [Step], loads: [AskedLoad]) -> List<Size>? {
   left_out
 }
 
-fn steps_needed(load: AskedLoad, kind: Kind) -> Int {
+fn steps_needed(load: Load, kind: Kind) -> Int {
   if load.program(kind) is none { 0 } else { 1 }
 }

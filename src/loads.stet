@@ -1,17 +1,17 @@
-// The loads that a resident asks to have planned, as `--load` gives them.
+// A load is a batch of the resident's laundry, which `--load` asks to have planned.
 import ./room { Kind, Length, Machine }
 
 pub const max_loads = 5
 
-// How long a wash or a dry takes. Without a length, its machine's usual one is allowed.
+// The program for a wash or a dry. Without a length, its machine's usual one is allowed.
 pub data Program { length: Length? }
 
-pub type AskedLoad =
+pub type Load =
   | unwashed(wash: Program, dry: Program?)  // Without a dry, it's hung up.
   | in_washer(name: Text, dry: Program)
 
 // The most important comes first.
-pub type AskedLoads = List<AskedLoad> where it.size <= max_loads
+pub type Loads = List<Load> where it.size <= max_loads
 
 pub table LoadError | message: LogLine {
   too_many          | "--load can be given at most five times"
@@ -22,21 +22,21 @@ pub table LoadError | message: LogLine {
 }
 
 // Returns none if the load needs no turn on that kind of machine.
-pub fn AskedLoad.program(self, kind: Kind) -> Program? {
+pub fn Load.program(self, kind: Kind) -> Program? {
   match self {
     :unwashed(wash, dry) => if kind is :washer { wash } else { dry }
     :in_washer(_, dry) => if kind is :washer { none } else { dry }
   }
 }
 
-pub fn AskedLoad.is_in(self, machine: Machine) -> Bool {
+pub fn Load.is_in(self, machine: Machine) -> Bool {
   self is :in_washer(name, _) and machine.kind is :washer and machine.name == name
 }
 
-pub fn parse_loads(values: [Text]) -> AskedLoads {
+pub fn parse_loads(values: [Text]) -> Loads {
   if values.size > max_loads { fail LoadError.too_many }
 
-  var loads = List<AskedLoad>(), washers = Set<Text>()
+  var loads = List<Load>(), washers = Set<Text>()
   for value in values {
     load = parse_load(value)
     if load is :in_washer(name, _) {
@@ -50,7 +50,7 @@ pub fn parse_loads(values: [Text]) -> AskedLoads {
   loads
 }
 
-fn parse_load(value: Str) -> AskedLoad {
+fn parse_load(value: Str) -> Load {
   (wash, some(dry)) = value.cut_last('+') else fail LoadError.bad_form
   dry_program = if dry == "none" { none } else { some(parse_program(dry)) }
   name = wash.strip_prefix("@") else return :unwashed(parse_program(wash), dry_program)
@@ -66,7 +66,7 @@ fn parse_program(text: Str) -> Program {
 }
 
 // The washers' names aren't known until the board has been read.
-pub fn check_washers(loads: [AskedLoad], machines: [Machine]) {
+pub fn check_washers(loads: [Load], machines: [Machine]) {
   for load in loads {
     if load is :in_washer(_, _) and machines.count(machine => load.is_in(machine)) != 1 {
       fail LoadError.unknown_washer
