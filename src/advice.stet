@@ -1,11 +1,13 @@
 // Says which periods a resident can use, and gives each a suggestion or a plan.
-import ./bookings { Room, Standing, awaited_grace, is_forfeited }
+import ./board { Period }
+import ./bookings { Standing, awaited_grace, is_forfeited, standing }
 import ./outlooks { Outlook }
 import ./plan { Plan, is_workable }
 import ./request { Request }
-import ./room { Period, Span }
+import ./room { Room }
 import ./search { best_plan }
 import ./suggestion { Suggestion, is_wash_then_dry, suggest }
+import ./times { Span }
 import ./warnings { Warnings, are_right_for, warnings_for }
 import ./windows { Deadline, Window, fit_in, is_open_throughout, windows_in }
 
@@ -126,7 +128,7 @@ pub fn advise(room: Room, outlooks: [Outlook], request: Request) -> List<Advice>
     }
 
     warnings = warnings_for(outcome.spans(), room, request)
-    advice.push(Advice { period, standing: room.standing(period, request.now), outcome, warnings })
+    advice.push(Advice { period, standing: standing(room, period, request.now), outcome, warnings })
   }
 
   advice
@@ -161,5 +163,5 @@ fn is_usable(room: Room, period: Period, request: Request) -> Bool {
   claim result == not is_valid_for_another(room, period, request)
 
   period.booked_by == request.apartment
-    or room.standing(period, request.now) is :unbooked | :released
+    or standing(room, period, request.now) is :unbooked | :released
 }

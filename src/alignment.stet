@@ -1,7 +1,7 @@
 // Lines a cycle up against an earlier one by dynamic time warping. Either may be stretched, since
 // colder water takes longer to heat and a heavier load takes longer to balance.
+import ./machines { Watts }
 import ./profiles { Example, Minute, first_work }
-import ./room { Watts }
 
 // Costs are in the units of `difference`, where 0.7 is twice the power.
 const warp_cost = 0.3        // For each minute that's repeated or skipped.

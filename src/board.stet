@@ -1,7 +1,27 @@
-// The booking board's service, which lists the room's machines and its periods.
+// The booking board, which lists the room's machines and its periods, and the service that has it.
 import json { Json }
 import web
-import ./room { Board, Kind, Machine, Period, Span, Watts }
+import ./machines { Kind, Machine, Watts }
+import ./times { Length, Span }
+
+// A period in which the whole room can be booked. Outside all periods, the room is closed.
+pub data Period {
+  span: Span,
+  booked_by: Text?,
+  booked_at: Moment? = none,  // When the booking was made, which may be after the period began.
+}
+
+pub data Board {
+  grace: Length,  // A booking is released if nothing is started in a grace period of this length.
+  machines: List<Machine>,
+  periods: List<Period>,
+}
+
+// It begins once the period has both begun and been booked, and may run past the period's end.
+pub fn Board.grace_period(self, period: Period) -> Span {
+  start = max(period.span.start, period.booked_at else period.span.start)
+  Span { start, end: start + @grace }
+}
 
 pub type Minutes = Int where it >= 1
 

@@ -1,22 +1,10 @@
 // Decides whether a booking still stands.
+import ./board { Period }
 import ./power { PowerLog, is_shown_quiet }
 import ./request { Request }
-import ./room { Board, Machine, Period, Span }
+import ./room { Room }
+import ./times { Span }
 import ./touches { is_work }
-
-// Every machine on the board has its log, even if its meter couldn't be read.
-pub spec fn are_logs_of(logs: [PowerLog], machines: [Machine]) -> Bool {
-  logs.size == machines.size and every i in 0..logs.size { logs[i].machine == machines[i] }
-}
-
-pub type Room { pub readonly board: Board, pub readonly logs: List<PowerLog> }
-  claim are_logs_of(@logs, @board.machines)
-
-pub fn Room.new(take board: Board, take logs: List<PowerLog>) -> Room {
-  proved require are_logs_of(logs, board.machines)
-
-  Room { board, logs }
-}
 
 pub type Standing =
   | unbooked
@@ -61,37 +49,37 @@ pub spec fn is_awaited(room: Room, period: Period, now: Moment) -> Bool {
   }
 }
 
-pub fn Room.standing(self, period: Period, now: Moment) -> Standing {
+pub fn standing(room: Room, period: Period, now: Moment) -> Standing {
   // **Released only on evidence.**
-  claim if result is :released { is_forfeited(self, period, now) }
-  claim if period.booked_by is not none and is_forfeited(self, period, now) { result is :released }
+  claim if result is :released { is_forfeited(room, period, now) }
+  claim if period.booked_by is not none and is_forfeited(room, period, now) { result is :released }
   claim (result is :unbooked) == (period.booked_by is none)
-  claim (result is :awaited(_)) == is_awaited(self, period, now)
-  claim if result is :awaited(deadline) { deadline == grace_of(self, period).end }
+  claim (result is :awaited(_)) == is_awaited(room, period, now)
+  claim if result is :awaited(deadline) { deadline == grace_of(room, period).end }
 
   // **A touch isn't a start,** and anything else that the meter showed above standby is.
   claim (result is :started)
-    == (period.booked_by is not none and any log in @logs {
+    == (period.booked_by is not none and any log in room.logs {
       any i, reading in log.metered {
-        grace_of(self, period).start <= reading.at <= grace_of(self, period).end
+        grace_of(room, period).start <= reading.at <= grace_of(room, period).end
           and is_work(log.metered, i, log.machine.standby_watts)
       }
     })
 
   // Nobody loses a booking before they've had the time to start.
-  claim if is_newly_booked(self, period, now) { result is not :released }
+  claim if is_newly_booked(room, period, now) { result is not :released }
 
   // Someone who started any machine in time never loses their booking.
-  claim every log in @logs {
+  claim every log in room.logs {
     every reading in log.readings {
-      is_in_time = grace_of(self, period).start <= reading.at <= grace_of(self, period).end
+      is_in_time = grace_of(room, period).start <= reading.at <= grace_of(room, period).end
       if is_in_time and reading.watts > log.machine.standby_watts { result is not :released }
     }
   }
 
   // Nor does someone who may have: their machine was working when it was next read.
-  claim every log in @logs {
-    deadline = grace_of(self, period).end
+  claim every log in room.logs {
+    deadline = grace_of(room, period).end
     if log.readings.first_where(reading => reading.at >= deadline) is some(next) {
       if next.watts > log.machine.standby_watts { result is not :released }
     }
@@ -99,18 +87,18 @@ pub fn Room.standing(self, period: Period, now: Moment) -> Standing {
 
   if period.booked_by is none { return :unbooked }
 
-  grace = @board.grace_period(period)
-  if @logs.any(log => is_active_during(log, grace)) { return :started }
+  grace = room.board.grace_period(period)
+  if room.logs.any(log => is_active_during(log, grace)) { return :started }
   if now < grace.end { return :awaited(grace.end) }
 
-  is_shown_quiet = not @logs.is_empty() and @logs.all(log => log.is_quiet_throughout(grace))
+  is_shown_quiet = not room.logs.is_empty() and room.logs.all(log => log.is_quiet_throughout(grace))
   if is_shown_quiet { :released } else { :unverified }
 }
 
 // If it's the resident's booking and is waiting for a start, returns its grace period.
 pub fn awaited_grace(room: Room, period: Period, request: Request) -> Span? {
   if period.booked_by != request.apartment { return none }
-  if room.standing(period, request.now) is not :awaited(_) { return none }
+  if standing(room, period, request.now) is not :awaited(_) { return none }
   room.board.grace_period(period)
 }
 

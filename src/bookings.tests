@@ -1,11 +1,11 @@
+import ./machines { Watts }
 import ./power { Reading }
-import ./room { Watts }
 import ./samples { Stretch, booked, log_of, minute, quiet, readings_of, room_of, washer }
 
 // The standing of a booking whose grace period is from minute 10 to minute 25.
 fn standing_at(now: Int, take logs: List<PowerLog>) -> Standing {
   booking = booked(10, 190)
-  room_of([booking], logs).standing(booking, minute(now))
+  standing(room_of([booking], logs), booking, minute(now))
 }
 
 test "a booking is released when its grace period ends with no start" {
@@ -55,7 +55,7 @@ test "a grace period that falls between two readings is released only if both ar
   ]
   booking = booked(10, 190)
   room = room_of([booking], [PowerLog(washer(), readings, minute(12))], grace: 1m)
-  expect room.standing(booking, minute(12))
+  expect standing(room, booking, minute(12))
     == if before == 3 and after == 3 { :released } else { :unverified }
 }
 
@@ -83,6 +83,6 @@ test "a booking is judged by the 15 minutes after both it and its period began, 
     }
 
     room = room_of([booking], [PowerLog(washer(), readings, minute(now))])
-    expect room.standing(booking, minute(now)) == expected
+    expect standing(room, booking, minute(now)) == expected
   }
 }

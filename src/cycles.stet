@@ -6,7 +6,7 @@
 // been one but for its touches, once the machine has worked again or rested.
 import ./power { PowerLog, Reading, is_shown_quiet, max_gap }
 import ./profiles { has_last_run_wound_down, profile }
-import ./room { Span }
+import ./times { Span }
 import ./touches { is_work }
 
 // Anything shorter isn't a run, even if it's more than a touch.

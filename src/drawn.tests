@@ -1,7 +1,8 @@
 // The boards and machines that are drawn for the slow models of a suggestion and of a plan. Those
 // count time in slots of five minutes, and the resident asks at slot 6.
+import ./board { Period }
+import ./machines { Machine }
 import ./outlooks { Outlook }
-import ./room { Machine, Period }
 import ./samples { booked, open, ready_at }
 
 pub type Slot = Int where 0 <= it <= 24

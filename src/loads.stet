@@ -1,5 +1,6 @@
 // A load is a batch of the resident's laundry, which `--load` asks to have planned.
-import ./room { Kind, Length, Machine }
+import ./machines { Kind, Machine }
+import ./times { Length }
 
 pub const max_loads = 5
 

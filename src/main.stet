@@ -8,14 +8,14 @@ import tasks
 import web
 import ./advice { advise }
 import ./board { Minutes }
-import ./bookings { Room, are_logs_of }
 import ./loads { LoadError, check_washers, parse_loads }
+import ./machines { Machine }
 import ./meters
 import ./outlooks { outlook }
 import ./power { PowerLog }
 import ./report { report }
 import ./request { Request }
-import ./room { Machine }
+import ./room { Room, are_logs_of }
 
 // Says what the laundry room's machines are doing, and when you could start a wash.
 data Options {

@@ -2,8 +2,8 @@
 import error
 import json { Json }
 import web
+import ./machines { Machine, Watts }
 import ./power { PowerLog, Reading, is_kept }
-import ./room { Machine, Watts }
 
 // Most households wash weekly, so this is enough to have seen their programs.
 const days_of_history = 7

@@ -1,10 +1,11 @@
 // When each machine can next be used, and how long to allow for a wash or a dry in it.
 import ./cycles
+import ./machines { Machine }
 import ./power { PowerLog }
 import ./profiles { Example }
 import ./recognition { Forecast, forecast }
-import ./room { Length, Machine }
 import ./runs { single_runs }
+import ./times { Length }
 
 pub type Status = free | busy(since: Moment, Forecast) | unconfirmed | silent
 

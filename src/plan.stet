@@ -1,7 +1,8 @@
 // A plan for several loads, and the times that it gives them once their order has been chosen.
 import ./loads { Load }
+import ./machines { Kind }
 import ./outlooks { Outlook }
-import ./room { Kind, Span }
+import ./times { Span }
 import ./turns { Turn, first_turn, is_whole_turn, moving_time }
 import ./windows { Deadline }
 

@@ -1,5 +1,5 @@
 import ./loads { parse_loads }
-import ./room { Machine }
+import ./machines { Machine }
 import ./samples { dryer, minute, ready_at, washer }
 
 // Washer 1, Washer 2 and Dryer. Washer 2 is expected to be free in the middle of minute 40.

@@ -1,5 +1,6 @@
 // One machine's power readings, and the spells in which they show that it did nothing.
-import ./room { Machine, Span, Watts }
+import ./machines { Machine, Watts }
+import ./times { Span }
 import ./touches { differ_by_touches, without_touches }
 
 // Meters report at least once a minute, so readings further apart than this have a break between.

@@ -1,7 +1,8 @@
 // The shape of a cycle, minute by minute, and what the machine was doing in each minute of a
 // finished one.
+import ./machines { Machine, Watts }
 import ./power { PowerLog }
-import ./room { Machine, Span, Watts }
+import ./times { Span }
 import ./touches { most_watts_over_standby }
 
 // A washer's heater draws about 2,000 W, and its motor under 1,000 W even at full spin.

@@ -1,10 +1,11 @@
 // Works out what a running machine is doing, and when it will finish, from its earlier cycles.
 import ./alignment { Fit, align, difference, is_still_close }
 import ./cycles
+import ./machines { Machine, Watts }
 import ./power { PowerLog, is_shown_quiet }
 import ./profiles { Example, Minute, Phase, profile }
-import ./room { Machine, Span, Watts }
 import ./runs { last_run_start }
+import ./times { Span }
 
 pub type Forecast =
   | recognized(Estimate)

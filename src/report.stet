@@ -8,8 +8,8 @@ import ./outlooks { Outlook }
 import ./plan { Plan }
 import ./recognition { Estimate }
 import ./request { Request }
-import ./room { Span }
 import ./suggestion { Suggestion }
+import ./times { Span }
 import ./turns { Turn }
 import ./warnings { Warnings }
 import ./windows { Deadline }

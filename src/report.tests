@@ -2,8 +2,8 @@
 // October.
 import time
 import ./advice { advise }
+import ./board { Period }
 import ./outlooks { Status }
-import ./room { Period }
 import ./samples { dryer, ready_at, room_of, washer }
 
 fn utc(date_and_time: Str) -> Moment {

@@ -1,6 +1,6 @@
 // What a resident asks, and when.
 import ./loads { Loads }
-import ./room { Length }
+import ./times { Length }
 
 pub data Request {
   apartment: Text?,     // Without one, every booking is someone else's.

@@ -4,9 +4,9 @@
 // side of a soak may each look like a whole program.
 import ./alignment { align }
 import ./cycles
+import ./machines { Machine }
 import ./power { PowerLog }
 import ./profiles { Example, Minute, example, profile }
-import ./room { Machine }
 
 // Added to the cost of taking a quiet for a reload, so that a soak wins a tie.
 const reload_cost = 2.0

@@ -1,9 +1,11 @@
 // Machines and readings for the other tests. Times are in minutes after an arbitrary midnight.
-import ./bookings { Room }
+import ./board { Board, Period }
+import ./machines { Machine, Watts }
 import ./outlooks { Outlook }
 import ./power { PowerLog, Reading }
 import ./request { Request }
-import ./room { Board, Length, Machine, Period, Span, Watts }
+import ./room { Room }
+import ./times { Length, Span }
 
 pub fn minute(n: Int) -> Moment { Moment.from_seconds(1_803_859_200) + 1m * n }
 

@@ -4,9 +4,10 @@
 // ways to do the washes, less those that another is sure to match. It then tries the dries after
 // each, but only for as long as they could still beat the best plan so far.
 import ./loads { Loads, Program, max_loads }
+import ./machines { Kind }
 import ./outlooks { Outlook }
 import ./plan { Assignment, Plan, emptied_at, is_workable, lay_out, washed_at }
-import ./room { Kind, Length, Span }
+import ./times { Length, Span }
 import ./turns { moving_time }
 import ./windows { Window, fit_in }
 

@@ -1,5 +1,5 @@
 import ./loads { parse_loads }
-import ./room { Machine }
+import ./machines { Machine }
 import ./samples { dryer, minute, minutes, ready_at, washer }
 
 // It's called by its id, and is free from `ready`.

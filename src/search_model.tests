@@ -2,12 +2,13 @@
 // NOTES.md.
 import random
 import ./advice { advise }
+import ./board { Period }
 import ./drawn {
   Holder, ModelBoard, ModelMachine, ModelPeriod, Slot, Slots, periods_of, usable_slots,
 }
 import ./loads { parse_loads }
+import ./machines { Machine }
 import ./request { Request }
-import ./room { Machine, Period }
 import ./samples { asked_at, dryer, minute, room_of, washer }
 
 type ModelTime = usual | lasts(Slots)

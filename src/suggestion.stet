@@ -1,7 +1,7 @@
 // Finds the best time for one wash and its dry, for a resident who hasn't asked for a plan.
 import ./outlooks { Outlook }
 import ./request { Request }
-import ./room { Length, Span }
+import ./times { Length, Span }
 import ./turns { Turn, first_turn, is_whole_turn, moving_time }
 import ./windows { Deadline, Window, fit_in }
 

@@ -1,8 +1,8 @@
 import ./advice { Advice, advise }
+import ./board { Period }
 import ./drawn {
   ModelBoard, ModelMachine, ModelPeriod, PeriodStart, Slot, Slots, periods_of, usable_slots,
 }
-import ./room { Period }
 import ./samples {
   asked_at, booked, dryer, log_of, minute, minutes, open, quiet, ready_at, room_of, washer,
 }

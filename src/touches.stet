@@ -1,7 +1,7 @@
 // Pressing a button or opening the door lights a machine's display for a moment. That's a touch,
 // and it isn't laundry.
+import ./machines { Watts }
 import ./power { Reading, max_gap }
-import ./room { Watts }
 
 // The most that a lit display adds.
 pub const most_watts_over_standby = 20

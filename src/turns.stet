@@ -1,6 +1,7 @@
 // A turn is one wash or one dry, with its time and its machine.
+import ./machines { Kind }
 import ./outlooks { Outlook }
-import ./room { Kind, Length, Span }
+import ./times { Length, Span }
 import ./windows { Deadline }
 
 // For carrying the laundry from the washer to the dryer, or for changing a machine's load.

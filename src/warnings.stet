@@ -1,8 +1,10 @@
 // Warns a resident if the times that they're given would put a booking of their own at risk.
 // Throughout, `spans` are the times of each wash and dry in a suggestion or a plan.
-import ./bookings { Room, awaited_grace, grace_of, is_awaited }
+import ./board { Period }
+import ./bookings { awaited_grace, grace_of, is_awaited }
 import ./request { Request }
-import ./room { Period, Span }
+import ./room { Room }
+import ./times { Span }
 
 pub data Warnings {
   // When a booking that the laundry counts on would be released, since nothing runs in time.

@@ -1,5 +1,6 @@
 // Finds the unbroken times that a resident can use, from a period up to a booking or closing time.
-import ./room { Period, Span }
+import ./board { Period }
+import ./times { Span }
 
 // What the laundry has to be done by.
 pub type Deadline = next_booking(Moment) | closing(Moment)

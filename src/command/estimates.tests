@@ -1,6 +1,6 @@
 // What a machine is said to be doing, when it should finish, and the time allowed for a wash.
 import server/scenarios { Peers, run_command }
-import ../room { Watts }
+import ../machines { Watts }
 import ../samples { Stretch, cotton_wash, quick_wash, quiet, rinse, with_rests }
 import ./laundry {
   Laundry, clock, expect_washer, list_afternoon, list_period, reads, report_for, runs, runs_daily,

@@ -5,9 +5,10 @@ import time
 import server/scenarios {
   CommandResult, FakeResponse, PeerRequest, Peers, move_clock, peer_address, run_command,
 }
+import ../machines { Kind }
 import ../main
-import ../room { Kind, Span }
 import ../samples { Stretch, length_of, minute }
+import ../times { Span }
 
 pub fn clock(hour: Int, minutes: Int, seconds: Int = 0) -> Moment {
   minute(60 * (hour - 1) + minutes) + 1s * seconds
