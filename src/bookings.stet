@@ -88,7 +88,7 @@ pub fn standing(room: Room, period: Period, now: Moment) -> Standing {
   if period.booked_by is none { return :unbooked }
 
   grace = room.board.grace_period(period)
-  if room.logs.any(log => is_active_during(log, grace)) { return :started }
+  if room.logs.any(log => has_work_in(log, grace)) { return :started }
   if now < grace.end { return :awaited(grace.end) }
 
   is_shown_quiet = not room.logs.is_empty() and room.logs.all(log => log.is_quiet_throughout(grace))
@@ -102,6 +102,6 @@ pub fn awaited_grace(room: Room, period: Period, request: Request) -> Span? {
   room.board.grace_period(period)
 }
 
-fn is_active_during(log: PowerLog, span: Span) -> Bool {
-  log.readings_in(span).any(reading => reading.watts > log.machine.standby_watts)
+fn has_work_in(log: PowerLog, span: Span) -> Bool {
+  log.readings_in(span).any(reading => log.is_work(reading))
 }

@@ -4,7 +4,7 @@
 //
 // A cycle ends at a lull. That's a rest, or a quiet after a spin or a cool tumble that would have
 // been one but for its touches, once the machine has worked again or rested.
-import ./power { PowerLog, Reading, is_shown_quiet, max_gap }
+import ./power { PowerLog, Reading, is_shown_quiet, is_watched_after, max_gap }
 import ./profiles { has_last_run_wound_down, profile }
 import ./times { Span }
 import ./touches { is_work }
@@ -63,14 +63,6 @@ spec fn begins_with_work(log: PowerLog, cycle: Span) -> Bool {
   }
 }
 
-// No break in the readings after this time is long enough to hide a rest.
-spec fn is_watched_after(log: PowerLog, time: Moment) -> Bool {
-  every i in 1..log.readings.size {
-    gap = log.readings[i].at - log.readings[i - 1].at
-    if time < log.readings[i].at { gap <= 90s or gap < log.machine.allowed_pause }
-  }
-}
-
 pub spec fn is_watched_since_a_lull(log: PowerLog) -> Bool {
   any spell in log.quiet_spells { is_lull(log, spell) and is_watched_after(log, spell.end) }
 }
@@ -125,7 +117,7 @@ fn lulls(log: PowerLog) -> List<Span> {
   }
 
   all_rests = rests(log)
-  last_work = log.readings.last_where(reading => reading.watts > log.machine.standby_watts)
+  last_work = log.readings.last_where(reading => log.is_work(reading))
   var found = List<Span>()
   for i, spell in log.quiet_spells {
     invariant every done in log.quiet_spells[..i] {
@@ -145,50 +137,28 @@ fn lulls(log: PowerLog) -> List<Span> {
   found
 }
 
-// Returns the last stretch of work before a quiet spell, which reaches back past none of the lulls
-// before it and no outage. Returns none if an outage has come since, which may hide another run.
+// Returns the run that a quiet spell follows, from its first work to the first reading after its
+// last. Returns none if an outage has come since, which may hide another run.
 fn run_before(log: PowerLog, quiet: Span, earlier_lulls: [Span]) -> Span? {
   claim if result is some(run) { is_last_before(log, run, quiet.start) }
 
-  standby = log.machine.standby_watts
   readings = log.readings[..log.readings.partition_point(reading => reading.at <= quiet.start)]
-  last = try readings.find_last_where(reading => reading.watts > standby)
+  last = try readings.find_last_where(reading => log.is_work(reading))
+  last_work = readings[last].at
 
-  var start = readings[last].at - log.machine.longest_program
-  if earlier_lulls.last_where(lull => lull.end < readings[last].at) is some(lull) {
-    start = max(start, lull.end)
-  }
+  // A spin is judged against the rest of its own run, so another's work has to be left out. No run
+  // lasts longer than the longest program, goes on across a lull, or is known to across an outage.
+  by_length = last_work - log.machine.longest_program
+  after_lull = earlier_lulls.last_where(lull => lull.end < last_work)?.end else by_length
+  earliest = max(by_length, max(after_lull, log.watched_since(quiet.start)))
 
-  var first: Moment? = none
-  for i in reverse 0..readings.size {
-    if readings[i].at < start { break }
-    if readings[i].watts > standby { first = readings[i].at }
-    if i > 0 and is_outage_before(log, i) { break }
-  }
-
-  Span { start: try first, end: readings[last + 1].at }
+  within_reach = log.readings_in(Span { start: earliest, end: last_work })
+  first = try within_reach.first_where(reading => log.is_work(reading))
+  Span { start: first.at, end: readings[last + 1].at }
 }
 
 fn winds_down(log: PowerLog, run: Span) -> Bool {
   has_last_run_wound_down(log.machine, profile(log, run))
-}
-
-// Returns the time of the first reading since the last outage, which is a break that's long enough
-// to hide a rest. Without an outage that's the first reading of all.
-fn watched_since(log: PowerLog) -> Moment {
-  require not log.readings.is_empty()
-  claim is_watched_after(log, result)
-
-  for i in reverse 1..log.readings.size {
-    if is_outage_before(log, i) { return log.readings[i].at }
-  }
-
-  log.readings[0].at
-}
-
-fn is_outage_before(log: PowerLog, i: Size) -> Bool {
-  gap = log.readings[i].at - log.readings[i - 1].at
-  gap > max_gap and gap >= log.machine.allowed_pause
 }
 
 // Whether there's been a lull since the last outage. If not, there's no telling how long the
@@ -196,7 +166,8 @@ fn is_outage_before(log: PowerLog, i: Size) -> Bool {
 pub fn is_start_seen(log: PowerLog) -> Bool {
   claim if result { is_watched_since_a_lull(log) }
 
-  lulls(log).last() is some(lull) and watched_since(log) <= lull.end
+  latest = log.readings.last() else return false
+  lulls(log).last() is some(lull) and log.watched_since(latest.at) <= lull.end
 }
 
 pub fn state(log: PowerLog, now: Moment) -> State {
@@ -243,10 +214,10 @@ pub fn state(log: PowerLog, now: Moment) -> State {
   if rests(log).last() is some(rest) and rest.end == latest.at { return :free }
 
   idle_until = lulls(log).last()?.end else log.readings[0].at
-  recent = log.readings_in(Span { start: max(idle_until, watched_since(log)), end: latest.at })
-  first_active = recent.first_where(reading => reading.watts > log.machine.standby_watts)
-    else return :unconfirmed
-  :in_cycle(Span { start: first_active.at, end: latest.at })
+  recent =
+    log.readings_in(Span { start: max(idle_until, log.watched_since(latest.at)), end: latest.at })
+  first_work = recent.first_where(reading => log.is_work(reading)) else return :unconfirmed
+  :in_cycle(Span { start: first_work.at, end: latest.at })
 }
 
 // Returns the latest time at which the current run may have begun.
@@ -259,25 +230,25 @@ pub fn latest_possible_start(log: PowerLog, cycle_start: Moment) -> Moment {
   claim result == cycle_start
     or any reading in log.readings { reading.at == result and may_begin_run(log, reading) }
 
-  var start = cycle_start, last_active: Moment? = none
+  var start = cycle_start, last_work: Moment? = none
   for i, reading in log.readings {
     invariant every earlier in log.readings[..i] {
       if earlier.watts > log.machine.standby_watts {
-        last_active is some(active) and earlier.at <= active
+        last_work is some(worked) and earlier.at <= worked
       }
     }
 
-    invariant if last_active is some(active) {
+    invariant if last_work is some(worked) {
       any earlier in log.readings[..i] {
-        earlier.at == active and earlier.watts > log.machine.standby_watts
+        earlier.at == worked and earlier.watts > log.machine.standby_watts
       }
     }
 
-    if reading.watts <= log.machine.standby_watts { continue }
+    if not log.is_work(reading) { continue }
 
-    was_working = last_active is some(active) and reading.at - active <= max_gap
+    was_working = last_work is some(worked) and reading.at - worked <= max_gap
     if not was_working { start = max(start, reading.at) }
-    last_active = reading.at
+    last_work = reading.at
   }
 
   start
@@ -295,9 +266,10 @@ pub fn earlier_cycles(log: PowerLog) -> List<Span> {
   for i in 1..all_lulls.size {
     invariant every cycle in cycles { begins_with_work(log, cycle) }
 
-    between = log.readings_in(Span { start: all_lulls[i - 1].end, end: all_lulls[i].start })
-    if has_break(between) { continue }
+    unrested = Span { start: all_lulls[i - 1].end, end: all_lulls[i].start }
+    if log.has_break_in(unrested) { continue }
 
+    between = log.readings_in(unrested)
     cycle = Span { start: between[1].at, end: all_lulls[i].start }
 
     // A lull ends only at work or at a break, and there's no break here.
@@ -310,12 +282,4 @@ pub fn earlier_cycles(log: PowerLog) -> List<Span> {
   }
 
   cycles
-}
-
-fn has_break(readings: [Reading]) -> Bool {
-  for i in 1..readings.size {
-    if readings[i].at - readings[i - 1].at > max_gap { return true }
-  }
-
-  false
 }

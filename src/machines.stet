@@ -15,5 +15,8 @@ pub data Machine {
   longest_program: Length,
 }
 
+// It's for readings in which each touch has been taken for standby, as a PowerLog's have.
+pub fn Machine.works_at(self, watts: Watts) -> Bool { watts > @standby_watts }
+
 // A board may list one machine twice.
 pub fn Machine.is_same_as(self, other: Machine) -> Bool { @id == other.id and @kind == other.kind }

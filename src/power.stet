@@ -1,4 +1,5 @@
-// One machine's power readings, and the spells in which they show that it did nothing.
+// One machine's power readings, the breaks in them, and the spells in which they show that it did
+// nothing.
 import ./machines { Machine, Watts }
 import ./times { Span }
 import ./touches { differ_by_touches, without_touches }
@@ -61,6 +62,24 @@ spec fn end_in_order(spells: [Span]) -> Bool {
   }
 }
 
+spec fn misses_no_break(breaks: [Span], readings: [Reading]) -> Bool {
+  every i in 1..readings.size {
+    if readings[i].at - readings[i - 1].at > 90s {
+      any gap in breaks {
+        gap.start == readings[i - 1].at and gap.end == readings[i].at
+      }
+    }
+  }
+}
+
+// No break in the readings after this time is long enough to hide a rest.
+pub spec fn is_watched_after(log: PowerLog, time: Moment) -> Bool {
+  every i in 1..log.readings.size {
+    gap = log.readings[i].at - log.readings[i - 1].at
+    if time < log.readings[i].at { gap <= 90s or gap < log.machine.allowed_pause }
+  }
+}
+
 pub type PowerLog {
   pub readonly machine: Machine,
   pub readonly metered: ProofOnly<List<Reading>>,  // What the meter sent.
@@ -68,6 +87,7 @@ pub type PowerLog {
   // Each longest series of unbroken readings at standby, from its first reading to its last.
   pub readonly quiet_spells: List<Span>,
   pub readonly untouched_spells: List<Span>,  // The same, but a touch ends one too.
+  breaks: List<Span>,  // Each is from the reading before it to the one after.
 }
   claim is_in_order(@metered)
   claim is_in_order(@readings)
@@ -78,6 +98,8 @@ pub type PowerLog {
   claim every spell in @untouched_spells { is_shown_quiet(@metered, @machine.standby_watts, spell) }
   claim misses_no_quiet(@untouched_spells, @metered, @machine.standby_watts)
   claim end_in_order(@untouched_spells)
+  claim misses_no_break(@breaks, @readings)
+  claim end_in_order(@breaks)
 
 // Takes readings in any order. Those dated after `now` are left out, since they can't be true yet.
 pub fn PowerLog.new(take machine: Machine, received: [Reading], now: Moment) -> PowerLog {
@@ -93,7 +115,15 @@ pub fn PowerLog.new(take machine: Machine, received: [Reading], now: Moment) -> 
   readings = without_touches(metered, machine.standby_watts)
   quiet_spells = find_quiet_spells(readings, machine.standby_watts)
   untouched_spells = find_quiet_spells(metered, machine.standby_watts)
-  PowerLog { machine, metered: proof_only(metered), readings, quiet_spells, untouched_spells }
+  breaks = find_breaks(readings)
+  PowerLog {
+    machine,
+    metered: proof_only(metered),
+    readings,
+    quiet_spells,
+    untouched_spells,
+    breaks,
+  }
 }
 
 // Sorts the readings. Where several have the same time, the highest is kept.
@@ -115,6 +145,20 @@ fn in_order(received: [Reading]) -> List<Reading> {
   }
 
   readings
+}
+
+fn find_breaks(readings: [Reading]) -> List<Span> {
+  proved require is_in_order(readings)
+  claim misses_no_break(result, readings)
+  claim end_in_order(result)
+
+  var breaks = List<Span>()
+  for i in 1..readings.size {
+    gap = Span { start: readings[i - 1].at, end: readings[i].at }
+    if gap.length() > max_gap { breaks.push(gap) }
+  }
+
+  breaks
 }
 
 fn find_quiet_spells(readings: [Reading], standby: Watts) -> List<Span> {
@@ -153,6 +197,20 @@ fn stays_quiet_after(readings: [Reading], i: Size, standby: Watts) -> Bool {
   readings.get(i + 1) is some(next)
     and next.watts <= standby
     and next.at - readings[i].at <= max_gap
+}
+
+pub fn PowerLog.is_work(self, reading: Reading) -> Bool { @machine.works_at(reading.watts) }
+
+pub fn PowerLog.has_break_in(self, span: Span) -> Bool { @breaks.any(gap => span.covers(gap)) }
+
+// Returns the time of the first reading after the last outage before `time`, or else of the first
+// reading of all. An outage is a break that's long enough to hide a rest.
+pub fn PowerLog.watched_since(self, time: Moment) -> Moment {
+  require not @readings.is_empty()
+  claim if @readings[@readings.size - 1].at <= time { is_watched_after(self, result) }
+
+  outage = @breaks.last_where(gap => gap.end <= time and gap.length() >= @machine.allowed_pause)
+  outage?.end else @readings[0].at
 }
 
 pub fn PowerLog.is_quiet_throughout(self, span: Span) -> Bool {

@@ -36,7 +36,7 @@ pub fn profile(log: PowerLog, span: Span) -> List<Minute> {
 
     edit minute = minutes[position]
     minute.watts = max(minute.watts, reading.watts)
-    if reading.watts > log.machine.standby_watts {
+    if log.is_work(reading) {
       minute.work = Span { start: minute.work?.start else reading.at, end: reading.at }
     }
   }
@@ -52,7 +52,7 @@ pub fn first_work(minutes: [Minute]) -> Moment {
 // the rest of its wash.
 pub fn example(machine: Machine, minutes: [Minute]) -> Example {
   peaks = minutes.map(minute => minute.watts)
-  last_active = peaks.find_last_where(watts => watts > machine.standby_watts)
+  last_active = peaks.find_last_where(watts => machine.works_at(watts))
     else panic("a cycle begins with activity")
   cycle = peaks[..last_active + 1]
 
@@ -61,8 +61,8 @@ pub fn example(machine: Machine, minutes: [Minute]) -> Example {
   program_start = cycle.find_where(watts => watts > brightest) else 0
   program_end = cycle.find_last_where(watts => watts > brightest).map(last => last + 1) else 0
   phases = match machine.kind {
-    :washer => washer_phases(cycle, cycle[program_start..program_end], machine.standby_watts)
-    :dryer => dryer_phases(cycle, machine.standby_watts)
+    :washer => washer_phases(cycle, cycle[program_start..program_end], machine)
+    :dryer => dryer_phases(cycle, machine)
   }
 
   length = minutes[minutes.size - 1].end - first_work(minutes)
@@ -90,11 +90,10 @@ pub fn Example.has_wound_down(self) -> Bool {
 // Likewise, for minutes that may hold several runs. One that heats after another has wound down
 // is judged by itself, or its washing could pass for a spin beside the other's.
 pub fn has_last_run_wound_down(machine: Machine, minutes: [Minute]) -> Bool {
-  standby = machine.standby_watts
   heated = minutes.find_last_where(
-    each => each.watts > standby and each.watts >= least_heater_watts
+    each => machine.works_at(each.watts) and each.watts >= least_heater_watts
   ) else 0
-  if minutes[..heated].find_last_where(each => each.watts <= standby) is some(quiet)
+  if minutes[..heated].find_last_where(each => not machine.works_at(each.watts)) is some(quiet)
       and example(machine, minutes[..quiet]).has_wound_down() {
     return example(machine, minutes[quiet + 1..]).has_wound_down()
   }
@@ -102,10 +101,10 @@ pub fn has_last_run_wound_down(machine: Machine, minutes: [Minute]) -> Bool {
   example(machine, minutes).has_wound_down()
 }
 
-fn washer_phases(cycle: [Watts], program: [Watts], standby: Watts) -> List<Phase> {
+fn washer_phases(cycle: [Watts], program: [Watts], machine: Machine) -> List<Phase> {
   // The lower quartile, since a short program may spin for half of the time that its motor runs.
-  motor = program.filter(watts => standby < watts < least_heater_watts).sorted()
-  cycle.map(watts => if watts <= standby {
+  motor = program.filter(watts => machine.works_at(watts) and watts < least_heater_watts).sorted()
+  cycle.map(watts => if not machine.works_at(watts) {
     Phase.soaking
   } else if watts >= least_heater_watts {
     Phase.heating
@@ -117,9 +116,9 @@ fn washer_phases(cycle: [Watts], program: [Watts], standby: Watts) -> List<Phase
 }
 
 // A heat pump draws far less than a heating element, so a dryer is judged against its own peak.
-fn dryer_phases(cycle: [Watts], standby: Watts) -> List<Phase> {
+fn dryer_phases(cycle: [Watts], machine: Machine) -> List<Phase> {
   peak = cycle.max() else panic("a cycle isn't empty")
-  cycle.map(watts => if watts <= standby {
+  cycle.map(watts => if not machine.works_at(watts) {
     Phase.paused
   } else if 2 * watts >= peak {
     Phase.drying

@@ -39,8 +39,6 @@ fn is_several_runs(candidate: Example, singles: [Example], machine: Machine) -> 
 // Finds the cheapest way to read `minutes` as whole examples and then part of one, and returns the
 // minute at which that last part begins.
 pub fn last_run_start(minutes: [Minute], examples: [Example], machine: Machine) -> Size? {
-  standby = machine.standby_watts
-
   // The least cost of all the runs before each minute at which one could begin.
   var cost_before = List.filled(minutes.size, F64.infinity())
   cost_before[0] = 0.0
@@ -50,11 +48,12 @@ pub fn last_run_start(minutes: [Minute], examples: [Example], machine: Machine) 
 
     run = longest_run(minutes[start..], machine)
     for earlier in examples {
-      for i, fit in align(run, earlier, standby) {
+      for i, fit in align(run, earlier, machine.standby_watts) {
         next = start + i + 1
         cost = cost_before[start] + fit.cost
         if next < minutes.size {
-          resumes = minutes[next - 1].watts <= standby < minutes[next].watts
+          resumes =
+            not machine.works_at(minutes[next - 1].watts) and machine.works_at(minutes[next].watts)
           if resumes
               and fit.is_past_end(earlier)
               and fit.is_close(i + 1)
@@ -76,7 +75,6 @@ pub fn last_run_start(minutes: [Minute], examples: [Example], machine: Machine) 
 // has a limit, since touches can draw out that quiet for any time.
 fn longest_run(minutes: [Minute], machine: Machine) -> [Minute] {
   limit = min((machine.longest_program + machine.allowed_pause) / 1m, minutes.size)
-  quiet =
-    minutes[limit..].find_where(each => each.watts > machine.standby_watts) else return minutes
+  quiet = minutes[limit..].find_where(each => machine.works_at(each.watts)) else return minutes
   minutes[..limit + quiet]
 }
