@@ -1,9 +1,11 @@
 import ./samples { Stretch, length_of, log_of, minute, minutes, quiet, washer, with_rests }
 
-// The state at the last minute that the stretches cover.
-fn state_after(stretches: [Stretch]) -> State {
-  state(log_of(stretches), minute(length_of(stretches) - 1))
+// It's the last minute that the stretches cover.
+fn cycles_after(stretches: [Stretch]) -> Cycles {
+  cycles_of(log_of(stretches), minute(length_of(stretches) - 1))
 }
+
+fn state_after(stretches: [Stretch]) -> State { cycles_after(stretches).state }
 
 test "a machine is free once it's been quiet for the allowed pause, and no sooner" {
   expect state_after([quiet(20), :draws(2000, 15), quiet(10)]) == :in_cycle(minutes(20, 44))
@@ -13,7 +15,7 @@ test "a machine is free once it's been quiet for the allowed pause, and no soone
 test "a cycle goes on across a soak" {
   wash: [Stretch] = [quiet(20), :draws(2000, 15), quiet(10), :draws(150, 5)]
   expect state_after(wash) == :in_cycle(minutes(20, 49))
-  expect earlier_cycles(log_of(wash + [quiet(11)])) == [minutes(20, 50)]
+  expect cycles_after(wash + [quiet(11)]).earlier == [minutes(20, 50)]
 }
 
 test "a break in the readings doesn't count as quiet" {
@@ -37,13 +39,11 @@ test "only whole, unbroken cycles of a plausible length are learned from" {
   outage: [Stretch] = [quiet(19), :silent(60)]
   longest: [Stretch] = [quiet(20), :draws(150, 120)]
   soaking: [Stretch] = [quiet(20), :draws(150, 30), quiet(5)]
-  log = log_of(start_unseen + whole + broken + blip + too_long + outage + longest + soaking)
-  expect earlier_cycles(log) == [minutes(50, 80), minutes(390, 510)]
+  week = start_unseen + whole + broken + blip + too_long + outage + longest + soaking
+  expect cycles_after(week).earlier == [minutes(50, 80), minutes(390, 510)]
 }
 
-fn is_learned_from(cycle: [Stretch]) -> Bool {
-  earlier_cycles(log_of(with_rests([cycle]))).size == 1
-}
+fn is_learned_from(cycle: [Stretch]) -> Bool { cycles_after(with_rests([cycle])).earlier.size == 1 }
 
 test is_learned_from {
   [:draws(150, 4)]                               => false
@@ -56,7 +56,8 @@ test "a cycle is learned from if its meter reports only every 90 seconds" {
     Reading { at: minute(0) + 90s * n, watts: if 10 <= n < 20 { 150 } else { 3 } }
   })
 
-  expect earlier_cycles(PowerLog(washer(), readings, minute(60))) == [minutes(15, 30)]
+  expect cycles_of(PowerLog(washer(), readings, minute(60)), minute(60)).earlier
+    == [minutes(15, 30)]
 }
 
 type Reports = Int where 1 <= it <= 13
@@ -73,7 +74,7 @@ test "a machine is free just when its last eleven reports were quiet" (activitie
 
     quiet_reports = if activity is :idles(n) { quiet_reports + n } else { 0 }
     expect (state_after(stretches) is :free) == (quiet_reports >= 11)
-    expect earlier_cycles(log_of(stretches)).all(cycle => cycle.start < cycle.end)
+    expect cycles_after(stretches).earlier.all(cycle => cycle.start < cycle.end)
   }
 }
 
@@ -81,18 +82,18 @@ test "the pause is timed from the first quiet reading, and not from the last act
   var readings: List<Reading> = [Reading { at: minute(0), watts: 2000 }]
   for n in 1..=10 { readings.push(Reading { at: minute(n) + 30s, watts: 3 }) }
   now = minute(10) + 30s
-  expect state(PowerLog(washer(), readings, now), now) is :in_cycle(_)
+  expect cycles_of(PowerLog(washer(), readings, now), now).state is :in_cycle(_)
 }
 
 test "a break as long as the allowed pause starts the cycle afresh, with its start unseen" {
   before: [Stretch] = [quiet(20), :draws(150, 10)]
   short = before + [:silent(8), :draws(150, 5)]
-  expect state_after(short) == :in_cycle(minutes(20, 42)) and is_start_seen(log_of(short))
+  expect state_after(short) == :in_cycle(minutes(20, 42)) and cycles_after(short).is_start_seen
 
   long = before + [:silent(9), :draws(150, 5)]
-  expect state_after(long) == :in_cycle(minutes(39, 43)) and not is_start_seen(log_of(long))
-  expect is_start_seen(log_of(long + [quiet(11), :draws(150, 5)]))
-  expect not is_start_seen(log_of([quiet(10), :draws(150, 5)]))
+  expect state_after(long) == :in_cycle(minutes(39, 43)) and not cycles_after(long).is_start_seen
+  expect cycles_after(long + [quiet(11), :draws(150, 5)]).is_start_seen
+  expect not cycles_after([quiet(10), :draws(150, 5)]).is_start_seen
 }
 
 fn touch() -> Stretch { :draws(14, 1) }
@@ -105,7 +106,7 @@ test "the quiets on either side of a touch don't add up to the allowed pause" {
   soaking: [Stretch] = [quiet(20), :draws(2000, 15), quiet(10), touch(), quiet(10)]
   expect state_after(soaking) == :in_cycle(minutes(20, 55))
   expect state_after(soaking + [quiet(1)]) == :free
-  expect earlier_cycles(log_of(soaking + [:draws(150, 5), quiet(11)])) == [minutes(20, 61)]
+  expect cycles_after(soaking + [:draws(150, 5), quiet(11)]).earlier == [minutes(20, 61)]
 }
 
 test "a touch after a break in the readings doesn't begin a cycle, or rule out a soak" {

@@ -1,5 +1,7 @@
 // When each machine can next be used, and how long to allow for a wash or a dry in it.
-import ./cycles
+import ./cycles {
+  cycles_of, is_at_rest, is_watched_since_a_lull, latest_possible_start, may_begin_run,
+}
 import ./machines { Machine }
 import ./power { PowerLog }
 import ./profiles { Example }
@@ -20,11 +22,11 @@ pub fn outlook(log: PowerLog, now: Moment) -> Outlook {
   claim result.machine == log.machine
 
   // However much a cycle looks finished, only a rest makes a machine free.
-  claim (result.status is :free) == cycles.is_at_rest(log, now)
+  claim (result.status is :free) == is_at_rest(log, now)
   claim if result.status is :free { result.ready == now } else { result.ready >= now + 1m }
 
   // The status is the one that the readings show, and a cycle is timed from its own start.
-  claim match cycles.state(log, now) {
+  claim match cycles_of(log, now).state {
     :free => result.status is :free
     :in_cycle(cycle) => result.status is :busy(since, _) and since == cycle.start
     :unconfirmed => result.status is :unconfirmed
@@ -33,7 +35,7 @@ pub fn outlook(log: PowerLog, now: Moment) -> Outlook {
 
   // A finish is estimated only for a cycle that's been watched from its start.
   claim if result.status is :busy(_, :recognized(_) | :quiet_at_end(_)) {
-    cycles.is_watched_since_a_lull(log)
+    is_watched_since_a_lull(log)
   }
 
   // It's allowed the time that its program may still take, and then the pause.
@@ -44,7 +46,7 @@ pub fn outlook(log: PowerLog, now: Moment) -> Outlook {
     :busy(_, :recognized(estimate)) => result.ready >= estimate.finish.end + pause
     :busy(_, :quiet_at_end(since)) => result.ready >= since + pause
     :busy(since, :unfamiliar | :start_unseen) => {
-      finish = cycles.latest_possible_start(log, since) + longest
+      finish = latest_possible_start(log, since) + longest
       result.ready == if finish > now { finish + pause } else { now + longest + pause }
     }
     :unconfirmed | :silent => result.ready == now + longest + pause
@@ -53,7 +55,7 @@ pub fn outlook(log: PowerLog, now: Moment) -> Outlook {
   // Without an estimate, nobody is sent to a machine while any run in it could still be going.
   claim if result.status is :busy(_, :unfamiliar | :start_unseen) {
     every reading in log.readings {
-      if reading.at <= now and cycles.may_begin_run(log, reading) {
+      if reading.at <= now and may_begin_run(log, reading) {
         result.ready >= reading.at + longest + pause
       }
     }
@@ -73,9 +75,11 @@ pub fn outlook(log: PowerLog, now: Moment) -> Outlook {
     }
   }
 
-  examples = single_runs(log)
-  status: Status = match cycles.state(log, now) {
+  cycles = cycles_of(log, now)
+  examples = single_runs(log, cycles.earlier)
+  status: Status = match cycles.state {
     :free => :free
+    :in_cycle(cycle) if not cycles.is_start_seen => :busy(cycle.start, :start_unseen)
     :in_cycle(cycle) => :busy(cycle.start, forecast(log, cycle, examples))
     :unconfirmed => :unconfirmed
     :silent => :silent
@@ -92,7 +96,7 @@ fn ready_time(log: PowerLog, status: Status, now: Moment) -> Moment {
     :busy(_, :recognized(estimate)) => estimate.finish.end
     :busy(_, :quiet_at_end(since)) => since
     :busy(since, :unfamiliar | :start_unseen) => {
-      finish = cycles.latest_possible_start(log, since) + longest
+      finish = latest_possible_start(log, since) + longest
       if finish > now { finish } else { now + longest }
     }
     // For all that's known, the longest program has only just begun.

@@ -1,6 +1,5 @@
 // Works out what a running machine is doing, and when it will finish, from its earlier cycles.
 import ./alignment { Fit, align, difference, is_still_close }
-import ./cycles
 import ./machines { Machine, Watts }
 import ./power { PowerLog, is_shown_quiet }
 import ./profiles { Example, Minute, Phase, profile }
@@ -22,7 +21,7 @@ pub data Estimate {
 // An earlier cycle that the current one is close to.
 data Match { example: read Example, fit: Fit }
 
-// `cycle` is the part of the current cycle that's been seen so far.
+// `cycle` is the current one so far, and has been watched from its start.
 pub fn forecast(log: PowerLog, cycle: Span, examples: [Example]) -> Forecast {
   // Whatever the comparison finds, it never puts the finish before the latest activity.
   claim if result is :recognized(estimate) {
@@ -32,8 +31,6 @@ pub fn forecast(log: PowerLog, cycle: Span, examples: [Example]) -> Forecast {
   claim if result is :quiet_at_end(since) {
     is_shown_quiet(log.metered, log.machine.standby_watts, Span { start: since, end: cycle.end })
   }
-
-  if not cycles.is_start_seen(log) { return :start_unseen }
 
   whole = profile(log, cycle)
   run_start = last_run_start(whole, examples, log.machine) else return :unfamiliar

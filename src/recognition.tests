@@ -1,9 +1,10 @@
 import random
+import ./cycles { cycles_of }
 import ./power { Reading }
 import ./runs { single_runs }
 import ./samples {
-  Stretch, cotton_wash, dryer, length_of, log_of, minute, minutes, quick_wash, quiet, readings_of,
-  rinse, tumble_dry, washer, with_rests,
+  Stretch, cotton_wash, dryer, examples_in, length_of, log_of, minute, minutes, quick_wash, quiet,
+  readings_of, rinse, tumble_dry, washer, with_rests,
 }
 
 // Runs the earlier cycles with rests between them, and starts the current one at minute 0. Returns
@@ -23,9 +24,14 @@ fn forecast_at(
     if seed is not none { reading.watts = reading.watts * (85 + rng.below(31)) / 100 }
   }
 
-  log = PowerLog(machine, readings, minute(now))
-  :in_cycle(cycle) = cycles.state(log, minute(now)) else panic("the machine should be in a cycle")
-  forecast(log, cycle, single_runs(log))
+  forecast_from(PowerLog(machine, readings, minute(now)), minute(now))
+}
+
+fn forecast_from(log: PowerLog, now: Moment) -> Forecast {
+  cycles = cycles_of(log, now)
+  :in_cycle(cycle) = cycles.state else panic("the machine should be in a cycle")
+  expect cycles.is_start_seen
+  forecast(log, cycle, single_runs(log, cycles.earlier))
 }
 
 fn estimate(forecast: Forecast) -> Estimate {
@@ -178,7 +184,7 @@ test "a program that soaks is learned and timed whole, whatever else the machine
   others: Others,
 ) {
   earlier = others.map(other => program.other(other)) + [program.whole()]
-  expect single_runs(log_of(with_rests(earlier), program.machine())).size == earlier.size
+  expect examples_in(log_of(with_rests(earlier), program.machine())).size == earlier.size
 
   (soak_start, end) = (length_of(program.first_half()), length_of(program.whole()))
   for now in soak_start..=soak_start + program.pause {
@@ -211,7 +217,7 @@ test "a quiet ends a run just when it comes within a minute of a spin or a cool 
   second: List<Stretch> = if is_dry { [:draws(2400, 15), :draws(200, 3)] } else { rinse() }
   whole = first + [quiet(7)] + second
   history = with_rests([first, second, whole])
-  learned = single_runs(log_of(history, machine)).map(single => single.minutes.size)
+  learned = examples_in(log_of(history, machine)).map(single => single.minutes.size)
   is_reload = minutes_more <= 1
   expect learned.has(length_of(whole)) == not is_reload
 
@@ -270,7 +276,7 @@ test "a lit display doesn't change what the rest of a cycle is called" (
 ) {
   lit = display.stretches()
   phases = [program.whole(), program.whole() + lit, lit[1..] + program.whole()].map(cycle => {
-    learned = single_runs(log_of(with_rests([cycle]), program.machine()))
+    learned = examples_in(log_of(with_rests([cycle]), program.machine()))
     learned[0].phases
   })
 
@@ -325,8 +331,7 @@ test "a run is like an earlier cycle until it has lasted one and a half times as
 
   now = minute(0) + 1s * (start + lasted)
   log = PowerLog(if is_dry { dryer() } else { washer() }, readings, now)
-  :in_cycle(cycle) = cycles.state(log, now) else panic("the machine should be in a cycle")
-  expect (forecast(log, cycle, single_runs(log)) is :unfamiliar) == (2 * lasted > 3 * length)
+  expect (forecast_from(log, now) is :unfamiliar) == (2 * lasted > 3 * length)
 }
 
 test "the quiet after a run doesn't make it too long to be like an earlier one" {

@@ -3,18 +3,18 @@
 // with cycles that held one, and only where the machine had wound down, since the parts on either
 // side of a soak may each look like a whole program.
 import ./alignment { align }
-import ./cycles
 import ./machines { Machine }
 import ./power { PowerLog }
 import ./profiles { Example, Minute, example, profile }
+import ./times { Span }
 
 // Added to the cost of taking a quiet for a reload, so that a soak wins a tie.
 const reload_cost = 2.0
 
 // Returns the earlier cycles that held a single run, shortest first. The others would make every
 // wash look as if it might go on for another.
-pub fn single_runs(log: PowerLog) -> List<Example> {
-  earlier = cycles.earlier_cycles(log).map(span => example(log.machine, profile(log, span)))
+pub fn single_runs(log: PowerLog, earlier_cycles: [Span]) -> List<Example> {
+  earlier = earlier_cycles.map(span => example(log.machine, profile(log, span)))
   var singles = List<Example>()
   for candidate in earlier.sorted_by(each => each.minutes.size) {
     if not is_several_runs(candidate, singles, log.machine) { singles.push(candidate) }

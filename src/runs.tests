@@ -1,9 +1,10 @@
 import ./samples {
-  Stretch, cotton_wash, dryer, log_of, minutes, quick_wash, quiet, rinse, tumble_dry, with_rests,
+  Stretch, cotton_wash, dryer, examples_in, log_of, minutes, quick_wash, quiet, rinse, tumble_dry,
+  with_rests,
 }
 
 fn single_lengths(earlier: [List<Stretch>]) -> List<Int> {
-  single_runs(log_of(with_rests(earlier))).map(single => single.minutes.size)
+  examples_in(log_of(with_rests(earlier))).map(single => single.minutes.size)
 }
 
 test "cycles that held several runs aren't learned from" {
@@ -20,7 +21,7 @@ test "a program that goes on after a soak is a single run" {
 test "a dryer that's reloaded after its cool tumble held two runs" {
   two = tumble_dry() + [quiet(4)] + tumble_dry()
   log = log_of(with_rests([two, tumble_dry()]), dryer())
-  expect single_runs(log).map(single => single.minutes.size) == [50]
+  expect examples_in(log).map(single => single.minutes.size) == [50]
 }
 
 test "a second run's washing isn't taken for a spin because the first run was gentler" {
@@ -30,6 +31,6 @@ test "a second run's washing isn't taken for a spin because the first run was ge
   log = log_of(gentle + [quiet(4)] + cotton_wash())
 
   // The cotton wash goes on at minute 76, after its soak.
-  start = last_run_start(profile(log, minutes(0, 80)), single_runs(log_of(history)), log.machine)
+  start = last_run_start(profile(log, minutes(0, 80)), examples_in(log_of(history)), log.machine)
   expect start == 38
 }

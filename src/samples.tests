@@ -1,10 +1,13 @@
 // Machines and readings for the other tests. Times are in minutes after an arbitrary midnight.
 import ./board { Board, Period }
+import ./cycles { cycles_of }
 import ./machines { Machine, Watts }
 import ./outlooks { Outlook }
 import ./power { PowerLog, Reading }
+import ./profiles { Example }
 import ./request { Request }
 import ./room { Room }
+import ./runs { single_runs }
 import ./times { Length, Span }
 
 pub fn minute(n: Int) -> Moment { Moment.from_seconds(1_803_859_200) + 1m * n }
@@ -58,8 +61,14 @@ pub fn readings_of(stretches: [Stretch]) -> List<Reading> {
   readings
 }
 
+const long_after = 1_000_000
+
 pub fn log_of(stretches: [Stretch], take machine: Machine = washer()) -> PowerLog {
-  PowerLog(machine, readings_of(stretches), minute(1_000_000))
+  PowerLog(machine, readings_of(stretches), minute(long_after))
+}
+
+pub fn examples_in(log: PowerLog) -> List<Example> {
+  single_runs(log, cycles_of(log, minute(long_after)).earlier)
 }
 
 pub fn room_of(take periods: List<Period>, take logs: List<PowerLog>, grace: Length = 15m) -> Room {
