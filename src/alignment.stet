@@ -1,7 +1,8 @@
 // Lines a cycle up against an earlier one by dynamic time warping. Either may be stretched, since
 // colder water takes longer to heat and a heavier load takes longer to balance.
+import ./examples { Example }
 import ./machines { Watts }
-import ./profiles { Example, Minute, first_work }
+import ./profiles { Minute, first_work }
 
 // Costs are in the units of `difference`, where 0.7 is twice the power.
 const warp_cost = 0.3        // For each minute that's repeated or skipped.
@@ -57,8 +58,15 @@ pub fn Fit.is_close(self, minutes: Size) -> Bool { @cost <= 1.0 + 0.25 * F64(min
 
 pub fn Fit.is_past_end(self, example: Example) -> Bool { @done > example.minutes.size }
 
+// Returns the fit of the whole run, if it's close both overall and lately.
+pub fn close_fit(run: [Minute], example: Example, standby: Watts) -> Fit? {
+  fits = align(run, example, standby)
+  fit = try fits.get(run.size - 1)
+  if is_still_close(fits) { fit } else { none }
+}
+
 // A long, good match would hide a poor ending, so the last three minutes are judged by themselves.
-pub fn is_still_close(fits: [Fit]) -> Bool {
+fn is_still_close(fits: [Fit]) -> Bool {
   recent = fits.last_items(4)
   recent.size < 4 or recent[3].cost - recent[0].cost <= 2.0 * max_minute_cost
 }

@@ -7,8 +7,9 @@
 //
 // The other kind is as long as the pause, but has touches that keep it from being a rest. It
 // follows a run that wound down, so they're taken for an opened door and not for the drum.
+import ./phases { has_last_run_wound_down }
 import ./power { PowerLog, is_shown_quiet }
-import ./profiles { has_last_run_wound_down, profile }
+import ./profiles { profile }
 import ./times { Span }
 import ./touches { is_work }
 

@@ -2,9 +2,9 @@
 import ./cycles {
   cycles_of, is_at_rest, is_watched_since_a_lull, latest_possible_start, may_begin_run,
 }
+import ./examples { Example }
 import ./machines { Machine }
 import ./power { PowerLog }
-import ./profiles { Example }
 import ./recognition { Forecast, forecast }
 import ./runs { single_runs }
 import ./times { Length }

@@ -1,8 +1,10 @@
 // Works out what a running machine is doing, and when it will finish, from its earlier cycles.
-import ./alignment { Fit, align, difference, is_still_close }
+import ./alignment { Fit, close_fit, difference }
+import ./examples { Example }
 import ./machines { Machine, Watts }
+import ./phases { Phase, has_wound_down }
 import ./power { PowerLog, is_shown_quiet }
-import ./profiles { Example, Minute, Phase, profile }
+import ./profiles { Minute, profile }
 import ./runs { last_run_start }
 import ./times { Span }
 
@@ -55,24 +57,29 @@ pub fn forecast(log: PowerLog, cycle: Span, examples: [Example]) -> Forecast {
 // Returns the closest earlier cycle, followed by all those that are nearly as close. Programs often
 // begin alike, so there may be several kinds among them.
 fn best_matches(run: [Minute], examples: [Example], machine: Machine) -> List<Match> {
-  has_wound_down = profiles.example(machine, run).has_wound_down()
+  is_wound_down = has_wound_down(machine, run)
   var matches = List<Match>()
   for example in examples {
-    // A missing spin costs little in a long line-up, but it's what tells a soak from the end, and
-    // from the display that's lit after it.
-    lacks_spin = example.has_wound_down() and not has_wound_down
-    compared = if lacks_spin { example.without_display() } else { example }
-    fits = align(run, compared, machine.standby_watts)
-    if fits.get(run.size - 1) is some(fit) and is_still_close(fits) {
-      if lacks_spin and fit.is_past_end(compared) { continue }
-      matches.push(Match { example, fit })
-    }
+    fit = fit_to(run, is_wound_down, example, machine) else continue
+    matches.push(Match { example, fit })
   }
 
   matches.sort_by(each => each.fit.cost)
   best_cost = matches.first()?.fit.cost else return matches
   matches.retain(each => each.fit.cost <= 1.5 * best_cost + 3.0)
   matches
+}
+
+// Returns none if the run isn't like the example. A run that hasn't wound down can't be past the
+// point at which the example had. A missing spin costs little in a long line-up, but it's what
+// tells a soak from the end, and from the display that's lit after it.
+fn fit_to(run: [Minute], is_wound_down: Bool, example: Example, machine: Machine) -> Fit? {
+  if not is_wound_down and example.until_wound_down() is some(program) {
+    fit = try close_fit(run, program, machine.standby_watts)
+    return if fit.is_past_end(program) { none } else { fit }
+  }
+
+  close_fit(run, example, machine.standby_watts)
 }
 
 fn Match.has_ended(self) -> Bool { @fit.is_past_end(@example) }

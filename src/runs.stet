@@ -3,9 +3,11 @@
 // with cycles that held one, and only where the machine had wound down, since the parts on either
 // side of a soak may each look like a whole program.
 import ./alignment { align }
+import ./examples { Example, example }
 import ./machines { Machine }
+import ./phases { has_wound_down }
 import ./power { PowerLog }
-import ./profiles { Example, Minute, example, profile }
+import ./profiles { Minute, profile }
 import ./times { Span }
 
 // Added to the cost of taking a quiet for a reload, so that a soak wins a tie.
@@ -57,7 +59,7 @@ pub fn last_run_start(minutes: [Minute], examples: [Example], machine: Machine) 
           if resumes
               and fit.is_past_end(earlier)
               and fit.is_close(i + 1)
-              and example(machine, minutes[start..next]).has_wound_down() {
+              and has_wound_down(machine, minutes[start..next]) {
             cost_before[next] = min(cost_before[next], cost + reload_cost)
           }
         } else if cost < best_cost {

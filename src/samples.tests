@@ -1,10 +1,10 @@
 // Machines and readings for the other tests. Times are in minutes after an arbitrary midnight.
 import ./board { Board, Period }
 import ./cycles { cycles_of }
+import ./examples { Example }
 import ./machines { Machine, Watts }
 import ./outlooks { Outlook }
 import ./power { PowerLog, Reading }
-import ./profiles { Example }
 import ./request { Request }
 import ./room { Room }
 import ./runs { single_runs }
