@@ -8,8 +8,19 @@ import ./profiles { Minute, first_work }
 const warp_cost = 0.3        // For each minute that's repeated or skipped.
 const max_minute_cost = 2.0  // One odd minute shouldn't spoil a match.
 
-// Power is compared by its ratio. The added watts keep small changes at standby from counting.
-fn level(watts: Watts) -> F64 { F64(watts + 20).ln() }
+// Two runs of one program differ by less than this in an average minute. It's a ratio of about 1.3.
+const close_cost_per_minute = 0.25
+
+// A run's first few minutes are too few to average out a difference, so they're allowed this too.
+const close_cost_at_start = 1.0
+
+// Power is compared by its ratio. These watts are added to keep changes at standby from counting.
+const level_offset_watts = 20
+
+fn level(watts: Watts) -> F64 { F64(watts + level_offset_watts).ln() }
+
+// A quiet reading is anything from zero to the standby, so the middle is never far from it.
+fn quiet_level(standby: Watts) -> F64 { level(standby / 2) }
 
 pub fn difference(a: Watts, b: Watts) -> F64 { (level(a) - level(b)).abs() }
 
@@ -18,14 +29,17 @@ pub fn difference(a: Watts, b: Watts) -> F64 { (level(a) - level(b)).abs() }
 pub data Fit { done: Size, cost: F64 }
 
 // Stretching costs so little that a run could otherwise seem about to finish for hours.
-fn has_outlasted(worked: Duration, example: Example) -> Bool { worked * 2 > example.length * 3 }
+fn has_outlasted(worked: Duration, example: Example) -> Bool {
+  one_and_a_half_times = example.length * 3 / 2
+  worked > one_and_a_half_times
+}
 
 // Returns a Fit for each minute of a run, which covers that minute and all before it. It stops
 // early once no later minute could be close, or the run has lasted too long to be like the
 // example.
 pub fn align(run: [Minute], example: Example, standby: Watts) -> List<Fit> {
   var levels = example.minutes.map(minute => level(minute.watts))
-  levels.push(level(standby / 2))
+  levels.push(quiet_level(standby))
 
   // costs[n] is the least cost of a line-up that takes up n of the levels.
   var costs = List.filled(levels.size + 1, F64.infinity()), fits = List<Fit>()
@@ -54,7 +68,9 @@ pub fn align(run: [Minute], example: Example, standby: Watts) -> List<Fit> {
 }
 
 // Whether this many minutes are like enough to the example to be the same program.
-pub fn Fit.is_close(self, minutes: Size) -> Bool { @cost <= 1.0 + 0.25 * F64(minutes) }
+pub fn Fit.is_close(self, minutes: Size) -> Bool {
+  @cost <= close_cost_at_start + close_cost_per_minute * F64(minutes)
+}
 
 pub fn Fit.is_past_end(self, example: Example) -> Bool { @done > example.minutes.size }
 
@@ -66,6 +82,7 @@ pub fn close_fit(run: [Minute], example: Example, standby: Watts) -> Fit? {
 }
 
 // A long, good match would hide a poor ending, so the last three minutes are judged by themselves.
+// They may cost as much as two odd minutes.
 fn is_still_close(fits: [Fit]) -> Bool {
   recent = fits.last_items(4)
   recent.size < 4 or recent[3].cost - recent[0].cost <= 2.0 * max_minute_cost

@@ -83,8 +83,8 @@ pub fn find_lulls(log: PowerLog) -> List<Span> {
   lulls
 }
 
-// Whether the machine has worked or rested since the quiet. Until then its cycle isn't over, or a
-// machine that's still in use would have none.
+// Whether the machine has worked or rested since the quiet. Until then it's still in use, so its
+// cycle has to go on.
 fn has_moved_on(quiet: Span, last_work: Moment?, rests: [Span]) -> Bool {
   (last_work is some(worked) and quiet.end < worked)
     or (rests.last() is some(rest) and quiet.end < rest.start)

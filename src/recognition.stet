@@ -8,6 +8,16 @@ import ./profiles { Minute, profile }
 import ./runs { last_run_start }
 import ./times { Span }
 
+// A cycle is nearly as close as the closest if it costs at most this many times as much, plus the
+// slack. The costs are alignment.stet's. The ratio lets a long run's small differences add up, and
+// the slack keeps an almost perfect match from shutting out others that began alike.
+const nearly_as_close_ratio = 1.5
+const nearly_as_close_slack = 3.0
+
+// A minute has the phase of the one that it's lined up with only if their `difference` is at most
+// this. It's a ratio of about 1.65, which is less than the 2 that tells a spin from washing.
+const same_phase_difference = 0.5
+
 pub type Forecast =
   | recognized(Estimate)
   | quiet_at_end(Moment)  // Every similar cycle had ended here. It's been quiet since this time.
@@ -25,7 +35,7 @@ data Match { example: read Example, fit: Fit }
 
 // `cycle` is the current one so far, and has been watched from its start.
 pub fn forecast(log: PowerLog, cycle: Span, examples: [Example]) -> Forecast {
-  // Whatever the comparison finds, it never puts the finish before the latest activity.
+  // Whatever the comparison finds, it never puts the finish before the latest reading.
   claim if result is :recognized(estimate) {
     cycle.end <= estimate.finish.start <= estimate.finish.end
   }
@@ -66,7 +76,8 @@ fn best_matches(run: [Minute], examples: [Example], machine: Machine) -> List<Ma
 
   matches.sort_by(each => each.fit.cost)
   best_cost = matches.first()?.fit.cost else return matches
-  matches.retain(each => each.fit.cost <= 1.5 * best_cost + 3.0)
+  most_cost = nearly_as_close_ratio * best_cost + nearly_as_close_slack
+  matches.retain(each => each.fit.cost <= most_cost)
   matches
 }
 
@@ -91,7 +102,8 @@ fn Match.minutes_left(self) -> Int {
 // The phase at this point of the example, if it drew roughly the same power there.
 fn Match.phase(self, watts: Watts) -> Phase? {
   minute = try @example.minutes.get(@fit.done - 1)
-  if difference(minute.watts, watts) <= 0.5 { @example.phases[@fit.done - 1] } else { none }
+  if difference(minute.watts, watts) > same_phase_difference { return none }
+  @example.phases[@fit.done - 1]
 }
 
 // Spans what the similar cycles had left, with a margin that narrows as the end gets near.
@@ -101,4 +113,5 @@ fn finish_range(from: Moment, minutes_left: [Int]) -> Span {
   Span { start: from + 1m * max(least - margin(least), 0), end: from + 1m * (most + margin(most)) }
 }
 
+// Three minutes, and an eighth of the time that's left.
 fn margin(minutes_left: Int) -> Int { 3 + minutes_left / 8 }
