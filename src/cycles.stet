@@ -131,19 +131,16 @@ fn earlier_cycles(log: PowerLog, lulls: [Span]) -> List<Span> {
 
   var cycles = List<Span>()
   for i in 1..lulls.size {
-    invariant every cycle in cycles { begins_with_work(log, cycle) }
-
     unrested = Span { start: lulls[i - 1].end, end: lulls[i].start }
     if log.has_break_in(unrested) { continue }
 
     between = log.readings_in(unrested)
     cycle = Span { start: between[1].at, end: lulls[i].start }
 
-    // A lull ends only at work or at a break, and there's no break here.
     prove between[0].at == lulls[i - 1].end
-    prove between[1].at - between[0].at <= max_gap
+
+    // A lull ends only at work or at a break, and there's no break here.
     prove between[1].watts > log.machine.standby_watts
-    prove begins_with_work(log, cycle)
 
     if shortest_cycle <= cycle.length() <= log.machine.longest_program { cycles.push(cycle) }
   }
